@@ -1,0 +1,93 @@
+// All that the caterer enters about one event: the kitchen, the dishes, the hours and the rules.
+import ./rulings { Contact, Designation, Minutes, Rules }
+import ./spans { Minute, Times }
+
+// A number of trays or portions. The limit only keeps sums and products of them in range.
+pub type Count = Int where 1 <= it <= 1_000_000
+
+pub type Scale = celsius | fahrenheit
+pub data Heat { degrees: Int, scale: Scale }
+
+// One piece of equipment.
+pub data Station {
+  name: Text,
+  kind: Text,
+  designation: Designation,
+  trays: Count = 1,
+
+  // Whether trays may come and go separately, as in an oven. Otherwise it takes one load of one
+  // dish at a time, as a mixer does.
+  is_shared: Bool = false,
+
+  // How long it has to stand empty between two temperatures.
+  heat_change: Minutes = 0,
+}
+
+pub type StepLength = Minutes where it > 0
+
+pub data Step {
+  name: Text,
+  kind: Text,
+  length: StepLength,
+  heat: Heat? = none,
+
+  // For how long the recipe itself needs the supervisor, from the start of the step.
+  supervised: Minutes = 0,
+
+  // The longest that the food may wait after the step before this one.
+  within: Minutes? = none,
+
+  // Whether it may go on while the kitchen is closed.
+  is_unattended: Bool = false,
+}
+
+pub type Steps = List<Step> where it.size > 0
+
+pub data Dish {
+  name: Text,
+  food: Designation,
+  portions_per_tray: Count,
+  steps: Steps,
+
+  // The portions that are ordered, which is 0 for a recipe that isn't on this menu.
+  portions: Size = 0,
+
+  // The longest that it may wait between its last step and serving time.
+  keeps: Minutes? = none,
+}
+
+pub data Event {
+  serve: Minute,
+  cutoff: Minute?,
+  open: Times,
+  attendance: Times,
+  stations: List<Station>,
+  dishes: List<Dish>,
+  rules: Rules,
+}
+
+pub fn Dish.trays(self) -> Size {
+  // The trays hold every portion, and one fewer wouldn't.
+  claim (result - 1) * @portions_per_tray < @portions <= result * @portions_per_tray
+
+  @portions.ceil_div(@portions_per_tray)
+}
+
+pub fn Event.contact(self, dish: Size, station: Size) -> Contact {
+  claim result.dish == dish and result.food == @dishes[dish].food
+  claim result.equipment == @stations[station].designation
+  claim result.kind == @stations[station].kind
+
+  equipment = @stations[station]
+  Contact { dish, food: @dishes[dish].food, equipment: equipment.designation, kind: equipment.kind }
+}
+
+// Returns for how long a step needs the supervisor at this station, by the recipe or by the rules.
+pub fn Event.supervised_minutes(self, dish: Size, step: Size, station: Size) -> Minutes {
+  spec wanted = @dishes[dish].steps[step]
+  claim min(wanted.supervised, wanted.length) <= result <= wanted.length
+  claim result >= @rules.supervised_minutes(@contact(dish, station), wanted.length)
+
+  Step { length, supervised, .. } = @dishes[dish].steps[step]
+  max(min(supervised, length), @rules.supervised_minutes(@contact(dish, station), length))
+}

@@ -1,0 +1,63 @@
+// Each test gives the check some tasks that just keep a rule, and some that just break it.
+import ./rulings { ContactRule, Scope, SupervisionRule }
+import ./samples { allow, bake, dish, event_with, mixer, oven }
+import ./spans { Span }
+
+fn breach(event: Event, tasks: [Task]) -> Breach? {
+  _ = Schedule.checked(event, copy tasks) catch found { return found }
+  none
+}
+
+// An hour's task for one full tray.
+fn task(start: Minute, dish: Size = 0, step: Size = 0, station: Size = 0) -> Task {
+  Task { dish, step, station, start, end: start + 60, trays: 1, portions: 10 }
+}
+
+fn one_roast() -> Event { event_with([oven(:meat, 2)], [dish(:meat, 10, [bake(60)])]) }
+
+test "a task has to name things that exist" {
+  wrong = each(task(0, dish: 1), task(0, step: 1), task(0, station: 1))
+  expect breach(one_roast(), [wrong]) == :unknown_reference
+}
+
+test "work may end at serving time, but not at the cutoff" {
+  expect breach(one_roast(), [task(540)]) is none
+  expect breach(one_roast(), [task(541)]) == :too_late
+  expect breach(Event { ..one_roast(), cutoff: 300 }, [task(239)]) is none
+  expect breach(Event { ..one_roast(), cutoff: 300 }, [task(240)]) == :too_late
+}
+
+test "equipment that's uncovered or forbidden is refused" {
+  var event = event_with([oven(:meat, 2)], [dish(:neutral, 10, [bake(60)])])
+  expect breach(event, [task(0)]) == :not_allowed
+  event.rules.contacts.push(allow(:neutral, :meat))
+  expect breach(event, [task(0)]) is none
+  event.rules.contacts.push(ContactRule { allows: false, scope: Scope { kind: "oven" } })
+  expect breach(event, [task(0)]) == :not_allowed
+}
+
+test "the supervisor is needed by a recipe or by a rule" {
+  var event = Event { ..one_roast(), attendance: Times.between(100, 110) }
+  if each(false, true) {
+    event.dishes[0].steps[0].supervised = 5
+  } else {
+    event.rules.supervision.push(SupervisionRule { scope: Scope {}, first: 5 })
+  }
+
+  expect breach(event, [task(each(100, 105))]) is none
+  expect breach(event, [task(each(99, 106))]) == :unsupervised
+}
+
+test "a step gets its full time on its kind of equipment" {
+  expect breach(one_roast(), [Task { ..task(0), end: 59 }]) == :not_as_written
+  expect breach(Event { ..one_roast(), stations: [mixer(:meat, 2)] }, [task(0)]) == :not_as_written
+}
+
+test "only an unattended step goes on while the kitchen is closed" {
+  var event = one_roast()
+  event.open = Times.of([Span { start: 0, end: 100 }, Span { start: 120, end: 600 }])
+  expect breach(event, [task(90)]) == :not_as_written
+  event.dishes[0].steps[0].is_unattended = true
+  expect breach(event, [task(90)]) is none
+  expect breach(event, [task(each(50, 110))]) == :not_as_written
+}
