@@ -1,6 +1,7 @@
 // The rules that every schedule keeps. The planner only proposes tasks, and they can't be printed
 // until `Schedule.checked` has accepted them.
-import ./event { Count, Event, Step }
+import ./event { Count, Dish, Event, Step }
+import ./rulings { Minutes }
 import ./spans { Minute, Times }
 
 // Some trays of a dish going through one step at one station. `dish`, `step` and `station` are
@@ -34,6 +35,13 @@ pub type Schedule { pub readonly event: Event, pub readonly tasks: List<Task> }
 
   // Each step gets its full time on the right kind of equipment, while the kitchen is open.
   claim every task in @tasks { is_as_written(@event, task) }
+
+  // Every ordered portion goes through every step, on trays that hold it.
+  claim every dish in 0..@event.dishes.size { is_complete(@event.dishes[dish], dish, @tasks) }
+  claim every task in @tasks { is_on_trays(@event, task) }
+
+  // The steps come in order, and no food waits for longer than its recipe says.
+  claim every at in 0..@tasks.size { is_in_sequence(@event, @tasks, at) }
 
 spec fn exists_in(event: Event, task: Task) -> Bool {
   task.station < event.stations.size
@@ -71,8 +79,48 @@ spec fn is_as_written(event: Event, task: Task) -> Bool {
       or every minute in task.start..task.end { is_during(event.open, minute) })
 }
 
+spec fn portions_at(tasks: [Task], dish: Int, step: Int) -> Int {
+  tasks.sum(task => if task.dish == dish and task.step == step { task.portions } else { 0 })
+}
+
+spec fn is_complete(dish: Dish, at: Int, tasks: [Task]) -> Bool {
+  every step in 0..dish.steps.size { portions_at(tasks, at, step) == dish.portions }
+}
+
+spec fn is_on_trays(event: Event, task: Task) -> Bool {
+  exists_in(event, task) and task.portions <= task.trays * event.dishes[task.dish].portions_per_tray
+}
+
+spec fn is_in_sequence(event: Event, tasks: [Task], at: Int) -> Bool {
+  if not 0 <= at < tasks.size or not exists_in(event, tasks[at]) { return false }
+  task = tasks[at]
+  dish = event.dishes[task.dish]
+  is_last = task.step == dish.steps.size - 1
+  if is_last and dish.keeps is some(keeps) and event.serve - task.end > keeps { return false }
+  if task.step == 0 { return true }
+  if at == 0 { return false }
+
+  before = tasks[at - 1]
+  if dish.steps[task.step].within is some(within) and task.start - before.end > within {
+    return false
+  }
+
+  before.dish == task.dish
+    and before.step == task.step - 1
+    and before.trays == task.trays
+    and before.portions == task.portions
+    and before.end <= task.start
+}
+
 // The rule that some proposed tasks break.
-pub type Breach = unknown_reference | too_late | not_allowed | unsupervised | not_as_written
+pub type Breach =
+  | unknown_reference
+  | too_late
+  | not_allowed
+  | unsupervised
+  | not_as_written
+  | wrong_portions
+  | out_of_sequence
 
 pub fn Schedule.checked(take event: Event, take tasks: List<Task>) -> Schedule {
   claim if succeeds {
@@ -84,6 +132,9 @@ pub fn Schedule.checked(take event: Event, take tasks: List<Task>) -> Schedule {
   if not tasks.all(task => task.has_permission(event)) { fail Breach.not_allowed }
   if not tasks.all(task => task.has_supervisor(event)) { fail Breach.unsupervised }
   if not tasks.all(task => task.follows_recipe(event)) { fail Breach.not_as_written }
+  if not tasks.all(task => task.fits_its_trays(event)) { fail Breach.wrong_portions }
+  if not fills_the_order(event, tasks) { fail Breach.wrong_portions }
+  if not keeps_the_sequence(event, tasks) { fail Breach.out_of_sequence }
   Schedule { event, tasks }
 }
 
@@ -119,6 +170,59 @@ fn Task.follows_recipe(self, event: Event) -> Bool {
 
   is_open and @end - @start == step.length and event.stations[@station].kind == step.kind
 }
+
+fn Task.fits_its_trays(self, event: Event) -> Bool {
+  @portions <= @trays * event.dishes[@dish].portions_per_tray
+}
+
+fn fills_the_order(event: Event, tasks: [Task]) -> Bool {
+  claim if result {
+    every at in 0..event.dishes.size { is_complete(event.dishes[at], at, tasks) }
+  }
+
+  for at, dish in event.dishes {
+    if not fills_each_step(dish, at, tasks) { return false }
+  }
+
+  true
+}
+
+fn fills_each_step(dish: Dish, at: Int, tasks: [Task]) -> Bool {
+  claim result == is_complete(dish, at, tasks)
+
+  for step in 0..dish.steps.size {
+    if count_portions(tasks, at, step) != dish.portions { return false }
+  }
+
+  true
+}
+
+fn count_portions(tasks: [Task], dish: Int, step: Int) -> Int {
+  claim result == portions_at(tasks, dish, step)
+
+  tasks.sum(task => if task.dish == dish and task.step == step { task.portions } else { 0 })
+}
+
+fn keeps_the_sequence(event: Event, tasks: [Task]) -> Bool {
+  every at, task in tasks {
+    task.keeps_until_served(event)
+      and (task.step == 0 or (at > 0 and task.follows(tasks[at - 1], event)))
+  }
+}
+
+fn Task.keeps_until_served(self, event: Event) -> Bool {
+  dish = event.dishes[@dish]
+  @step < dish.steps.size - 1 or is_at_most(event.serve - @end, dish.keeps)
+}
+
+fn Task.follows(self, before: Task, event: Event) -> Bool {
+  (before.dish, before.trays, before.portions) == (@dish, @trays, @portions)
+    and before.step + 1 == @step
+    and before.end <= @start
+    and is_at_most(@start - before.end, @recipe_step(event).within)
+}
+
+fn is_at_most(wait: Int, limit: Minutes?) -> Bool { wait <= (limit else return true) }
 
 fn holds(times: Times, start: Minute, end: Minute) -> Bool {
   times.spans.any(span => span.start <= start and end <= span.end)

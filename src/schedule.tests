@@ -61,3 +61,26 @@ test "only an unattended step goes on while the kitchen is closed" {
   expect breach(event, [task(90)]) is none
   expect breach(event, [task(each(50, 110))]) == :not_as_written
 }
+
+test "the portions have to be the order's, and fit on their trays" {
+  event = event_with([oven(:meat, 2)], [dish(:meat, 15, [bake(60)])])
+  expect breach(event, [task(0), Task { ..task(60), portions: 5 }]) is none
+  expect breach(event, []) == :wrong_portions
+  expect breach(event, [task(0), Task { ..task(60), portions: each(4, 6) }]) == :wrong_portions
+  expect breach(event, [Task { ..task(0), portions: 15 }]) == :wrong_portions
+}
+
+test "steps come in order, and food waits no longer than its recipe says" {
+  var event = event_with([oven(:meat, 2)], [dish(:meat, 10, [bake(60), bake(60)])])
+  expect breach(event, [task(0)]) == :wrong_portions
+  expect breach(event, [task(0), task(59, step: 1)]) == :out_of_sequence
+  expect breach(event, [task(0, step: 1), task(60)]) == :out_of_sequence
+
+  event.dishes[0].steps[1].within = 10
+  expect breach(event, [task(0), task(each(60, 70), step: 1)]) is none
+  expect breach(event, [task(0), task(71, step: 1)]) == :out_of_sequence
+
+  event.dishes[0].keeps = 470
+  expect breach(event, [task(0), task(70, step: 1)]) is none
+  expect breach(event, [task(0), task(69, step: 1)]) == :out_of_sequence
+}
