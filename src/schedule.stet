@@ -43,6 +43,28 @@ pub type Schedule { pub readonly event: Event, pub readonly tasks: List<Task> }
   // The steps come in order, and no food waits for longer than its recipe says.
   claim every at in 0..@tasks.size { is_in_sequence(@event, @tasks, at) }
 
+  // No equipment ever holds more trays than it fits.
+  claim every station in 0..@event.stations.size {
+    every minute: Int {
+      trays_at(@tasks, station, minute) <= @event.stations[station].trays
+    }
+  }
+
+  // What's in one piece of equipment at the same minute has one designation and one temperature.
+  claim every a in @tasks {
+    every b in @tasks { agree_if_together(@event, a, b) }
+  }
+
+  // Another designation follows only by the rules, and another temperature only after a pause.
+  claim every a in @tasks {
+    every b in @tasks { may_follow(@event, a, b) }
+  }
+
+  // No neutral dish touches both meat and dairy equipment.
+  claim every a in @tasks {
+    every b in @tasks { not crosses_sides(@event, a, b) }
+  }
+
 spec fn exists_in(event: Event, task: Task) -> Bool {
   task.station < event.stations.size
     and task.dish < event.dishes.size
@@ -112,6 +134,62 @@ spec fn is_in_sequence(event: Event, tasks: [Task], at: Int) -> Bool {
     and before.end <= task.start
 }
 
+spec fn trays_at(tasks: [Task], station: Int, minute: Int) -> Int {
+  tasks.sum(task => {
+    if task.station == station and task.start <= minute < task.end { task.trays } else { 0 }
+  })
+}
+
+spec fn agree_if_together(event: Event, a: Task, b: Task) -> Bool {
+  if not exists_in(event, a) or not exists_in(event, b) { return false }
+  if a.station != b.station or max(a.start, b.start) >= min(a.end, b.end) { return true }
+  event.dishes[a.dish].food == event.dishes[b.dish].food
+    and event.dishes[a.dish].steps[a.step].heat == event.dishes[b.dish].steps[b.step].heat
+    and (event.stations[a.station].is_shared
+      or (a.dish == b.dish and a.step == b.step and a.start == b.start))
+}
+
+spec fn may_follow(event: Event, earlier: Task, later: Task) -> Bool {
+  if not exists_in(event, earlier) or not exists_in(event, later) { return false }
+  if earlier.station != later.station or later.start < earlier.end { return true }
+  pause = later.start - earlier.end
+  old_heat = event.dishes[earlier.dish].steps[earlier.step].heat
+  new_heat = event.dishes[later.dish].steps[later.step].heat
+  if old_heat != new_heat and pause < event.stations[later.station].heat_change { return false }
+
+  food = event.dishes[earlier.dish].food
+  if food == event.dishes[later.dish].food { return true }
+  contact = event.contact(later.dish, later.station)
+  (any rule in event.rules.changeovers { rule.covers(contact, food) })
+    and every rule in event.rules.changeovers {
+      if rule.covers(contact, food) { rule.allows and rule.wait <= pause }
+    }
+}
+
+spec fn crosses_sides(event: Event, a: Task, b: Task) -> Bool {
+  exists_in(event, a)
+    and exists_in(event, b)
+    and a.dish == b.dish
+    and event.dishes[a.dish].food == :neutral
+    and event.stations[a.station].designation == :meat
+    and event.stations[b.station].designation == :dairy
+}
+
+// Trays only come in when a task starts, so a station is at its fullest at one of those minutes.
+proof fn fullest_at_a_start(tasks: [Task], station: Int, room: Int, minute: Int) {
+  require room >= 0
+  require every task in tasks {
+    if task.station == station { trays_at(tasks, station, task.start) <= room }
+  }
+
+  claim trays_at(tasks, station, minute) <= room
+
+  present = tasks.filter(task => task.station == station and task.start <= minute < task.end)
+  if present.max_by(task => task.start) is some(newest) {
+    prove trays_at(tasks, station, minute) <= trays_at(tasks, station, newest.start)
+  }
+}
+
 // The rule that some proposed tasks break.
 pub type Breach =
   | unknown_reference
@@ -121,6 +199,10 @@ pub type Breach =
   | not_as_written
   | wrong_portions
   | out_of_sequence
+  | overfull
+  | bad_sharing
+  | bad_changeover
+  | both_sides
 
 pub fn Schedule.checked(take event: Event, take tasks: List<Task>) -> Schedule {
   claim if succeeds {
@@ -135,6 +217,10 @@ pub fn Schedule.checked(take event: Event, take tasks: List<Task>) -> Schedule {
   if not tasks.all(task => task.fits_its_trays(event)) { fail Breach.wrong_portions }
   if not fills_the_order(event, tasks) { fail Breach.wrong_portions }
   if not keeps_the_sequence(event, tasks) { fail Breach.out_of_sequence }
+  if not fits_the_stations(event, tasks) { fail Breach.overfull }
+  if not tasks.all(a => tasks.all(b => a.may_share_with(b, event))) { fail Breach.bad_sharing }
+  if not tasks.all(a => tasks.all(b => a.may_precede(b, event))) { fail Breach.bad_changeover }
+  if tasks.any(a => tasks.any(b => a.is_across_from(b, event))) { fail Breach.both_sides }
   Schedule { event, tasks }
 }
 
@@ -220,6 +306,72 @@ fn Task.follows(self, before: Task, event: Event) -> Bool {
     and before.step + 1 == @step
     and before.end <= @start
     and is_at_most(@start - before.end, @recipe_step(event).within)
+}
+
+fn fits_the_stations(event: Event, tasks: [Task]) -> Bool {
+  claim if result {
+    every station in 0..event.stations.size {
+      every minute: Int {
+        trays_at(tasks, station, minute) <= event.stations[station].trays
+      }
+    }
+  }
+
+  for station, equipment in event.stations {
+    if not fits_in(tasks, station, equipment.trays) { return false }
+  }
+
+  true
+}
+
+fn fits_in(tasks: [Task], station: Int, room: Count) -> Bool {
+  claim result == every minute: Int { trays_at(tasks, station, minute) <= room }
+
+  for task in tasks {
+    if task.station == station and count_trays(tasks, station, task.start) > room { return false }
+  }
+
+  prove every minute: Int { trays_at(tasks, station, minute) <= room } by {
+    fullest_at_a_start(tasks, station, room, minute)
+  }
+
+  true
+}
+
+pub fn count_trays(tasks: [Task], station: Int, minute: Minute) -> Int {
+  claim result == trays_at(tasks, station, minute)
+
+  tasks.sum(task => {
+    if task.station == station and task.start <= minute < task.end { task.trays } else { 0 }
+  })
+}
+
+fn Task.may_share_with(self, other: Task, event: Event) -> Bool {
+  if @station != other.station or @end <= other.start or other.end <= @start { return true }
+  is_one_load = (@dish, @step, @start) == (other.dish, other.step, other.start)
+  (is_one_load or event.stations[@station].is_shared)
+    and event.dishes[@dish].food == event.dishes[other.dish].food
+    and @recipe_step(event).heat == other.recipe_step(event).heat
+}
+
+fn Task.may_precede(self, later: Task, event: Event) -> Bool {
+  if @station != later.station or later.start < @end { return true }
+  pause = later.start - @end
+  changes_heat = @recipe_step(event).heat != later.recipe_step(event).heat
+  if changes_heat and pause < event.stations[@station].heat_change { return false }
+
+  food = event.dishes[@dish].food
+  if food == event.dishes[later.dish].food { return true }
+  contact = event.contact(later.dish, later.station)
+  event.rules.on_changeover(contact, food) == :allowed
+    and pause >= event.rules.changeover_wait(contact, food)
+}
+
+fn Task.is_across_from(self, other: Task, event: Event) -> Bool {
+  @dish == other.dish
+    and event.dishes[@dish].food == :neutral
+    and event.stations[@station].designation == :meat
+    and event.stations[other.station].designation == :dairy
 }
 
 fn is_at_most(wait: Int, limit: Minutes?) -> Bool { wait <= (limit else return true) }

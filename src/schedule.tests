@@ -1,6 +1,6 @@
 // Each test gives the check some tasks that just keep a rule, and some that just break it.
-import ./rulings { ContactRule, Scope, SupervisionRule }
-import ./samples { allow, bake, dish, event_with, mixer, oven }
+import ./rulings { ChangeoverRule, ContactRule, Scope, SupervisionRule }
+import ./samples { allow, bake, dish, event_with, mix, mixer, oven }
 import ./spans { Span }
 
 fn breach(event: Event, tasks: [Task]) -> Breach? {
@@ -83,4 +83,49 @@ test "steps come in order, and food waits no longer than its recipe says" {
   event.dishes[0].keeps = 470
   expect breach(event, [task(0), task(70, step: 1)]) is none
   expect breach(event, [task(0), task(69, step: 1)]) == :out_of_sequence
+}
+
+test "an oven is never overfull, even for a minute" {
+  event = event_with([oven(:meat, 2)], [dish(:meat, 30, [bake(60)])])
+  expect breach(event, [task(0), task(30), task(60)]) is none
+  expect breach(event, [task(0), task(30), task(59)]) == :overfull
+}
+
+test "two temperatures don't share an oven, and it gets time to change" {
+  dishes = [dish(:meat, 10, [bake(60)]), dish(:meat, 10, [bake(60, 220)])]
+  var event = event_with([oven(:meat, 2)], dishes)
+  expect breach(event, [task(0), task(59, dish: 1)]) == :bad_sharing
+  expect breach(event, [task(0), task(60, dish: 1)]) is none
+  event.stations[0].heat_change = 15
+  expect breach(event, [task(0), task(74, dish: 1)]) == :bad_changeover
+  expect breach(event, [task(0), task(75, dish: 1)]) is none
+}
+
+test "a mixer takes one load of one dish at a time" {
+  event = event_with([mixer(:meat, 3)], [dish(:meat, 20, [mix(60)]), dish(:meat, 10, [mix(60)])])
+  expect breach(event, [task(0), task(0), task(60, dish: 1)]) is none
+  expect breach(event, [task(0), task(1), task(90, dish: 1)]) == :bad_sharing
+  expect breach(event, [task(0), task(0), task(0, dish: 1)]) == :bad_sharing
+}
+
+test "meat and dairy never share an oven, and follow each other only by a rule" {
+  dishes = [dish(:meat, 10, [bake(60)]), dish(:dairy, 10, [bake(60)])]
+  var event = event_with([oven(:neutral, 2)], dishes)
+  event.rules.contacts = [allow(:meat, :neutral), allow(:dairy, :neutral)]
+  expect breach(event, [task(0), task(500, dish: 1)]) == :bad_changeover
+
+  event.rules.changeovers = [
+    ChangeoverRule { allows: true, scope: Scope {}, after: :meat, wait: 30 },
+  ]
+  expect breach(event, [task(0), task(90, dish: 1)]) is none
+  expect breach(event, [task(0), task(89, dish: 1)]) == :bad_changeover
+  expect breach(event, [task(500), task(0, dish: 1)]) == :bad_changeover
+  expect breach(event, [task(0), task(59, dish: 1)]) == :bad_sharing
+}
+
+test "a neutral dish doesn't touch both sides" {
+  var event = event_with([oven(:meat, 1), oven(:dairy, 1)], [dish(:neutral, 20, [bake(60)])])
+  event.rules.contacts = [allow(:neutral, :meat), allow(:neutral, :dairy)]
+  expect breach(event, [task(0), task(60)]) is none
+  expect breach(event, [task(0), task(60, station: 1)]) == :both_sides
 }
