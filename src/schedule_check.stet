@@ -1,0 +1,206 @@
+// The check that runs on every schedule. It's proved to accept only tasks that keep the rules in
+// schedule.stet.
+part of schedule
+
+// The rule that some proposed tasks break.
+pub type Breach =
+  | unknown_reference
+  | too_late
+  | not_allowed
+  | unsupervised
+  | not_as_written
+  | wrong_portions
+  | out_of_sequence
+  | overfull
+  | bad_sharing
+  | bad_changeover
+  | both_sides
+
+pub fn Schedule.checked(take event: Event, take tasks: List<Task>) -> Schedule {
+  claim if succeeds {
+    identical(result.event, old event) and result.tasks == old tasks
+  }
+
+  if not tasks.all(task => task.is_in(event)) { fail Breach.unknown_reference }
+  if not tasks.all(task => task.is_on_time(event)) { fail Breach.too_late }
+  if not tasks.all(task => task.has_permission(event)) { fail Breach.not_allowed }
+  if not tasks.all(task => task.has_supervisor(event)) { fail Breach.unsupervised }
+  if not tasks.all(task => task.follows_recipe(event)) { fail Breach.not_as_written }
+  if not tasks.all(task => task.fits_its_trays(event)) { fail Breach.wrong_portions }
+  if not fills_the_order(event, tasks) { fail Breach.wrong_portions }
+  if not keeps_the_sequence(event, tasks) { fail Breach.out_of_sequence }
+  if not fits_the_stations(event, tasks) { fail Breach.overfull }
+  if not tasks.all(a => tasks.all(b => a.may_share_with(b, event))) { fail Breach.bad_sharing }
+  if not tasks.all(a => tasks.all(b => a.may_precede(b, event))) { fail Breach.bad_changeover }
+  if tasks.any(a => tasks.any(b => a.is_across_from(b, event))) { fail Breach.both_sides }
+  Schedule { event, tasks }
+}
+
+fn Task.is_in(self, event: Event) -> Bool {
+  @station < event.stations.size
+    and @dish < event.dishes.size
+    and @step < event.dishes[@dish].steps.size
+}
+
+fn Task.is_on_time(self, event: Event) -> Bool {
+  if event.cutoff is some(cutoff) and @end >= cutoff { return false }
+  @start < @end <= event.serve
+}
+
+fn Task.has_permission(self, event: Event) -> Bool {
+  event.rules.on_contact(event.contact(@dish, @station)) == :allowed
+}
+
+fn Task.has_supervisor(self, event: Event) -> Bool {
+  needed = event.supervised_minutes(@dish, @step, @station)
+  needed == 0 or holds(event.attendance, @start, @start + needed)
+}
+
+fn Task.follows_recipe(self, event: Event) -> Bool {
+  step = @recipe_step(event)
+  is_open = if step.is_unattended {
+    event.open.has(@start) and event.open.has(@end - 1)
+  } else {
+    holds(event.open, @start, @end)
+  }
+
+  is_open and @end - @start == step.length and event.stations[@station].kind == step.kind
+}
+
+fn Task.fits_its_trays(self, event: Event) -> Bool {
+  @portions <= @trays * event.dishes[@dish].portions_per_tray
+}
+
+fn fills_the_order(event: Event, tasks: [Task]) -> Bool {
+  claim if result {
+    every at in 0..event.dishes.size { is_complete(event.dishes[at], at, tasks) }
+  }
+
+  for at, dish in event.dishes {
+    if not fills_each_step(dish, at, tasks) { return false }
+  }
+
+  true
+}
+
+fn fills_each_step(dish: Dish, at: Int, tasks: [Task]) -> Bool {
+  claim result == is_complete(dish, at, tasks)
+
+  for step in 0..dish.steps.size {
+    if count_portions(tasks, at, step) != dish.portions { return false }
+  }
+
+  true
+}
+
+fn count_portions(tasks: [Task], dish: Int, step: Int) -> Int {
+  claim result == portions_at(tasks, dish, step)
+
+  tasks.sum(task => if task.dish == dish and task.step == step { task.portions } else { 0 })
+}
+
+fn keeps_the_sequence(event: Event, tasks: [Task]) -> Bool {
+  every at, task in tasks {
+    task.keeps_until_served(event)
+      and (task.step == 0 or (at > 0 and task.follows(tasks[at - 1], event)))
+  }
+}
+
+fn Task.keeps_until_served(self, event: Event) -> Bool {
+  dish = event.dishes[@dish]
+  @step < dish.steps.size - 1 or is_at_most(event.serve - @end, dish.keeps)
+}
+
+fn Task.follows(self, before: Task, event: Event) -> Bool {
+  (before.dish, before.trays, before.portions) == (@dish, @trays, @portions)
+    and before.step + 1 == @step
+    and before.end <= @start
+    and is_at_most(@start - before.end, @recipe_step(event).within)
+}
+
+fn fits_the_stations(event: Event, tasks: [Task]) -> Bool {
+  claim if result {
+    every station in 0..event.stations.size {
+      every minute: Int {
+        trays_at(tasks, station, minute) <= event.stations[station].trays
+      }
+    }
+  }
+
+  for station, equipment in event.stations {
+    if not fits_in(tasks, station, equipment.trays) { return false }
+  }
+
+  true
+}
+
+fn fits_in(tasks: [Task], station: Int, room: Count) -> Bool {
+  claim result == every minute: Int { trays_at(tasks, station, minute) <= room }
+
+  for task in tasks {
+    if task.station == station and count_trays(tasks, station, task.start) > room { return false }
+  }
+
+  prove every minute: Int { trays_at(tasks, station, minute) <= room } by {
+    fullest_at_a_start(tasks, station, room, minute)
+  }
+
+  true
+}
+
+// Trays only come in when a task starts, so a station is at its fullest at one of those minutes.
+proof fn fullest_at_a_start(tasks: [Task], station: Int, room: Int, minute: Int) {
+  require room >= 0
+  require every task in tasks {
+    if task.station == station { trays_at(tasks, station, task.start) <= room }
+  }
+
+  claim trays_at(tasks, station, minute) <= room
+
+  present = tasks.filter(task => task.station == station and task.start <= minute < task.end)
+  if present.max_by(task => task.start) is some(newest) {
+    prove trays_at(tasks, station, minute) <= trays_at(tasks, station, newest.start)
+  }
+}
+
+pub fn count_trays(tasks: [Task], station: Int, minute: Minute) -> Int {
+  claim result == trays_at(tasks, station, minute)
+
+  tasks.sum(task => {
+    if task.station == station and task.start <= minute < task.end { task.trays } else { 0 }
+  })
+}
+
+fn Task.may_share_with(self, other: Task, event: Event) -> Bool {
+  if @station != other.station or @end <= other.start or other.end <= @start { return true }
+  is_one_load = (@dish, @step, @start) == (other.dish, other.step, other.start)
+  (is_one_load or event.stations[@station].is_shared)
+    and event.dishes[@dish].food == event.dishes[other.dish].food
+    and @recipe_step(event).heat == other.recipe_step(event).heat
+}
+
+fn Task.may_precede(self, later: Task, event: Event) -> Bool {
+  if @station != later.station or later.start < @end { return true }
+  pause = later.start - @end
+  changes_heat = @recipe_step(event).heat != later.recipe_step(event).heat
+  if changes_heat and pause < event.stations[@station].heat_change { return false }
+
+  food = event.dishes[@dish].food
+  if food == event.dishes[later.dish].food { return true }
+  contact = event.contact(later.dish, later.station)
+  event.rules.on_changeover(contact, food) == :allowed
+    and pause >= event.rules.changeover_wait(contact, food)
+}
+
+fn Task.is_across_from(self, other: Task, event: Event) -> Bool {
+  @dish == other.dish
+    and event.dishes[@dish].food == :neutral
+    and event.stations[@station].designation == :meat
+    and event.stations[other.station].designation == :dairy
+}
+
+fn is_at_most(wait: Int, limit: Minutes?) -> Bool { wait <= (limit else return true) }
+
+fn holds(times: Times, start: Minute, end: Minute) -> Bool {
+  times.spans.any(span => span.start <= start and end <= span.end)
+}
