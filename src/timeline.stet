@@ -1,0 +1,103 @@
+// What's booked on one station while a schedule is being planned, and when there's room for more.
+import ./event { Event }
+import ./rulings { Designation }
+import ./spans { Minute, Span, Times }
+
+// More minutes than lie between any two dates.
+pub const forever = 1 << 40
+
+// Trays of one dish that go in and come out together.
+pub data Load { dish: Size, step: Size, span: Span, trays: Int }
+
+pub type Timeline {
+  station: Size,
+
+  // For each dish and each designation, the wait before that dish may follow that food here. It's
+  // `forever` if the rules don't allow that.
+  waits: List<List<Int>>,
+  pub readonly loads: List<Load> = [],
+}
+
+pub fn Timeline.new(event: Event, station: Size) -> Timeline {
+  waits = List.filled_by(event.dishes.size, dish => {
+    contact = event.contact(dish, station)
+    Designation.all.map(earlier => {
+      if earlier == contact.food { return 0 }
+      if event.rules.on_changeover(contact, earlier) != :allowed { return forever }
+      Int(event.rules.changeover_wait(contact, earlier))
+    })
+  })
+
+  Timeline { station, waits }
+}
+
+pub fn Timeline.book(edit self, load: Load) {
+  same = (load.dish, load.step, load.span)
+  if edit @loads.last_where(other => (other.dish, other.step, other.span) == same) is some(joined) {
+    joined.trays += load.trays
+  } else {
+    @loads.push(load)
+  }
+}
+
+pub fn Timeline.remove_dish(edit self, dish: Size) { @loads.retain(load => load.dish != dish) }
+
+pub fn Timeline.clear(edit self) { @loads.clear() }
+
+// Returns the minutes at which a tray can't start this step, because of what's booked.
+pub fn Timeline.blocked_starts(self, event: Event, dish: Size, step: Size) -> Times {
+  station = event.stations[@station]
+  food = event.dishes[dish].food
+  wanted = event.dishes[dish].steps[step]
+  var taken = List<Span>(), sharers = List<Load>(), joinable = List<Span>()
+  for load in @loads {
+    other_food = event.dishes[load.dish].food
+    is_same_heat = event.dishes[load.dish].steps[load.step].heat == wanted.heat
+    if station.is_shared and other_food == food and is_same_heat {
+      sharers.push(load)
+      continue
+    }
+
+    heat_change = if is_same_heat { 0 } else { Int(station.heat_change) }
+    taken.push(Span {
+      start: load.span.start - max(heat_change, @waits[load.dish][Int(food)]),
+      end: load.span.end + max(heat_change, @waits[dish][Int(other_food)]),
+    })
+
+    if load.dish == dish and load.step == step and load.trays < station.trays {
+      joinable.push(Span { start: load.span.start, end: load.span.start + 1 })
+    }
+  }
+
+  for (span, trays) in levels(sharers) {
+    if trays >= station.trays { taken.push(span) }
+  }
+
+  Times.of(taken).later_by(1 - wanted.length, 0).without(Times.of(joinable))
+}
+
+// Returns the most trays that are in the station at any minute of the span.
+pub fn Timeline.fullest(self, during: Span) -> Int {
+  present = @loads.filter(load => load.span.start < during.end and during.start < load.span.end)
+  levels(present).map(((_, trays)) => trays).max() else 0
+}
+
+// Returns each stretch in which no tray comes or goes, and how many are there.
+fn levels(loads: [Load]) -> List<(Span, Int)> {
+  var changes = List<(Minute, Int)>()
+  for load in loads {
+    changes.push((load.span.start, load.trays))
+    changes.push((load.span.end, -load.trays))
+  }
+
+  changes.sort_by_int(((minute, _)) => minute)
+  var stretches = List<(Span, Int)>(), trays = 0
+  for at, (start, change) in changes {
+    trays += change
+    if changes.get(at + 1) is some((end, _)) and start < end {
+      stretches.push((Span { start, end }, trays))
+    }
+  }
+
+  stretches
+}
