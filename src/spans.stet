@@ -33,6 +33,8 @@ pub fn Times.is_empty(self) -> Bool { @spans.is_empty() }
 
 pub fn Times.has(self, minute: Minute) -> Bool { @spans.any(span => span.has(minute)) }
 
+pub fn Times.last(self) -> Minute? { (try @spans.last()).end - 1 }
+
 pub fn Times.union(self, other: Times) -> Times { Times.of(@spans + other.spans) }
 
 pub fn Times.intersection(self, other: Times) -> Times {

@@ -1,0 +1,210 @@
+// Places the trays of one dish, as late as they can go, among what's already booked.
+import ./event { Event }
+import ./schedule { Task }
+import ./spans { Minute, Span, Times }
+import ./timeline { Load, Timeline, forever }
+
+// How many starts to try for one tray. It needs more than one for each step only if its own steps
+// compete, as when it goes back into an oven at another temperature.
+const max_tries = 20_000
+
+pub type Board {
+  timelines: List<Timeline>,
+
+  // Roughly how much has been computed, so that a search can stop at the same point on any machine.
+  pub readonly effort: Int = 0,
+}
+
+// The tasks for as many of a dish's trays as fitted.
+pub data Placement { tasks: List<Task>, trays: Int }
+
+// When a step could start at one station.
+data Opening { station: Size, starts: Times }
+
+data Slot { station: Size, span: Span }
+
+// Trays that go through the whole recipe together, with a slot for each step.
+data Batch { trays: Int, slots: List<Slot> }
+
+pub fn Board.new(event: Event) -> Board {
+  Board { timelines: List.filled_by(event.stations.size, station => Timeline.new(event, station)) }
+}
+
+pub fn Board.clear(edit self) {
+  for edit line in @timelines { line.clear() }
+}
+
+pub fn Board.remove_dish(edit self, dish: Size) {
+  for edit line in @timelines { line.remove_dish(dish) }
+}
+
+// Books trays on the given stations until the order is filled, or the next one doesn't fit.
+pub fn Board.place_dish(edit self, event: Event, dish: Size, stations: [Size]) -> Placement {
+  steps = event.dishes[dish].steps
+  by_hours = List.filled_by(steps.size, step => {
+    stations
+      .filter(station => event.stations[station].kind == steps[step].kind)
+      .map(station => Opening { station, starts: starts_by_hours(event, dish, step, station) })
+  })
+
+  var batches = List<Batch>(), placed = 0
+  while placed < event.dishes[dish].trays() {
+    openings = @reachable(event, dish, by_hours)
+    slots = @latest_route(event, dish, openings) else break
+    var trays = event.dishes[dish].trays() - placed
+    for slot in slots {
+      room = event.stations[slot.station].trays - @timelines[slot.station].fullest(slot.span)
+      trays = min(trays, room)
+    }
+
+    if trays < 1 { panic("a route is only found where there's room") }
+    for step, slot in slots {
+      @timelines[slot.station].book(Load { dish, step, span: slot.span, trays })
+    }
+
+    batches.push(Batch { trays, slots })
+    placed += trays
+  }
+
+  Placement { tasks: tasks_of(event, dish, batches), trays: placed }
+}
+
+// Returns when a step could start in an empty kitchen, by the hours of the kitchen and the
+// supervisor, the cutoff and serving time.
+pub fn starts_by_hours(event: Event, dish: Size, step: Size, station: Size) -> Times {
+  wanted = event.dishes[dish].steps[step]
+  last_end = if event.cutoff is some(cutoff) { min(event.serve, cutoff - 1) } else { event.serve }
+  open = event.open.intersection(Times.between(-forever, last_end))
+  starts = if wanted.is_unattended {
+    open.intersection(open.later_by(1 - wanted.length, 1 - wanted.length))
+  } else {
+    open.starts_for(wanted.length)
+  }
+
+  needed = event.supervised_minutes(dish, step, station)
+  if needed == 0 { starts } else { starts.intersection(event.attendance.starts_for(needed)) }
+}
+
+// Narrows each step's openings to the starts that have room, and that the earlier steps can lead
+// to. That saves the backward pass from most dead ends.
+fn Board.reachable(
+  edit self,
+  event: Event,
+  dish: Size,
+  by_hours: [List<Opening>],
+) -> List<List<Opening>> {
+  steps = event.dishes[dish].steps
+  var reached = List<List<Opening>>(), ends = Times.between(-forever, forever)
+  for step, wanted in steps {
+    ready = ends.later_by(0, wanted.within else forever)
+    var openings = List<Opening>()
+    ends = Times.of([])
+    for opening in by_hours[step] {
+      line = @timelines[opening.station]
+      starts = opening.starts.intersection(ready).without(line.blocked_starts(event, dish, step))
+      @effort += 10 + line.loads.size
+      ends = ends.union(starts.later_by(wanted.length, wanted.length))
+      openings.push(Opening { station: opening.station, starts })
+    }
+
+    reached.push(openings)
+  }
+
+  reached
+}
+
+// Works backward from serving time, and gives each step of one tray its latest start. If that
+// leaves no start for the step before, it goes back and takes the next latest.
+fn Board.latest_route(
+  edit self,
+  event: Event,
+  dish: Size,
+  openings: [List<Opening>],
+) -> List<Slot>? {
+  steps = event.dishes[dish].steps
+
+  // Both are stacks, which begin with the recipe's last step.
+  var chosen = List<Slot>()
+  var untried: List<List<Opening>> = [leading_to(event, dish, openings, chosen)]
+  for _ in 0..steps.size + max_tries {
+    @effort += 10
+    length = steps[steps.size - untried.size].length
+    if @take_latest(edit untried[untried.size - 1], length) is some(slot) {
+      chosen.push(slot)
+      if chosen.size == steps.size { return chosen.reversed() }
+      untried.push(leading_to(event, dish, openings, chosen))
+    } else {
+      _ = try chosen.pop()
+      _ = untried.pop()
+    }
+  }
+
+  none
+}
+
+// Returns the openings for the step before the chosen ones, which are in reverse order.
+fn leading_to(
+  event: Event,
+  dish: Size,
+  openings: [List<Opening>],
+  chosen: [Slot],
+) -> List<Opening> {
+  recipe = event.dishes[dish]
+  last = recipe.steps.size - 1
+  step = last - chosen.size
+  (needed_at, may_wait) = if chosen.last() is some(next) {
+    (next.span.start, recipe.steps[step + 1].within)
+  } else {
+    (event.serve, recipe.keeps)
+  }
+
+  length = recipe.steps[step].length
+  openings[step].map(opening => {
+    var last_end = needed_at
+    for back, slot in chosen {
+      if slot.station == opening.station
+          and recipe.steps[last - back].heat != recipe.steps[step].heat {
+        last_end = min(last_end, slot.span.start - event.stations[slot.station].heat_change)
+      }
+    }
+
+    window = Times.between(needed_at - (may_wait else forever) - length, last_end - length + 1)
+    Opening { station: opening.station, starts: opening.starts.intersection(window) }
+  })
+}
+
+// Removes the latest start from the openings. In a tie it takes the fullest station, so that loads
+// are shared and the other stations stay free.
+fn Board.take_latest(self, edit openings: List<Opening>, length: Int) -> Slot? {
+  start: Minute = try openings.filter_map(opening => opening.starts.last()).max()
+  span = Span { start, end: start + length }
+  at = try openings.find_min_by(opening => {
+    if opening.starts.last() == start { -@timelines[opening.station].fullest(span) } else { 1 }
+  })
+
+  openings[at].starts = openings[at].starts.without(Times.between(start, start + 1))
+  Slot { station: openings[at].station, span }
+}
+
+// Puts the batches in the order that they start. Only the last tray may be partly filled.
+fn tasks_of(event: Event, dish: Size, batches: [Batch]) -> List<Task> {
+  var tasks = List<Task>(), portions_left = event.dishes[dish].portions
+  for batch in batches.sorted_by(batch => batch.slots.map(slot => slot.span.start)) {
+    portions = min(portions_left, batch.trays * event.dishes[dish].portions_per_tray)
+    portions_left -= portions
+    for step, slot in batch.slots {
+      Span { start, end } = slot.span
+      tasks.push(Task {
+        dish,
+        step,
+        station: slot.station,
+        start,
+        end,
+        trays: batch.trays,
+        portions,
+      })
+    }
+  }
+
+  tasks
+}
