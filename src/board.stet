@@ -18,6 +18,10 @@ pub type Board {
 // The tasks for as many of a dish's trays as fitted.
 pub data Placement { tasks: List<Task>, trays: Int }
 
+// How to go about one dish. After each step its trays wait for at least that step's pause, which
+// leaves a gap that another dish can use.
+pub data Approach { stations: List<Size>, pauses: List<Int> }
+
 // When a step could start at one station.
 data Opening { station: Size, starts: Times }
 
@@ -38,19 +42,19 @@ pub fn Board.remove_dish(edit self, dish: Size) {
   for edit line in @timelines { line.remove_dish(dish) }
 }
 
-// Books trays on the given stations until the order is filled, or the next one doesn't fit.
-pub fn Board.place_dish(edit self, event: Event, dish: Size, stations: [Size]) -> Placement {
+// Books trays until the order is filled, or the next one doesn't fit.
+pub fn Board.place_dish(edit self, event: Event, dish: Size, approach: Approach) -> Placement {
   steps = event.dishes[dish].steps
   by_hours = List.filled_by(steps.size, step => {
-    stations
+    approach.stations
       .filter(station => event.stations[station].kind == steps[step].kind)
       .map(station => Opening { station, starts: starts_by_hours(event, dish, step, station) })
   })
 
   var batches = List<Batch>(), placed = 0
   while placed < event.dishes[dish].trays() {
-    openings = @reachable(event, dish, by_hours)
-    slots = @latest_route(event, dish, openings) else break
+    openings = @reachable(event, dish, approach, by_hours)
+    slots = @latest_route(event, dish, approach, openings) else break
     var trays = event.dishes[dish].trays() - placed
     for slot in slots {
       room = event.stations[slot.station].trays - @timelines[slot.station].fullest(slot.span)
@@ -91,12 +95,14 @@ fn Board.reachable(
   edit self,
   event: Event,
   dish: Size,
+  approach: Approach,
   by_hours: [List<Opening>],
 ) -> List<List<Opening>> {
   steps = event.dishes[dish].steps
   var reached = List<List<Opening>>(), ends = Times.between(-forever, forever)
   for step, wanted in steps {
-    ready = ends.later_by(0, wanted.within else forever)
+    pause = if step > 0 { approach.pauses[step - 1] } else { 0 }
+    ready = ends.later_by(pause, wanted.within else forever)
     var openings = List<Opening>()
     ends = Times.of([])
     for opening in by_hours[step] {
@@ -119,20 +125,21 @@ fn Board.latest_route(
   edit self,
   event: Event,
   dish: Size,
+  approach: Approach,
   openings: [List<Opening>],
 ) -> List<Slot>? {
   steps = event.dishes[dish].steps
 
   // Both are stacks, which begin with the recipe's last step.
   var chosen = List<Slot>()
-  var untried: List<List<Opening>> = [leading_to(event, dish, openings, chosen)]
+  var untried: List<List<Opening>> = [leading_to(event, dish, approach, openings, chosen)]
   for _ in 0..steps.size + max_tries {
     @effort += 10
     length = steps[steps.size - untried.size].length
     if @take_latest(edit untried[untried.size - 1], length) is some(slot) {
       chosen.push(slot)
       if chosen.size == steps.size { return chosen.reversed() }
-      untried.push(leading_to(event, dish, openings, chosen))
+      untried.push(leading_to(event, dish, approach, openings, chosen))
     } else {
       _ = try chosen.pop()
       _ = untried.pop()
@@ -146,6 +153,7 @@ fn Board.latest_route(
 fn leading_to(
   event: Event,
   dish: Size,
+  approach: Approach,
   openings: [List<Opening>],
   chosen: [Slot],
 ) -> List<Opening> {
@@ -160,7 +168,7 @@ fn leading_to(
 
   length = recipe.steps[step].length
   openings[step].map(opening => {
-    var last_end = needed_at
+    var last_end = needed_at - approach.pauses[step]
     for back, slot in chosen {
       if slot.station == opening.station
           and recipe.steps[last - back].heat != recipe.steps[step].heat {

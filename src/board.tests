@@ -3,10 +3,14 @@ import ./samples { bake, dish, event_with, mix, mixer, oven }
 import ./schedule { Schedule }
 
 // Places the dishes in order, and returns the station, start and trays of each task.
-fn placed(event: Event) -> List<(Int, Minute, Int)> {
+fn placed(event: Event, pause: Int = 0) -> List<(Int, Minute, Int)> {
   var board = Board.new(event), tasks = List<Task>()
   stations = List<Size>.filled_by(event.stations.size, at => at)
-  for at in 0..event.dishes.size { tasks += board.place_dish(event, at, stations).tasks }
+  for at, recipe in event.dishes {
+    approach = Approach { stations, pauses: List.filled(recipe.steps.size, pause) }
+    tasks += board.place_dish(event, at, approach).tasks
+  }
+
   if not tasks.is_empty() { _ = Schedule.checked(event, tasks) }
   tasks.map(task => (Int(task.station), task.start, Int(task.trays)))
 }
@@ -63,4 +67,9 @@ test "a tray leaves time for the oven to change between its own steps" {
   expect placed(event) == [(1, 510, 1), (0, 520, 1), (1, 540, 1)]
   event.stations[1].heat_change = 36
   expect placed(event) == []
+}
+
+test "a pause leaves a gap after each step" {
+  event = event_with([mixer(:meat, 1), oven(:meat, 1)], [dish(:meat, 10, [mix(20), bake(60)])])
+  expect placed(event, pause: 10) == [(0, 500, 1), (1, 530, 1)]
 }

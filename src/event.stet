@@ -73,6 +73,17 @@ pub fn Dish.trays(self) -> Size {
   @portions.ceil_div(@portions_per_tray)
 }
 
+pub fn Event.ordered_dishes(self) -> List<Size> {
+  List<Size>.filled_by(@dishes.size, at => at).filter(dish => @dishes[dish].portions > 0)
+}
+
+// Returns the stations of the kinds that a dish's steps call for, whatever the rules say of them.
+pub fn Event.stations_for(self, dish: Size) -> List<Size> {
+  List<Size>.filled_by(@stations.size, at => at).filter(station => {
+    @dishes[dish].steps.any(step => step.kind == @stations[station].kind)
+  })
+}
+
 pub fn Event.contact(self, dish: Size, station: Size) -> Contact {
   claim result.dish == dish and result.food == @dishes[dish].food
   claim result.equipment == @stations[station].designation

@@ -1,7 +1,8 @@
 // Small events for the other tests. Their minutes count from 0, when the kitchen opens.
+import random
 import ./event { Dish, Event, Heat, Station, Step }
-import ./rulings { ContactRule, Designation, Rules, Scope }
-import ./spans { Times }
+import ./rulings { ChangeoverRule, ContactRule, Designation, Rules, Scope, SupervisionRule }
+import ./spans { Span, Times }
 
 pub fn oven(designation: Designation, trays: Int) -> Station {
   Station { name: "{designation} oven", kind: "oven", designation, trays, is_shared: true }
@@ -38,4 +39,72 @@ pub fn event_with(stations: [Station], dishes: [Dish]) -> Event {
     dishes: copy dishes,
     rules: Rules { contacts: Designation.all.map(own => allow(own, own)) },
   }
+}
+
+fn any_designation(edit rng: random.Rng) -> Designation { Designation.all[rng.below(3)] }
+
+fn any_scope(edit rng: random.Rng) -> Scope {
+  Scope {
+    food: if rng.chance(0.7) { any_designation(edit rng) } else { none },
+    equipment: if rng.chance(0.7) { any_designation(edit rng) } else { none },
+    kind: if rng.chance(0.3) { "oven" } else { none },
+  }
+}
+
+fn any_times(edit rng: random.Rng) -> Times {
+  Times.of(List.filled_by(3, _ => {
+    start = rng.below(500) - 50
+    Span { start, end: start + rng.below(300) }
+  }))
+}
+
+fn any_step(edit rng: random.Rng) -> Step {
+  length = 1 + rng.below(60)
+  Step {
+    ..if rng.chance(0.6) { bake(length, 180 + 20 * rng.below(2)) } else { mix(length) },
+    supervised: if rng.chance(0.2) { rng.below(80) } else { 0 },
+    within: if rng.chance(0.3) { rng.below(40) } else { none },
+    is_unattended: rng.chance(0.2),
+  }
+}
+
+// A small, busy event that may use every feature, and may have no schedule.
+pub fn any_event(seed: Int) -> Event {
+  var rng = random.new(seed), stations = List<Station>()
+  for _ in 0..1 + rng.below(3) {
+    stations.push(Station {
+      ..oven(any_designation(edit rng), 1 + rng.below(4)),
+      heat_change: 10 * rng.below(3),
+    })
+
+    stations.push(mixer(any_designation(edit rng), 1 + rng.below(3)))
+  }
+
+  dishes = List.filled_by(1 + rng.below(4), _ => {
+    steps = List.filled_by(1 + rng.below(3), _ => any_step(edit rng))
+    Dish {
+      ..dish(any_designation(edit rng), rng.below(50), steps),
+      keeps: if rng.chance(0.2) { rng.below(500) } else { none },
+    }
+  })
+
+  var event = event_with(stations, dishes)
+  event.cutoff = if rng.chance(0.5) { 400 + rng.below(300) } else { none }
+  event.open = any_times(edit rng)
+  event.attendance = any_times(edit rng)
+  for _ in 0..rng.below(8) {
+    event.rules.contacts.push(ContactRule { allows: rng.chance(0.9), scope: any_scope(edit rng) })
+    event.rules.changeovers.push(ChangeoverRule {
+      allows: rng.chance(0.9),
+      scope: any_scope(edit rng),
+      after: if rng.chance(0.5) { any_designation(edit rng) } else { none },
+      wait: rng.below(30),
+    })
+  }
+
+  if rng.chance(0.3) {
+    event.rules.supervision.push(SupervisionRule { scope: any_scope(edit rng), first: 5 })
+  }
+
+  event
 }

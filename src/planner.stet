@@ -1,0 +1,126 @@
+// Searches for a schedule. It places one dish at a time, and starts again in another order when a
+// dish doesn't fit. That can miss a schedule that exists, but it can't return a wrong one.
+import random
+import ./board { Approach, Board, Placement }
+import ./event { Dish, Event }
+import ./rulings { Designation }
+import ./schedule { Schedule, Task }
+
+// The search gives up after `max_attempts`. On a large event it stops sooner, once it has made
+// `min_attempts` and spent `max_effort`, which is a second or two.
+const max_attempts = 2_000
+const min_attempts = 4
+const max_effort = 20_000_000
+
+// `stuck` has the dishes that failed to fit, beginning with the one that failed most often.
+pub type Search = found(Schedule) | stuck(List<Size>)
+
+pub fn search(event: Event) -> Search {
+  // The schedule is for the event that was asked about.
+  claim if result is :found(found) { identical(found.event, event) }
+
+  match propose(event) {
+    :tasks(tasks) => :found(Schedule.checked(event, tasks) catch breach {
+      panic("the planner broke a rule: {breach}")
+    })
+    :stuck(dishes) => :stuck(dishes)
+  }
+}
+
+type Proposal = tasks(List<Task>) | stuck(List<Size>)
+
+fn propose(event: Event) -> Proposal {
+  var order = event.ordered_dishes().sorted_by(dish => freedom(event.dishes[dish]))
+  var approaches = List.filled_by(event.dishes.size, dish => usual_approaches(event, dish))
+  var kitchen = Board.new(event), failures = Map<Size, Int>()
+  var rng = random.new(1)  // The seed is fixed, so the same event always gets the same schedule.
+  for attempt in 0..max_attempts {
+    if attempt >= min_attempts and kitchen.effort > max_effort { break }
+    kitchen.clear()
+    var tasks = List<Task>()
+    stuck_at = order.find_where(dish => {
+      placement = place(edit kitchen, event, dish, approaches[dish])
+      tasks += placement.tasks
+      placement.trays < event.dishes[dish].trays()
+    }) else return :tasks(tasks)
+
+    stuck = order.remove(stuck_at)
+    failures.increment(stuck)
+
+    // At first the stuck dish just gets first pick. That can go round in circles, so chance takes
+    // over after a while.
+    if attempt <= order.size {
+      order.insert(0, stuck)
+    } else {
+      order.insert(rng.below(max(stuck_at, 1)), stuck)
+      if rng.chance(0.1) { rng.shuffle(edit order) }
+      varied = order[rng.below(order.size)]
+      approaches[varied] = varied_approaches(event, varied, edit rng)
+    }
+  }
+
+  :stuck(failures.entry_list().sorted_by(entry => -entry.value).map(entry => entry.key))
+}
+
+// Dishes with the least freedom get first pick of the late hours.
+fn freedom(dish: Dish) -> (Int, Int) {
+  (dish.keeps else Int.max_value(), -dish.steps.sum(step => step.length))
+}
+
+// Tries each approach until one takes the whole order. If none does, this books nothing, and
+// returns the placement that came closest.
+fn place(edit kitchen: Board, event: Event, dish: Size, approaches: [Approach]) -> Placement {
+  var best = Placement { tasks: [], trays: 0 }
+  for approach in approaches {
+    placement = kitchen.place_dish(event, dish, approach)
+    if placement.trays == event.dishes[dish].trays() { return placement }
+    kitchen.remove_dish(dish)
+    if placement.trays > best.trays { best = placement }
+  }
+
+  best
+}
+
+// Returns an approach for each set of allowed stations that a dish could keep to. The first has
+// only equipment of its own designation, so a neutral dish stays neutral if it can.
+fn usual_approaches(event: Event, dish: Size) -> List<Approach> {
+  food = event.dishes[dish].food
+  sides: List<List<Designation>> = if food == :neutral {
+    [[:neutral], [:neutral, :meat], [:neutral, :dairy]]
+  } else {
+    [[food], [:meat, :dairy, :neutral]]
+  }
+
+  var approaches = List<Approach>()
+  for side in sides {
+    stations = event.stations_for(dish).filter(station => {
+      contact = event.contact(dish, station)
+      side.has(contact.equipment) and event.rules.on_contact(contact) == :allowed
+    })
+
+    approaches.push_unique(Approach {
+      stations,
+      pauses: List.filled(event.dishes[dish].steps.size, 0),
+    })
+  }
+
+  approaches
+}
+
+// Returns the usual approaches in any order, after one that leaves some stations or some time for
+// other dishes.
+fn varied_approaches(event: Event, dish: Size, edit rng: random.Rng) -> List<Approach> {
+  var approaches = usual_approaches(event, dish)
+  rng.shuffle(edit approaches)
+  var generous = copy approaches[0]
+  if rng.chance(0.3) { generous.stations.retain(_ => rng.chance(0.7)) }
+  if rng.chance(0.5) {
+    other = rng.choice(event.ordered_dishes()) else panic("this dish is ordered")
+    room = event.dishes[other].steps.sum(step => step.length)
+    step = rng.below(generous.pauses.size)
+    generous.pauses[step] = 1 + rng.below(room + 1)
+  }
+
+  approaches.insert(0, generous)
+  approaches
+}

@@ -1,0 +1,171 @@
+import random
+import ./event { Station, Step }
+import ./rulings { ChangeoverRule, Scope }
+import ./samples { allow, any_event, bake, dish, event_with, mix, mixer, oven }
+import ./spans { Span, Times }
+
+// Returns the dish, station and start of each task.
+fn planned(event: Event) -> List<(Int, Int, Int)>? {
+  :found(found) = search(event) else return none
+  found.tasks.map(task => (Int(task.dish), Int(task.station), task.start)).sorted()
+}
+
+test "a dish that's stuck gets to go first" {
+  dishes = [dish(:meat, 10, [bake(100)]), dish(:meat, 10, [Step { ..bake(60), supervised: 60 }])]
+  event = Event { ..event_with([oven(:meat, 1)], dishes), attendance: Times.between(540, 600) }
+  expect planned(event) == [(0, 0, 440), (1, 0, 540)]
+}
+
+test "a neutral dish stays on neutral equipment if it can" {
+  var event = event_with([oven(:meat, 9), oven(:neutral, 1)], [dish(:neutral, 20, [bake(60)])])
+  event.rules.contacts.push(allow(:neutral, :meat))
+  expect planned(event) == [(0, 1, 480), (0, 1, 540)]
+  event.dishes[0].keeps = 30
+  expect planned(event) == [(0, 0, 540)]
+}
+
+test "designations take turns in the order that the rules allow" {
+  dishes = [dish(:neutral, 10, [bake(90)]), dish(:meat, 10, [bake(60)])]
+  var event = event_with([oven(:meat, 2)], dishes)
+  event.rules.contacts.push(allow(:neutral, :meat))
+  expect planned(event) is none
+  event.rules.changeovers = [
+    ChangeoverRule { allows: true, scope: Scope {}, after: :neutral, wait: 10 },
+  ]
+  expect planned(event) == [(0, 0, 440), (1, 0, 540)]
+}
+
+test "an order that can't be filled gets no schedule at all" {
+  expect planned(event_with([oven(:meat, 2)], [dish(:meat, 200, [bake(60)])])) is not none
+  expect search(event_with([oven(:meat, 2)], [dish(:meat, 201, [bake(60)])])) is :stuck([0])
+}
+
+// `search` panics if it proposes anything that the check refuses.
+test "whatever the event, what's proposed keeps the rules" {
+  set_time_limit(120s)
+  found = List.filled_by(300, seed => search(any_event(seed)) is :found(_))
+  expect found.count(is_found => is_found) >= 90
+}
+
+// Cooks ten dishes forward in a random order, and then draws the hours tightly around what was
+// done, with `slack` minutes to spare. So the event is hard, but it has a schedule.
+fn solvable_event(seed: Int, slack: Int) -> Event {
+  var rng = random.new(seed)
+  stations: List<Station> = [mixer(:meat, 2), oven(:meat, 2), mixer(:dairy, 2), oven(:dairy, 2)]
+  var free_at = List.filled(stations.size, 0), dishes = List<Dish>(), needed = List<Span>()
+  for _ in 0..10 {
+    side = rng.below(2)
+    var steps = List<Step>(), ready = 0
+    for at in 0..1 + rng.below(3) {
+      is_baked = rng.chance(0.5)
+      length = 10 + 5 * rng.below(12)
+      var step = if is_baked { bake(length, 160 + 20 * rng.below(3)) } else { mix(length) }
+      station = 2 * side + if is_baked { 1 } else { 0 }
+      start = max(ready, free_at[station])
+      if at > 0 and rng.chance(0.3) { step.within = start - ready + slack }
+      if rng.chance(0.3) {
+        step.supervised = length
+        needed.push(Span { start: start - slack, end: start + length + slack })
+      }
+
+      ready = start + length
+      free_at[station] = ready
+      steps.push(step)
+    }
+
+    dishes.push(dish(stations[2 * side].designation, 20, steps))
+  }
+
+  serve = slack + (free_at.max() else panic("there are stations"))
+  Event {
+    ..event_with(stations, dishes),
+    serve,
+    open: Times.between(0, serve),
+    attendance: Times.of(needed),
+  }
+}
+
+test "tight events that have a schedule get one" {
+  set_time_limit(120s)
+  slack = each(0, 15)
+  missed =
+    List.filled_by(200, seed => seed).filter(seed => planned(solvable_event(seed, slack)) is none)
+  expect missed == []
+}
+
+// Tries every start at every station for each of the remaining steps.
+fn has_schedule(event: Event, remaining: [(Size, Size)], tasks: [Task]) -> Bool {
+  (at, step) = remaining.first() else {
+    _ = Schedule.checked(event, copy tasks) catch _ { return false }
+    return true
+  }
+
+  wanted = event.dishes[at].steps[step]
+  earliest = if step > 0 { tasks[tasks.size - 1].end } else { 0 }
+  for station, equipment in event.stations {
+    if equipment.kind != wanted.kind { continue }
+    for start in earliest..=event.serve - wanted.length {
+      task = Task {
+        dish: at,
+        step,
+        station,
+        start,
+        end: start + wanted.length,
+        trays: 1,
+        portions: 10,
+      }
+
+      if has_schedule(event, remaining[1..], tasks + [task]) { return true }
+    }
+  }
+
+  false
+}
+
+// Two dishes of one tray, with eight minutes to cook them in.
+fn tiny_event(seed: Int) -> Event {
+  var rng = random.new(seed)
+  dishes = List.filled_by(2, _ => {
+    steps = List.filled_by(1 + rng.below(2), _ => {
+      length = 1 + rng.below(3)
+      Step {
+        ..if rng.chance(0.7) { bake(length, 180 + rng.below(2)) } else { mix(length) },
+        supervised: rng.below(2),
+        within: if rng.chance(0.3) { rng.below(2) } else { none },
+      }
+    })
+
+    Dish { ..dish(if rng.chance(0.7) { :meat } else { :neutral }, 10, steps), keeps: rng.below(9) }
+  })
+
+  stations: List<Station> = [
+    Station { ..oven(:meat, 1 + rng.below(2)), heat_change: rng.below(2) },
+    mixer(:meat, 1),
+  ]
+  var event = Event { ..event_with(stations, dishes), serve: 8 }
+  event.attendance = Times.between(rng.below(3), 4 + rng.below(5))
+  event.rules.contacts.push(allow(:neutral, :meat))
+  event.rules.changeovers.push(ChangeoverRule {
+    allows: true,
+    scope: Scope {},
+    after: if rng.chance(0.5) { :neutral } else { none },
+    wait: rng.below(2),
+  })
+
+  event
+}
+
+test "tiny events get a schedule whenever trying everything finds one" {
+  set_time_limit(120s)
+  missed = List.filled_by(500, seed => seed).filter(seed => {
+    event = tiny_event(seed)
+    var steps = List<(Size, Size)>()
+    for at, recipe in event.dishes {
+      for step in 0..recipe.steps.size { steps.push((at, step)) }
+    }
+
+    has_schedule(event, steps, []) != (planned(event) is not none)
+  })
+
+  expect missed == []
+}
