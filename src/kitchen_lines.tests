@@ -1,0 +1,56 @@
+import ./event { Heat }
+
+test "equipment" {
+  expect station("Big oven: Meat oven, 6 trays, heat change 15m") == Station {
+    name: "Big oven",
+    kind: "oven",
+    designation: :meat,
+    trays: 6,
+    is_shared: true,
+    heat_change: 15,
+  }
+
+  expect station("Hobart: dairy mixer")
+    == Station { name: "Hobart", kind: "mixer", designation: :dairy }
+  expect station("Cooler: neutral fridge, shared").is_shared
+}
+
+test "equipment with a detail that's missing, unknown or repeated is refused" {
+  wrong = each(
+    "A",
+    ": meat oven",
+    "A: oven",
+    "A: fish oven",
+    "A: meat oven, big",
+    "A: meat oven, 1 tray, 2 trays",
+  )
+  expect station(wrong) fails _
+}
+
+test "recipes" {
+  expect heading("Brisket: meat, keeps 6h, 12 portions per tray")
+    == Heading { name: "Brisket", food: :meat, portions_per_tray: 12, keeps: 360 }
+  expect heading(each("A: meat", "A: 12 portions per tray", "A: meat, 0 portions per tray")) fails _
+}
+
+test "steps" {
+  expect step("Braise: oven, 3h, 160C, supervised first 5m, within 30m, unattended") == Step {
+    name: "Braise",
+    kind: "oven",
+    length: 180,
+    heat: Heat { degrees: 160, scale: :celsius },
+    supervised: 5,
+    within: 30,
+    is_unattended: true,
+  }
+
+  expect step("Check: bench, 20m, supervised").supervised == 20
+}
+
+test "a step that's incomplete or misspelled is refused, and not taken to be unsupervised" {
+  expect step(
+    each("A: oven", "A: oven, 1h", "A: bench, 0m", "A: meat bench, 5m", "A: , 5m")
+  ) fails _
+  expect step("A: bench, 1h, {each("supervized", "supervised 5m", "supervised first 0m")}") fails _
+  expect step("A: oven, 1h, 180C, 200C") fails Mistake { message: "the temperature is given twice" }
+}
