@@ -1,0 +1,90 @@
+const whole = """
+  # A comment
+  serve 1970-01-01 10:00  # Another one
+  cutoff 1970-01-01 09:00
+  open 1970-01-01 03:00 to 10:00
+  OPEN 1970-01-01 01:00 to 03:00
+  supervisor 1970-01-01 02:00 to 04:00
+  order roast: 15 portions
+  order Roast: 5 portions
+  allow meat on meat oven for Roast
+
+  equipment Oven #2: meat oven, 2 trays
+  recipe Roast: meat, 10 portions per tray
+    step Sear: oven, 10m, 250C
+    # A comment doesn't end a recipe.
+    step Finish: oven, 1h, 180C, within 20m
+  """
+
+fn read(texts: [Str]) -> Event {
+  read_event(
+    Zone.new_utc(),
+    List.filled_by(texts.size, at => Source { name: "file{at}", text: texts[at] }),
+  )
+}
+
+fn mistakes(texts: [Str]) -> List<Text> {
+  _ = read(texts) catch bad { return bad.messages }
+  []
+}
+
+test "a whole event" {
+  event = read([whole])
+  expect event.serve == 600 and event.cutoff == 540
+  expect event.open == Times.between(60, 600) and event.attendance == Times.between(120, 240)
+  expect event.stations.map(station => station.name) == ["Oven #2"]
+  expect event.dishes.map(dish => (dish.portions, dish.steps.size)) == [(20, 2)]
+  expect event.rules.on_contact(event.contact(0, 0)) == :allowed
+}
+
+test "an event can be spread over files, which may come from Windows" {
+  (first, some(second)) = whole.cut_text("\n\n") else panic("there's a blank line")
+  expect read(["\u{feff}" + second.replace("\n", "\r\n"), first]) == read([whole])
+}
+
+test "the cutoff can't be forgotten, only waived" {
+  expect read([whole.replace("cutoff 1970-01-01 09:00", "cutoff none")]).cutoff is none
+  expect mistakes([whole.replace("cutoff 1970-01-01 09:00", "")]) == [
+    `there's no "cutoff" line: give one, as in "cutoff 2027-01-08 16:10", or write "cutoff none"`,
+  ]
+  expect mistakes([whole, "cutoff none"]) == ["file1:1: cutoff is already given at file0:3"]
+  expect mistakes([""]).size == 4
+}
+
+test "each mistake is reported once, with its place" {
+  more = """
+    step Stray: oven, 1h, 180C
+    recipe Empty: meat, 1 portion per tray
+    recipe ROAST: meat, 1 portion per tray
+      step Early: oven, 1h, 180C, within 5m
+    recipe Broken: fish
+      step Fine: oven, 1h, 180C
+    order Broken: 1 portion
+    equipment oven #2: dairy oven
+    forbd meat on dairy
+    """
+
+  expect mistakes([whole, more]) == [
+    "file1:1: a step has to come right below its recipe",
+    "file1:2: Empty has no steps",
+    `file1:4: "within" counts from the step before, and this is the first`,
+    "file1:3: there's already a recipe named ROAST",
+    `file1:5: expected meat, dairy or neutral, but found "fish"`,
+    "file1:8: there's already equipment named oven #2",
+    "file1:9: expected {keywords}, but found \"forbd\"",
+  ]
+}
+
+test "only an ordered recipe needs its equipment" {
+  soup = "recipe Soup: meat, 9 portions per tray\nstep Boil: pot, 1h\n"
+  expect mistakes([whole, soup]) == []
+  expect mistakes([whole, soup + "order Soup: 1 portion\norder Stew: 1 portion"]) == [
+    `file1:3: no equipment is of the kind "pot", which Soup needs for Boil`,
+    `file1:4: there's no recipe named "Stew"`,
+  ]
+}
+
+test "damaged input is read or refused, without a panic" (position: u16, patch: Text, removed: u8) {
+  at = Int(position) % whole.size
+  _ = mistakes([whole[..at] + patch + whole[min(at + removed % 8, whole.size)..]])
+}
