@@ -35,7 +35,7 @@ pub fn Times.has(self, minute: Minute) -> Bool { @spans.any(span => span.has(min
 
 pub fn Times.last(self) -> Minute? { (try @spans.last()).end - 1 }
 
-pub fn Times.union(self, other: Times) -> Times { Times.of(@spans + other.spans) }
+pub fn Times.union(take self, other: Times) -> Times { Times.of(@spans + other.spans) }
 
 pub fn Times.intersection(self, other: Times) -> Times {
   var spans = List<Span>(), mine = 0, theirs = 0
