@@ -7,7 +7,9 @@ import printf
 import system
 import zone
 import ./planner
+import ./questions
 import ./reader { Source }
+import ./refusal
 import ./report
 
 // Schedules a kosher caterer's cooking backward from serving time. The files give the event, the
@@ -20,11 +22,12 @@ type Files = List<cli.File> where it.size > 0
 
 Options is cli.Cli { files as "FILE" }
 
-table Outcome | exit_code: u8 {
-  scheduled   | 0
-  no_schedule | 1
-  bad_input   | 2
-  output_lost | 4
+table Outcome  | exit_code: u8 {
+  scheduled    | 0
+  no_schedule  | 1
+  bad_input    | 2
+  needs_ruling | 3
+  output_lost  | 4
 }
 
 fn complain(outcome: Outcome, messages: [Text]) -> Outcome {
@@ -54,7 +57,11 @@ fn run(options: Options) -> Outcome {
   event = reader.read_event(local, sources) catch bad { return complain(:bad_input, bad.messages) }
   match planner.search(event) {
     :found(plan) => print(:scheduled, report.report(local, plan))
-    :stuck(_) => print(:no_schedule, "NO SCHEDULE FOUND\n")
+    :stuck(_) => if questions.worth_asking(event) is some(asked) {
+      print(:needs_ruling, refusal.for_supervisor(event, asked))
+    } else {
+      print(:no_schedule, "NO SCHEDULE FOUND\n")
+    }
   }
 }
 

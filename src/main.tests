@@ -23,6 +23,30 @@ test "the example's schedule, whatever the order of its files" with scenarios {
   })
 }
 
+test "a case that the rules don't cover goes to the supervisor" with scenarios {
+  with_tool(() => {
+    scenarios.write_file("fewer", rules.utf8_lossy().replace("allow neutral on meat oven", ""))
+    expect run_command("kitchen fewer friday") == CommandResult {
+      exit_code: 3,
+      stdout: """
+        NO SCHEDULE UNTIL THE SUPERVISOR RULES
+        The rules don't cover the cases below. The cooking fits if he allows them all.
+
+        1. May neutral food use a meat oven?
+           It concerns Challah.
+           If so, add this line:   allow neutral on meat oven
+           If not, add this line:  forbid neutral on meat oven
+
+        """,
+    }
+
+    scenarios.write_file("yes", "allow neutral on meat oven")
+    expect run_command("kitchen fewer friday yes").stdout == friday_schedule.utf8_lossy()
+    scenarios.write_file("no", "forbid neutral on meat oven")
+    expect run_command("kitchen fewer friday no").exit_code == 1
+  })
+}
+
 test "input that can't be used exits with 2" with scenarios {
   with_tool(() => {
     expect run_command("x")
