@@ -7,7 +7,6 @@ import printf
 import system
 import zone
 import ./planner
-import ./questions
 import ./reader { Source }
 import ./refusal
 import ./report
@@ -57,10 +56,9 @@ fn run(options: Options) -> Outcome {
   event = reader.read_event(local, sources) catch bad { return complain(:bad_input, bad.messages) }
   match planner.search(event) {
     :found(plan) => print(:scheduled, report.report(local, plan))
-    :stuck(_) => if questions.worth_asking(event) is some(asked) {
-      print(:needs_ruling, refusal.for_supervisor(event, asked))
-    } else {
-      print(:no_schedule, "NO SCHEDULE FOUND\n")
+    :stuck(dishes) => {
+      why = refusal.explain(event, dishes)
+      print(if why.awaits_ruling { :needs_ruling } else { :no_schedule }, why.text)
     }
   }
 }

@@ -43,7 +43,33 @@ test "a case that the rules don't cover goes to the supervisor" with scenarios {
     scenarios.write_file("yes", "allow neutral on meat oven")
     expect run_command("kitchen fewer friday yes").stdout == friday_schedule.utf8_lossy()
     scenarios.write_file("no", "forbid neutral on meat oven")
-    expect run_command("kitchen fewer friday no").exit_code == 1
+    expect run_command("kitchen fewer friday no") == CommandResult {
+      exit_code: 1,
+      stdout: "NO SCHEDULE FOUND\n- Challah: Bake (35m): the rules forbid every oven.\n",
+    }
+  })
+}
+
+test "what's in the way is listed, along with any question that has to be asked" with scenarios {
+  with_tool(() => {
+    scenarios.write_file("fewer", rules.utf8_lossy().replace("allow neutral on meat oven", ""))
+    scenarios.write_file("more", "order Chicken soup: 300 portions")
+    expect run_command("kitchen fewer friday more") == CommandResult {
+      exit_code: 1,
+      stdout: """
+        NO SCHEDULE FOUND
+        - Chicken soup: only 16 of its 19 trays could be placed, even with the kitchen to itself.
+        - It would fit if the supervisor could be there at other hours too.
+
+        The supervisor also has to rule on these cases, which the rules don't cover.
+
+        1. May neutral food use a meat oven?
+           It concerns Challah.
+           If so, add this line:   allow neutral on meat oven
+           If not, add this line:  forbid neutral on meat oven
+
+        """,
+    }
   })
 }
 

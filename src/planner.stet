@@ -27,6 +27,12 @@ pub fn search(event: Event) -> Search {
   }
 }
 
+// Returns how many of a dish's trays can be placed when it has the kitchen to itself.
+pub fn trays_placed_alone(event: Event, dish: Size) -> Int {
+  var kitchen = Board.new(event)
+  place(edit kitchen, event, dish, usual_approaches(event, dish)).trays
+}
+
 type Proposal = tasks(List<Task>) | stuck(List<Size>)
 
 fn propose(event: Event) -> Proposal {

@@ -1,12 +1,80 @@
 // Says what to do next when there's no schedule to print.
 import printf
+import ./clock
 import ./event { Event }
+import ./obstacles { Obstacle }
+import ./planner
 import ./questions { Question }
 
-pub fn for_supervisor(event: Event, asked: [Question]) -> Text {
-  "NO SCHEDULE UNTIL THE SUPERVISOR RULES\n"
+// `awaits_ruling` is true if the supervisor's answers are all that's missing.
+pub data Refusal { awaits_ruling: Bool, text: Text }
+
+// `stuck` has the dishes that the search failed to place.
+pub fn explain(event: Event, stuck: [Size]) -> Refusal {
+  if questions.worth_asking(event) is some(needed) { return for_supervisor(event, needed) }
+
+  // Look past the questions that have to be asked anyway, to what else is wrong.
+  asked = questions.unavoidable(event)
+  hoped = questions.assuming(event, asked)
+  var still_stuck = copy stuck
+  if not asked.is_empty() {
+    :stuck(dishes) = planner.search(hoped) else return for_supervisor(event, asked)
+    still_stuck = dishes
+  }
+
+  var text = "NO SCHEDULE FOUND\n"
+  for obstacle in obstacles.find(hoped, still_stuck) { text += "- {describe(event, obstacle)}\n" }
+  if obstacles.would_fit_with_supervisor(hoped) {
+    text += "- It would fit if the supervisor could be there at other hours too.\n"
+  }
+
+  if not asked.is_empty() {
+    text += "\nThe supervisor also has to rule on these cases, which the rules don't cover.\n"
+    text += question_list(event, asked)
+  }
+
+  Refusal { awaits_ruling: false, text: safe_to_print(text) }
+}
+
+fn for_supervisor(event: Event, asked: [Question]) -> Refusal {
+  text = "NO SCHEDULE UNTIL THE SUPERVISOR RULES\n"
     + "The rules don't cover the cases below. The cooking fits if he allows them all.\n"
     + question_list(event, asked)
+  Refusal { awaits_ruling: true, text: safe_to_print(text) }
+}
+
+fn describe(event: Event, obstacle: Obstacle) -> Text {
+  match obstacle {
+    :forbidden(dish, step) => {
+      "{step_name(event, dish, step)}: the rules forbid every {event.dishes[dish].steps[step].kind}."
+    }
+    :kitchen_closed(dish, step) => {
+      "{step_name(event, dish, step)} doesn't fit in the kitchen's hours before the cutoff and serving time."
+    }
+    :supervisor_away(dish, step) => {
+      "{step_name(event, dish, step)} needs the supervisor, and doesn't fit in his hours."
+    }
+    :both_sides(dish) => {
+      "{event.dishes[dish].name} is neutral, and would touch both meat and dairy equipment. "
+        + "That's never planned, so take it to the supervisor."
+    }
+    :too_much(dish, 0) => {
+      "{event.dishes[dish].name}: its steps don't fit one after another, in the hours and the waits that are given."
+    }
+    :too_much(dish, placed) => {
+      "{event.dishes[dish].name}: only {placed} of its {event.dishes[dish].trays()} trays could be placed, "
+        + "even with the kitchen to itself."
+    }
+    :crowded(dishes) => {
+      "Each dish fits alone, but no way was found to fit them all. "
+        + "Room ran out most often for {names(event, dishes.first_items(3))}."
+    }
+  }
+}
+
+fn step_name(event: Event, dish: Size, step: Size) -> Text {
+  wanted = event.dishes[dish].steps[step]
+  "{event.dishes[dish].name}: {wanted.name} ({clock.length(wanted.length)})"
 }
 
 fn question_list(event: Event, asked: [Question]) -> Text {
@@ -20,6 +88,10 @@ fn question_list(event: Event, asked: [Question]) -> Text {
     text += "   If not, add this line:  forbid {question.rule_text()}\n"
   }
 
+  text
+}
+
+fn safe_to_print(text: Str) -> Text {
   text.lines().map(line => printf.replace_control_chars(line) + "\n").join("")
 }
 

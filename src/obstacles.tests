@@ -1,0 +1,40 @@
+import ./event { Step }
+import ./samples { allow, bake, dish, event_with, mix, mixer, oven }
+
+fn obstacles(event: Event) -> List<Obstacle> {
+  :stuck(dishes) = planner.search(event) else return []
+  find(event, dishes)
+}
+
+test "a step with no allowed equipment" {
+  event = event_with([mixer(:meat, 1), oven(:dairy, 1)], [dish(:meat, 10, [mix(5), bake(60)])])
+  expect obstacles(event) == [:forbidden(0, 1)]
+}
+
+test "a step that's longer than the day, or than the supervisor's stay" {
+  var event = event_with([oven(:meat, 1)], [dish(:meat, 10, [Step { ..bake(60), supervised: 60 }])])
+  expect obstacles(Event { ..event, cutoff: 60 }) == [:kitchen_closed(0, 0)]
+  expect not would_fit_with_supervisor(Event { ..event, cutoff: 60 })
+  event.attendance = Times.between(0, 59)
+  expect obstacles(event) == [:supervisor_away(0, 0)] and would_fit_with_supervisor(event)
+}
+
+test "a neutral dish that needs both sides" {
+  var event =
+    event_with([mixer(:dairy, 1), oven(:meat, 1)], [dish(:neutral, 10, [mix(5), bake(60)])])
+  event.rules.contacts = [allow(:neutral, :meat), allow(:neutral, :dairy)]
+  expect obstacles(event) == [:both_sides(0)]
+}
+
+test "too much of one dish, or of all of them" {
+  expect obstacles(event_with([oven(:meat, 2)], [dish(:meat, 70, [bake(200)])]))
+    == [:too_much(0, 6)]
+  dishes = [
+    dish(:meat, 10, [bake(400)]),
+    dish(:dairy, 10, [bake(9)]),
+    dish(:meat, 10, [bake(300, 220)]),
+  ]
+  [:crowded(stuck)] =
+    obstacles(event_with([oven(:meat, 2), oven(:dairy, 1)], dishes)) else panic("each fits alone")
+  expect stuck.sorted() == [0, 2]
+}
