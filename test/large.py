@@ -1,0 +1,117 @@
+#!/usr/bin/env python3
+"""Schedules a banquet for 2,000 guests, and audits what's printed, without using the program's own
+check. Then orders more than the kitchen can cook, to see that the search gives up in time."""
+import collections
+import datetime
+import os
+import random
+import re
+import subprocess
+import time
+
+DISHES = 40
+FOODS = ["meat", "dairy", "neutral"]
+DAYS = range(4, 9)  # Monday to Friday, in January 2027
+
+
+def minute(day, clock):
+    hours, minutes = clock.split(":")
+    return (int(day) * 24 + int(hours)) * 60 + int(minutes)
+
+
+CUTOFF = minute(8, "16:10")
+OPEN = {m for day in DAYS for m in range(minute(day, "05:00"), minute(day, "23:00"))}
+ATTENDED = {m for day in DAYS for m in range(minute(day, "08:00"), minute(day, "18:00"))}
+Step = collections.namedtuple("Step", "kind length heat")
+rng = random.Random(1)
+
+stations = {
+    f"{food} {kind} {n}": (food, kind, trays)
+    for food in FOODS
+    for kind, count, trays in [("oven", 3, 10), ("bench", 4, 1), ("fridge", 1, 200)]
+    for n in range(count)
+}
+recipes = {
+    f"Dish {n}": (
+        FOODS[n % 3],
+        [
+            Step("bench", rng.randint(3, 12), None),
+            Step("oven", rng.randrange(20, 90, 5), f"{rng.choice([160, 180, 220])}C"),
+            Step("fridge", 60, None),
+            Step("bench", rng.randint(2, 6), None),
+        ],
+    )
+    for n in range(DISHES)
+}
+
+
+def run(portions):
+    lines = ["serve 2027-01-08 18:00", "cutoff 2027-01-08 16:10"]
+    for day in DAYS:
+        date = datetime.date(2027, 1, day)
+        lines += [f"open {date} 05:00 to 23:00", f"supervisor {date} 08:00 to 18:00"]
+    lines += [f"allow {food} on {food}" for food in FOODS] + ["supervise any on any oven: first 5m"]
+    for name, (food, kind, trays) in stations.items():
+        extra = {"oven": ", heat change 10m", "fridge": ", shared", "bench": ""}[kind]
+        lines.append(f"equipment {name}: {food} {kind}, {trays} trays{extra}")
+    for name, (food, steps) in recipes.items():
+        lines += [f"order {name}: {portions} portions", f"recipe {name}: {food}, 40 portions per tray"]
+        for at, step in enumerate(steps):
+            heat = f", {step.heat}" if step.heat else ""
+            lines.append(f"step {at}: {step.kind}, {step.length}m{heat}")
+    with open("event.txt", "w") as file:
+        file.write("\n".join(lines))
+
+    began = time.monotonic()
+    done = subprocess.run(
+        [os.environ["PROGRAM"], "event.txt"],
+        capture_output=True, text=True, env={**os.environ, "TZ": "UTC"}, timeout=120,
+    )
+    print(f"{portions} portions of each dish: exit {done.returncode} in {time.monotonic() - began:.1f} s")
+    return done
+
+
+def audit(printed, trays_per_dish):
+    timelines, duties = printed.split("SUPERVISOR MUST BE PRESENT\n")
+    contents = collections.defaultdict(list)  # by station and minute
+    visits = collections.defaultdict(list)  # by dish and tray
+    needed = set()
+    for section in timelines.split("\n\n")[2:-1]:
+        title, *rows = section.split("\n")
+        station = title.split(" (")[0]
+        for row in rows if rows != ["  not used"] else []:
+            day, start, end, dish, at, numbers = re.match(
+                r"  \w+ (\d+) Jan  (\S+)-(\S+) +(Dish \d+): (\d) +trays? (\d+(?:(?:-|, )\d+)*)", row
+            ).groups()
+            start, end = minute(day, start), minute(day, end)
+            food, step = recipes[dish][0], recipes[dish][1][int(at)]
+            assert stations[station][:2] == (food, step.kind), row
+            assert end - start == step.length and end < CUTOFF and OPEN >= set(range(start, end)), row
+            if step.kind == "oven":
+                needed.update(range(start, start + 5))
+            for run_of_trays in numbers.split(", "):
+                ends = [int(n) for n in run_of_trays.split("-")]
+                for tray in range(ends[0], ends[-1] + 1):
+                    visits[dish, tray].append((start, end, int(at)))
+                    for m in range(start, end):
+                        contents[station, m].append(step.heat)
+
+    for (station, m), heats in contents.items():
+        assert len(heats) <= stations[station][2] and len(set(heats)) == 1, (station, m)
+    assert set(visits) == {(dish, n + 1) for dish in recipes for n in range(trays_per_dish)}
+    for tray, steps in visits.items():
+        steps.sort()
+        assert [at for _, _, at in steps] == [0, 1, 2, 3], tray
+        assert all(a[1] <= b[0] for a, b in zip(steps, steps[1:])), tray
+
+    stays = re.findall(r"^  \w+ (\d+) Jan (\S+)-(\S+) ", duties, re.MULTILINE)
+    called = {m for day, start, end in stays for m in range(minute(day, start), minute(day, end))}
+    assert called == needed and needed <= ATTENDED
+
+
+banquet = run(2000)
+assert banquet.returncode == 0, banquet
+audit(banquet.stdout, 50)
+
+too_much = run(10_000)
+assert too_much.returncode == 1 and too_much.stdout.startswith("NO SCHEDULE FOUND\n"), too_much
