@@ -31,6 +31,11 @@ pub fn day_and_hour(local: Zone, minute: Minute) -> Text {
   "{day(local, minute)} {hour(local, minute)}"
 }
 
+// As in "Fri 8 Jan 2027 16:10".
+pub fn in_full(local: Zone, minute: Minute) -> Text {
+  "{local.format("%a %-d %b %Y", moment_of(minute))} {hour(local, minute)}"
+}
+
 // As in "09:00-11:30". The end gets its day too if it isn't the start's.
 pub fn hours(local: Zone, span: Span) -> Text {
   if day(local, span.start) == day(local, span.end) {

@@ -40,16 +40,16 @@ fn rows_of(plan: Schedule) -> List<Row> {
 fn overview(local: Zone, plan: Schedule) -> Text {
   var lines = List<List<Text>>()
   if plan.tasks.map(task => task.start).min() is some(first) {
-    lines.push(["Work starts", clock.day_and_hour(local, first)])
+    lines.push(["Work starts", clock.in_full(local, first)])
   }
 
   if plan.tasks.map(task => task.end).max() is some(last) {
-    lines.push(["Work ends", clock.day_and_hour(local, last)])
+    lines.push(["Work ends", clock.in_full(local, last)])
   }
 
-  cutoff = plan.event.cutoff.map(minute => clock.day_and_hour(local, minute))
+  cutoff = plan.event.cutoff.map(minute => clock.in_full(local, minute))
   lines.push(["Cutoff", cutoff else "none"])
-  lines.push(["Serving", clock.day_and_hour(local, plan.event.serve)])
+  lines.push(["Serving", clock.in_full(local, plan.event.serve)])
   section("PREP SCHEDULE", lines)
 }
 

@@ -1,8 +1,8 @@
 PREP SCHEDULE
-  Work starts  Thu 7 Jan 18:25
-  Work ends    Fri 8 Jan 16:00
-  Cutoff       Fri 8 Jan 16:11
-  Serving      Fri 8 Jan 18:00
+  Work starts  Thu 7 Jan 2027 18:25
+  Work ends    Fri 8 Jan 2027 16:00
+  Cutoff       Fri 8 Jan 2027 16:11
+  Serving      Fri 8 Jan 2027 18:00
 
 DISHES
   Brisket         meat     70 portions  4 trays  ready Fri 8 Jan 16:00  tray 4 has 10 portions
