@@ -51,7 +51,11 @@ pub fn Scope.covers(self, contact: Contact) -> Bool {
 }
 
 pub fn ChangeoverRule.covers(self, contact: Contact, earlier: Designation) -> Bool {
-  @scope.covers(contact) and (@after is none or @after == earlier)
+  // The scope is about the later food, and `after` about the earlier one.
+  claim result == (@scope.covers(contact) and (@after is none or @after == earlier))
+
+  if @after is some(after) and after != earlier { return false }
+  @scope.covers(contact)
 }
 
 pub fn Rules.on_contact(self, contact: Contact) -> Ruling {
