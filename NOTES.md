@@ -6,6 +6,8 @@
 - **Does a case that the rules don't cover stop the schedule?** Only if the schedule needs it. Then the questions for the supervisor are printed in place of a schedule. Otherwise that equipment just isn't used for that food.
 - **What if two rules disagree?** The one that forbids wins, however narrow the one that allows.
 - **May a neutral dish touch both meat and dairy equipment, if each is allowed?** The spec doesn't say. It's never planned, since that's the safer choice.
+- **Does a neutral dish stop being neutral on meat or dairy equipment?** That's left to the supervisor. The schedule marks the dish "uses meat equipment", and its later steps still go by the rules for neutral food.
+- **Are cooks a limit?** The spec doesn't mention them, so any number of stations can work at once. The supervisor can likewise watch several steps at once.
 
 ## Rules that must always hold
 1. Food touches only equipment that my rules allow. What they don't cover is never assumed: it goes to the supervisor.
@@ -14,3 +16,19 @@
 4. All work ends before the cutoff, and by serving time.
 5. Every ordered portion goes through every step of its recipe, in order and for its full time.
 6. No oven, or other equipment, ever holds more trays than it fits, or two temperatures at once.
+
+## Other rules that a user would notice
+- Work ends at least a minute before the cutoff, and that includes unattended steps. Holding food from then until serving isn't scheduled.
+- There's never a partial schedule. If one tray doesn't fit, none is printed.
+- The same input always gives the same output.
+- A dish keeps to equipment of its own designation when its whole order fits there, even if it then cooks earlier. On a tight day the search may give that up.
+- Equipment is taken to be clean, and ready at its first temperature, when the schedule starts. Preheating and cleaning up aren't scheduled, and food that waits between steps takes up no equipment.
+- Trays may go into an oven, and come out, while others are cooking.
+- Temperatures agree only if they have the same number and scale, so 212F and 100C don't share.
+- An `after` rule applies to everything that the equipment held earlier in the schedule, and not just the last load. Where several rules give a wait, or a time to supervise, the longest applies.
+- A question for the supervisor is about a designation and a kind of equipment, and not one dish. He can narrow his answer with `for`.
+- Orders for one dish add up, and only its last tray is partly filled.
+- Names and words are matched whatever their case. A name can't contain a colon.
+- A rule that names an unknown recipe or kind of equipment is a mistake, since a misspelled one would forbid nothing.
+- A time that the clocks skip or repeat is refused. Lengths are real minutes, even across a change of the clocks.
+- A count is at most 1,000,000, and a length at most 1,000,000 minutes.
