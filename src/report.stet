@@ -178,7 +178,8 @@ fn heat_text(heat: Heat) -> Text {
 // A title, and a table that leaves out its empty columns.
 fn section(title: Str, lines: [List<Text>]) -> Text {
   var table = copy lines
-  for column in reverse 0..lines[0].size {
+  columns = if lines.first() is some(first) { first.size } else { 0 }
+  for column in reverse 0..columns {
     if lines.all(line => line[column] == "") {
       for edit line in table { _ = line.remove(column) }
     }

@@ -38,3 +38,9 @@ test "a cook can follow each tray through its steps by its number" (seed: u16) {
 
   expect report(Zone.new_utc(), plan).contains("SUPERVISOR")
 }
+
+test "an event with nothing ordered has an empty list of dishes" {
+  :found(plan) =
+    planner.search(event_with([], [dish(:meat, 0, [bake(60)])])) else panic("that fits")
+  expect report(Zone.new_utc(), plan).ends_with("\nDISHES\n\nSUPERVISOR\n  no step needs him\n")
+}
