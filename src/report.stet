@@ -25,11 +25,9 @@ pub fn report(local: Zone, plan: Schedule) -> Text {
 
 // Returns the rows in order of time. A tray has the same number at each step of its dish.
 fn rows_of(plan: Schedule) -> List<Row> {
-  var rows = Map<(Size, Size, Size, Int), Row>(), numbered = Map<(Size, Size), Int>()
-  for task in plan.tasks {
-    edit so_far = numbered.get_or_insert((task.dish, task.step), 0)
-    trays = Span { start: so_far + 1, end: so_far + 1 + task.trays }
-    so_far += task.trays
+  var rows = Map<(Size, Size, Size, Int), Row>()
+  for at, trays in schedule.tray_numbers(plan.tasks) {
+    task = plan.tasks[at]
     key = (task.station, task.dish, task.step, task.start)
     rows.get_or_insert(key, Row { task, trays: [] }).trays.push(trays)
   }

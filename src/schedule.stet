@@ -4,7 +4,7 @@ part schedule_check
 
 import ./event { Count, Dish, Event, Step }
 import ./rulings { Minutes }
-import ./spans { Minute, Times }
+import ./spans { Minute, Span, Times }
 
 // Some trays of a dish going through one step at one station. `dish`, `step` and `station` are
 // positions in the event's lists.
@@ -43,6 +43,17 @@ pub type Schedule { pub readonly event: Event, pub readonly tasks: List<Task> }
   // Every ordered portion goes through every step, on trays that hold it.
   claim every dish in 0..@event.dishes.size { is_complete(@event.dishes[dish], dish, @tasks) }
   claim every task in @tasks { is_on_trays(@event, task) }
+
+  // No tray is empty, and every step takes just the trays that the order needs.
+  claim every task in @tasks { has_no_empty_tray(@event, task) }
+  claim every dish in 0..@event.dishes.size { has_its_trays(@event.dishes[dish], dish, @tasks) }
+
+  // A dish's trays are numbered in the order of `tasks`. Each is full but the last, which has
+  // what's left of the order, and each has the same number at every step.
+  claim every at in 0..@tasks.size { is_filled_in_turn(@event, @tasks, at) }
+  claim every at in 1..@tasks.size {
+    if @tasks[at].step > 0 { trays_before(@tasks, at) == trays_before(@tasks, at - 1) }
+  }
 
   // The steps come in order, and no food waits for longer than its recipe says.
   claim every at in 0..@tasks.size { is_in_sequence(@event, @tasks, at) }
@@ -115,6 +126,32 @@ spec fn is_complete(dish: Dish, at: Int, tasks: [Task]) -> Bool {
 
 spec fn is_on_trays(event: Event, task: Task) -> Bool {
   exists_in(event, task) and task.portions <= task.trays * event.dishes[task.dish].portions_per_tray
+}
+
+spec fn has_no_empty_tray(event: Event, task: Task) -> Bool {
+  exists_in(event, task)
+    and task.portions > (task.trays - 1) * event.dishes[task.dish].portions_per_tray
+}
+
+spec fn trays_through(tasks: [Task], dish: Int, step: Int) -> Int {
+  tasks.sum(task => if task.dish == dish and task.step == step { task.trays } else { 0 })
+}
+
+spec fn has_its_trays(dish: Dish, at: Int, tasks: [Task]) -> Bool {
+  every step in 0..dish.steps.size { trays_through(tasks, at, step) == dish.trays() }
+}
+
+// The trays of the same dish and step that are listed before this task.
+spec fn trays_before(tasks: [Task], at: Int) -> Int {
+  task = tasks.get(at) else return 0
+  trays_through(tasks[..at], task.dish, task.step)
+}
+
+spec fn is_filled_in_turn(event: Event, tasks: [Task], at: Int) -> Bool {
+  if not 0 <= at < tasks.size or not exists_in(event, tasks[at]) { return false }
+  dish = event.dishes[tasks[at].dish]
+  left = dish.portions - trays_before(tasks, at) * dish.portions_per_tray
+  tasks[at].portions == min(left, tasks[at].trays * dish.portions_per_tray)
 }
 
 spec fn is_in_sequence(event: Event, tasks: [Task], at: Int) -> Bool {

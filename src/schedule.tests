@@ -70,6 +70,23 @@ test "the portions have to be the order's, and fit on their trays" {
   expect breach(event, [Task { ..task(0), portions: 15 }]) == :wrong_portions
 }
 
+test "no tray is empty, and only the last is partly filled" {
+  event = event_with([oven(:meat, 3)], [dish(:meat, 15, [bake(60)])])
+  holding = Task { ..task(0), trays: 2, portions: 15 }
+  expect breach(event, [holding]) is none
+  expect breach(event, [Task { ..holding, trays: 3 }]) == :wrong_trays
+  expect breach(event, [holding, Task { ..task(60), portions: 0 }]) == :wrong_trays
+  expect breach(event, [Task { ..task(0), portions: 8 }, Task { ..task(60), portions: 7 }])
+    == :wrong_trays
+  expect breach(event, [Task { ..task(0), portions: 5 }, task(60)]) == :wrong_trays
+}
+
+test "trays are numbered for each dish and step" {
+  tasks = [Task { ..task(0), trays: 2 }, task(0, step: 1), task(0, dish: 1), task(60)]
+  expect tray_numbers(tasks).map(numbers => (numbers.start, numbers.end - 1))
+    == [(1, 2), (1, 1), (1, 1), (3, 3)]
+}
+
 test "steps come in order, and food waits no longer than its recipe says" {
   var event = event_with([oven(:meat, 2)], [dish(:meat, 10, [bake(60), bake(60)])])
   expect breach(event, [task(0)]) == :wrong_portions

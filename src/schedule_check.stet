@@ -11,6 +11,7 @@ pub type Breach =
   | not_as_written
   | wrong_portions
   | out_of_sequence
+  | wrong_trays
   | overfull
   | bad_sharing
   | bad_changeover
@@ -29,6 +30,9 @@ pub fn Schedule.checked(take event: Event, take tasks: List<Task>) -> Schedule {
   if not tasks.all(task => task.fits_its_trays(event)) { fail Breach.wrong_portions }
   if not fills_the_order(event, tasks) { fail Breach.wrong_portions }
   if not keeps_the_sequence(event, tasks) { fail Breach.out_of_sequence }
+  if not tasks.all(task => task.uses_every_tray(event)) { fail Breach.wrong_trays }
+  if not takes_the_fewest_trays(event, tasks) { fail Breach.wrong_trays }
+  if not fills_trays_in_turn(event, tasks) { fail Breach.wrong_trays }
   if not fits_the_stations(event, tasks) { fail Breach.overfull }
   if not tasks.all(a => tasks.all(b => a.may_share_with(b, event))) { fail Breach.bad_sharing }
   if not tasks.all(a => tasks.all(b => a.may_precede(b, event))) { fail Breach.bad_changeover }
@@ -116,6 +120,74 @@ fn Task.follows(self, before: Task, event: Event) -> Bool {
     and before.step + 1 == @step
     and before.end <= @start
     and is_at_most(@start - before.end, @recipe_step(event).within)
+}
+
+fn Task.uses_every_tray(self, event: Event) -> Bool {
+  @portions > (@trays - 1) * event.dishes[@dish].portions_per_tray
+}
+
+fn takes_the_fewest_trays(event: Event, tasks: [Task]) -> Bool {
+  claim if result {
+    every at in 0..event.dishes.size { has_its_trays(event.dishes[at], at, tasks) }
+  }
+
+  every at, dish in event.dishes {
+    every step in 0..dish.steps.size { count_trays_through(tasks, at, step) == dish.trays() }
+  }
+}
+
+fn count_trays_through(tasks: [Task], dish: Int, step: Int) -> Int {
+  claim result == trays_through(tasks, dish, step)
+
+  tasks.sum(task => if task.dish == dish and task.step == step { task.trays } else { 0 })
+}
+
+fn fills_trays_in_turn(event: Event, tasks: [Task]) -> Bool {
+  claim if result {
+    every at in 0..tasks.size {
+      if exists_in(event, tasks[at]) { is_filled_in_turn(event, tasks, at) }
+    }
+  }
+
+  claim if result {
+    every at in 1..tasks.size {
+      if tasks[at].step > 0 { trays_before(tasks, at) == trays_before(tasks, at - 1) }
+    }
+  }
+
+  numbers = tray_numbers(tasks)
+  every at, task in tasks {
+    task.takes_its_share(numbers[at].start - 1, event)
+      and (at == 0 or task.step == 0 or numbers[at].start == numbers[at - 1].start)
+  }
+}
+
+fn Task.takes_its_share(self, full_trays: Int, event: Event) -> Bool {
+  Dish { portions, portions_per_tray, .. } = event.dishes[@dish]
+  @portions == min(portions - full_trays * portions_per_tray, @trays * portions_per_tray)
+}
+
+// Returns the numbers of each task's trays, which count from 1 for each dish and step.
+pub fn tray_numbers(tasks: [Task]) -> List<Span> {
+  claim result.size == tasks.size
+  claim every at, numbers in result {
+    numbers.start == trays_before(tasks, at) + 1 and numbers.end == numbers.start + tasks[at].trays
+  }
+
+  var numbers = List<Span>(), numbered = Map<(Size, Size), Int>()
+  for at, task in tasks {
+    invariant every dish: Size {
+      every step: Size {
+        (numbered.get((dish, step)) else 0) == trays_through(tasks[..at], dish, step)
+      }
+    }
+
+    before = numbered.get((task.dish, task.step)) else 0
+    numbers.push(Span { start: before + 1, end: before + 1 + task.trays })
+    numbered[(task.dish, task.step)] = before + task.trays
+  }
+
+  numbers
 }
 
 fn fits_the_stations(event: Event, tasks: [Task]) -> Bool {
