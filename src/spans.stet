@@ -8,14 +8,37 @@ pub data Span { start: Minute, end: Minute }
 
 pub fn Span.has(self, minute: Minute) -> Bool { @start <= minute < @end }
 
-// A set of minutes. Its spans are in order, and none is empty or touches another.
+pub spec fn is_in_any(spans: [Span], minute: Int) -> Bool {
+  any span in spans { span.start <= minute < span.end }
+}
+
+// Whether the spans are in order, and none is empty or touches another.
+spec fn are_apart(spans: [Span]) -> Bool {
+  (every span in spans { span.start < span.end })
+    and every at in 1..spans.size { spans[at - 1].end < spans[at].start }
+}
+
+// A set of minutes.
 pub type Times { pub readonly spans: List<Span> = [] }
+  claim are_apart(@spans)
 
 // The spans may be empty, overlap or come in any order.
 pub fn Times.of(take spans: List<Span>) -> Times {
+  // No minute is lost, and none is added.
+  claim every minute: Int {
+    is_in_any(result.spans, minute) == is_in_any(old spans, minute)
+  }
+
   spans.sort_by_int(span => span.start)
   var merged = List<Span>()
-  for span in spans {
+  for at, span in spans {
+    invariant are_apart(merged)
+    invariant if merged.last() is some(last) {
+      every next in spans[at..] { last.start <= next.start }
+    }
+
+    invariant every minute: Int { is_in_any(merged, minute) == is_in_any(spans[..at], minute) }
+
     if span.end <= span.start { continue }
     if edit merged.last() is some(last) and span.start <= last.end {
       last.end = max(last.end, span.end)
@@ -40,6 +63,11 @@ pub fn Times.union(take self, other: Times) -> Times { Times.of(@spans + other.s
 pub fn Times.intersection(self, other: Times) -> Times {
   var spans = List<Span>(), mine = 0, theirs = 0
   while @spans.get(mine) is some(a) and other.spans.get(theirs) is some(b) {
+    invariant are_apart(spans)
+    invariant if spans.last() is some(last) and mine < @spans.size and theirs < other.spans.size {
+      last.end < max(@spans[mine].start, other.spans[theirs].start)
+    }
+
     common = Span { start: max(a.start, b.start), end: min(a.end, b.end) }
     if common.start < common.end { spans.push(common) }
     if a.end < b.end { mine += 1 } else { theirs += 1 }
