@@ -29,6 +29,7 @@
 - A question for the supervisor is about a designation and a kind of equipment, and not one dish. He can narrow his answer with `for`.
 - Orders for one dish add up, and only its last tray is partly filled.
 - Names and words are matched whatever their case. A name can't contain a colon.
+- A line ends at any kind of line break, including a lone carriage return and a word processor's line separator.
 - A rule that names an unknown recipe or kind of equipment is a mistake, since a misspelled one would forbid nothing.
 - A time that the clocks skip or repeat is refused. Lengths are real minutes, even across a change of the clocks.
 - A count is at most 1,000,000, and a length at most 1,000,000 minutes.

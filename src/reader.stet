@@ -62,7 +62,8 @@ pub fn read_event(local: Zone, sources: [Source]) -> Event {
 // A comment starts with a # that's first on its line or a word by itself, so "Oven #2" is a name.
 fn lines_of(source: Source) -> List<Line> {
   var lines = List<Line>()
-  for at, raw in source.text.trim_prefix("\u{feff}").lines() {
+  text = source.text.trim_prefix("\u{feff}").replace("\r\n", "\n")
+  for at, raw in unicode.split_where(text, is_line_break) {
     words = "{values.tidy(raw)} "
     if words == " " or words.starts_with("#") { continue }
     (keyword, rest) = words.cut_text(" # ").0.trim().cut(' ')
@@ -75,6 +76,10 @@ fn lines_of(source: Source) -> List<Line> {
 
   lines
 }
+
+// An editor shows any of these as a new line. If one were taken for a space, a comment would
+// swallow the rule below it.
+fn is_line_break(c: Char) -> Bool { c is '\n'..='\r' | '\u{85}' | '\u{2028}' | '\u{2029}' }
 
 fn Draft.note(edit self, line: Line, mistake: Mistake) {
   @messages.push("{line.place}: {mistake.message}")

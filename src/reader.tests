@@ -42,6 +42,15 @@ test "an event can be spread over files, which may come from Windows" {
   expect read(["\u{feff}" + second.replace("\n", "\r\n"), first]) == read([whole])
 }
 
+test "a comment ends at any kind of line break, so it can't swallow a rule" {
+  line_break = each("\n", "\r\n", "\r", "\u{b}", "\u{c}", "\u{85}", "\u{2028}", "\u{2029}")
+  event = read([whole, "# Stricter{line_break}forbid meat on meat"])
+  expect event.rules.on_contact(event.contact(0, 0)) == :forbidden
+  expect read([whole.replace("\n", line_break)]) == read([whole])
+  expect mistakes([whole, "{line_break}{line_break}cutoff none"])
+    == ["file1:3: cutoff is already given at file0:3"]
+}
+
 test "the cutoff can't be forgotten, only waived" {
   expect read([whole.replace("cutoff 1970-01-01 09:00", "cutoff none")]).cutoff is none
   expect mistakes([whole.replace("cutoff 1970-01-01 09:00", "")]) == [
