@@ -1,3 +1,6 @@
+import ./catering { catering_event, new_york }
+import ./typist { typed }
+
 const whole = """
   # A comment
   serve 1970-01-01 10:00  # Another one
@@ -16,11 +19,8 @@ const whole = """
     step Finish: oven, 1h, 180C, within 20m
   """
 
-fn read(texts: [Str]) -> Event {
-  read_event(
-    Zone.new_utc(),
-    List.filled_by(texts.size, at => Source { name: "file{at}", text: texts[at] }),
-  )
+fn read(texts: [Str], local: Zone = Zone.new_utc()) -> Event {
+  read_event(local, List.filled_by(texts.size, at => Source { name: "file{at}", text: texts[at] }))
 }
 
 fn mistakes(texts: [Str]) -> List<Text> {
@@ -35,6 +35,29 @@ test "a whole event" {
   expect event.stations.map(station => station.name) == ["Oven #2"]
   expect event.dishes.map(dish => (dish.portions, dish.steps.size)) == [(20, 2)]
   expect event.rules.on_contact(event.contact(0, 0)) == :allowed
+}
+
+test "an event is read as it was typed, in any order and spelling" {
+  seed = each(0..300)
+  event = catering_event(seed)
+  expect read(typed(new_york(), event, seed).map(text => text[..]), new_york()) == event
+}
+
+test "a slip in any word of a rule, an order or a time is refused, and never read another way" {
+  line = each(
+    "allow meat on any oven for Roast",
+    "forbid dairy after meat on neutral",
+    "allow any after any on pareve oven: wait 5m",
+    "supervise meat on meat for Roast: first 5m",
+    "order Roast: 5 portions",
+    "open 1970-01-02 01:00 to 1970-01-02 02:00",
+    "supervisor 1970-01-02 01:00 to 02:00",
+  )
+
+  expect mistakes([whole, line]) == []
+  for at in 0..=line.size {
+    expect mistakes([whole, line[..at] + "x" + line[at..]]).size == 1
+  }
 }
 
 test "an event can be spread over files, which may come from Windows" {

@@ -41,7 +41,7 @@ pub fn event_with(stations: [Station], dishes: [Dish]) -> Event {
   }
 }
 
-fn any_designation(edit rng: random.Rng) -> Designation { Designation.all[rng.below(3)] }
+pub fn any_designation(edit rng: random.Rng) -> Designation { Designation.all[rng.below(3)] }
 
 fn any_scope(edit rng: random.Rng) -> Scope {
   Scope {

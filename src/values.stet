@@ -88,8 +88,9 @@ pub fn moment(local: Zone, text: Str) -> Minute {
 
 // Reads "2027-01-08 08:00 to 12:00", or "2027-01-07 18:00 to 2027-01-08 01:00".
 pub fn span(local: Zone, text: Str) -> Span {
+  words = text.lower_ascii()
   (from, some(to)) =
-    text.cut_text(" to ") else fail expected("hours, as in 2027-01-08 08:00 to 12:00", text)
+    words.cut_text(" to ") else fail expected("hours, as in 2027-01-08 08:00 to 12:00", text)
   start = moment(local, from)
   end = if to.has(' ') { moment(local, to) } else { moment(local, "{from.cut(' ').0} {to}") }
   if end <= start {

@@ -33,6 +33,7 @@ test "a temperature has a scale" {
 test "times and hours" {
   expect moment(utc(), "1970-01-02 8:05") == 1925
   expect span(utc(), "1970-01-01 08:00 to 09:30") == Span { start: 480, end: 570 }
+  expect span(utc(), "1970-01-01 08:00 TO 09:30") == Span { start: 480, end: 570 }
   expect span(utc(), "1970-01-01 23:00 to 1970-01-02 01:00") == Span { start: 1380, end: 1500 }
   expect span(utc(), each("1970-01-01 23:00 to 01:00", "1970-01-01 08:00 to 08:00")) fails _
 }
