@@ -29,6 +29,12 @@ table Outcome  | exit_code: u8 {
   output_lost  | 4
 }
 
+// The schedule that's printed is for the event that was read. It's never one of those that
+// questions.stet plans on the assumption that the supervisor says yes.
+claim before report.report(_, plan) {
+  any reader.read_event(_, _) returned event { identical(plan.event, event) }
+}
+
 fn complain(outcome: Outcome, messages: [Text]) -> Outcome {
   for message in messages {
     io.print_error("kosher-prep: {printf.replace_control_chars(message)}")

@@ -13,6 +13,9 @@ pub type Verb = allow | forbid | supervise
 // Adds the rule that follows the verb on a line. A kind or a recipe that it names has to exist,
 // since a misspelled one would quietly forbid nothing.
 pub fn add_rule(edit rules: Rules, verb: Verb, text: Str, stations: [Station], dishes: [Dish]) {
+  // A line adds one rule of its own sort or is refused, and leaves the earlier rules alone.
+  claim if succeeds { adds_one_rule(old rules, rules, verb) } else { identical(rules, old rules) }
+
   line = values.described(text)
   (subject, recipe) = unicode.lower(line.name).cut_text(" for ")
   (foods, some(place)) = subject.cut_text(" on ")
@@ -51,6 +54,26 @@ pub fn add_rule(edit rules: Rules, verb: Verb, text: Str, stations: [Station], d
   if verb == :forbid { refuse_details(line.details) }
   wait = length_detail(line.details, "wait") else 0
   rules.changeovers.push(ChangeoverRule { allows: verb == :allow, scope, after: earlier, wait })
+}
+
+spec fn adds_one_rule(before: Rules, after: Rules, verb: Verb) -> Bool {
+  same_contacts = after.contacts == before.contacts
+  same_changeovers = after.changeovers == before.changeovers
+  if verb == :supervise {
+    added = after.supervision.last() else return false
+    return after.supervision == before.supervision + [added] and same_contacts and same_changeovers
+  }
+
+  if after.supervision != before.supervision { return false }
+  if same_changeovers {
+    added = after.contacts.last() else return false
+    after.contacts == before.contacts + [added] and added.allows == (verb == :allow)
+  } else {
+    added = after.changeovers.last() else return false
+    after.changeovers == before.changeovers + [added]
+      and added.allows == (verb == :allow)
+      and same_contacts
+  }
 }
 
 pub fn find_dish(dishes: [Dish], name: Str) -> Size {
