@@ -99,6 +99,10 @@ pub fn Event.supervised_minutes(self, dish: Size, step: Size, station: Size) -> 
   claim min(wanted.supervised, wanted.length) <= result <= wanted.length
   claim result >= @rules.supervised_minutes(@contact(dish, station), wanted.length)
 
+  // He's never called for longer than one of the two asks.
+  claim result <= wanted.supervised
+    or result == @rules.supervised_minutes(@contact(dish, station), wanted.length)
+
   Step { length, supervised, .. } = @dishes[dish].steps[step]
   max(min(supervised, length), @rules.supervised_minutes(@contact(dish, station), length))
 }

@@ -6,7 +6,7 @@ import ./clock
 import ./event { Event, Heat }
 import ./rulings { Designation }
 import ./schedule { Schedule, Task }
-import ./spans { Span, Times }
+import ./spans { Span, Times, is_in_any }
 
 // The tasks that start one step of one dish together at a station. `task` is the first of them, and
 // `trays` has the numbers of all their trays.
@@ -19,20 +19,36 @@ pub fn report(local: Zone, plan: Schedule) -> Text {
     sections.push(timeline(local, plan, station, rows.filter(row => row.task.station == station)))
   }
 
-  sections.push(supervision(local, plan.event, rows))
+  sections.push(supervision(local, plan, rows))
   sections.join("\n")
 }
 
 // Returns the rows in order of time. A tray has the same number at each step of its dish.
 fn rows_of(plan: Schedule) -> List<Row> {
+  // No task is left out, and no row is made up.
+  claim every task in plan.tasks {
+    any row in result { key_of(row.task) == key_of(task) }
+  }
+
+  claim every row in result { plan.tasks.has(row.task) }
+  claim every at in 1..result.size { result[at - 1].task.start <= result[at].task.start }
+
   var rows = Map<(Size, Size, Size, Int), Row>()
   for at, trays in schedule.tray_numbers(plan.tasks) {
+    invariant every key, row in rows { key == key_of(row.task) and plan.tasks.has(row.task) }
+    invariant every done in plan.tasks[..at] { rows.has(key_of(done)) }
+
     task = plan.tasks[at]
-    key = (task.station, task.dish, task.step, task.start)
-    rows.get_or_insert(key, Row { task, trays: [] }).trays.push(trays)
+    rows.get_or_insert(key_of(task), Row { task, trays: [] }).trays.push(trays)
   }
 
   rows.values().sorted_by(row => (row.task.start, row.task.end))
+}
+
+fn key_of(task: Task) -> (Size, Size, Size, Int) {
+  claim result == (task.station, task.dish, task.step, task.start)
+
+  (task.station, task.dish, task.step, task.start)
 }
 
 fn overview(local: Zone, plan: Schedule) -> Text {
@@ -120,12 +136,13 @@ fn changeover(event: Event, earlier: Task, later: Task) -> Text? {
 }
 
 // Lists each stretch for which the supervisor has to stay, and below it the steps that need him.
-fn supervision(local: Zone, event: Event, rows: [Row]) -> Text {
+fn supervision(local: Zone, plan: Schedule, rows: [Row]) -> Text {
+  event = plan.event
   duties = rows.filter_map(row => (try supervised(event, row.task), row))
   if duties.is_empty() { return section("SUPERVISOR", [["no step needs him"]]) }
 
   var sections = List<Text>()
-  for visit in Times.of(duties.map(((span, _)) => span)).spans {
+  for visit in visits(plan).spans {
     lines = duties.filter(((span, _)) => visit.has(span.start)).map(((span, row)) => {
       line: List<Text> = [
         clock.hours(local, span),
@@ -142,6 +159,25 @@ fn supervision(local: Zone, event: Event, rows: [Row]) -> Text {
   }
 
   "SUPERVISOR MUST BE PRESENT\n" + sections.join("")
+}
+
+fn visits(plan: Schedule) -> Times {
+  // He's called for exactly the minutes that some step needs him.
+  claim every minute: Int {
+    is_in_any(result.spans, minute)
+      == any task in plan.tasks { needs_him(plan.event, task, minute) }
+  }
+
+  // He's never called when he said that he'd be away.
+  claim every minute: Int {
+    if is_in_any(result.spans, minute) { is_in_any(plan.event.attendance.spans, minute) }
+  }
+
+  Times.of(plan.tasks.filter_map(task => supervised(plan.event, task)))
+}
+
+spec fn needs_him(event: Event, task: Task, minute: Int) -> Bool {
+  task.start <= minute < task.start + event.supervised_minutes(task.dish, task.step, task.station)
 }
 
 fn supervised(event: Event, task: Task) -> Span? {
