@@ -44,15 +44,16 @@ pub fn catering_event(seed: Int) -> Event {
   evening = any_evening(edit rng)
   closing = evening + 200 + rng.below(200)
   morning = evening + 600 + rng.below(100)
-  serve = morning + 100 + rng.below(400)
+  serve = morning + 60 + rng.below(if rng.chance(0.5) { 60 } else { 400 })
   hours = [Span { start: evening, end: closing }, Span { start: morning, end: serve + 30 }]
   all_night = Times.between(evening, serve)
+  is_all_night = rng.chance(0.5)
   visits = hours.map(span => Span { start: span.start + rng.below(40), end: span.end - 45 })
   Event {
     serve,
     cutoff: if rng.chance(0.6) { serve - 80 + rng.below(100) } else { none },
-    open: if rng.chance(0.4) { all_night } else { Times.of(copy hours[..]) },
-    attendance: if rng.chance(0.4) { all_night } else { Times.of(visits) },
+    open: if is_all_night { all_night } else { Times.of(copy hours[..]) },
+    attendance: if is_all_night and rng.chance(0.8) { all_night } else { Times.of(visits) },
     rules: any_rules(edit rng, dishes),
     stations,
     dishes,
@@ -89,8 +90,8 @@ fn any_dish(edit rng: Rng, name: Str) -> Dish {
 
 fn any_step(edit rng: Rng, at: Int) -> Step {
   kind = kinds[rng.below(kinds.size)]
-  is_overnight = kind == "fridge" and rng.chance(0.15)
-  length = if is_overnight { 420 + rng.below(60) } else { 1 + rng.below(70) }
+  is_overnight = kind == "fridge" and rng.chance(0.3)
+  length = if is_overnight { 360 + rng.below(200) } else { 1 + rng.below(70) }
   heats = [Heat { degrees: 180, scale: :celsius }, Heat { degrees: 350, scale: :fahrenheit }]
   var step = Step { name: "Step {at + 1}", kind, length }
   step.is_unattended = is_overnight or rng.chance(0.1)

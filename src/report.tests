@@ -1,4 +1,7 @@
+import ./audit { audit }
+import ./catering { catering_event, new_york }
 import ./planner
+import ./printout { Printout, day_of, read_printout }
 import ./rulings { ChangeoverRule, Scope }
 import ./samples { allow, any_event, bake, dish, event_with, oven }
 
@@ -43,4 +46,49 @@ test "an event with nothing ordered has an empty list of dishes" {
   :found(plan) =
     planner.search(event_with([], [dish(:meat, 0, [bake(60)])])) else panic("that fits")
   expect report(Zone.new_utc(), plan).ends_with("\nDISHES\n\nSUPERVISOR\n  no step needs him\n")
+}
+
+// Returns the awkward things that a printout has.
+fn features(event: Event, printed: Printout, text: Str) -> List<Text> {
+  var found = List<Text>()
+  for words in [
+    " or more after ", " has 1 portion", "; uses ", "350F", "not used", " EDT", " EST",
+  ] {
+    if text.contains(words) { found.push(words) }
+  }
+
+  for entry in printed.entries {
+    dish = event.dishes[entry.dish]
+    step = dish.steps[entry.step]
+    while_closed = Times.of([entry.span]).without(event.open)
+    if not while_closed.is_empty() { found.push("overnight") }
+    if step.within is not none { found.push("within") }
+    if dish.keeps is not none { found.push("keeps") }
+    if step.supervised > 0 { found.push("supervised by its recipe") }
+    if entry.trays[entry.trays.size - 1] >= entry.trays[0] + entry.trays.size {
+      found.push("a gap in the trays")
+    }
+  }
+
+  if printed.visits.any(visit => day_of(visit.span.start) != day_of(visit.span.end)) {
+    found.push("a visit past midnight")
+  }
+
+  Set.of(found).keys()
+}
+
+test "what's printed keeps every rule, and says all that the cook and the supervisor need" {
+  set_time_limit(120s)
+  var seen = Map<Text, Int>()
+  for seed in 0..500 {
+    event = catering_event(seed)
+    :found(plan) = planner.search(event) else continue
+    text = report(new_york(), plan)
+    printed = read_printout(event, text)
+    audit(event, printed)
+    for feature in features(event, printed, text) { seen.increment(feature) }
+  }
+
+  // Each of the features has to come up, or the audit could pass without meeting it.
+  expect seen.size == 13 and seen.all((_, printouts) => printouts >= 4)
 }

@@ -1,0 +1,144 @@
+// Checks that a cook and a supervisor who follow a printout to the letter keep every rule.
+import ./event { Event }
+import ./printout { Duty, Entry, Printout, job, read_day_and_hour }
+import ./rulings { Designation }
+import ./schedule { Schedule, Task }
+import ./spans { Span }
+
+pub fn audit(event: Event, printed: Printout) {
+  // The proved check judges the printed times, stations and trays.
+  expect Schedule.checked(event, tray_by_tray(event, printed)) succeeds
+  audit_overview(event, printed)
+  audit_dishes(event, printed)
+  audit_timelines(event, printed)
+  audit_visits(event, printed)
+}
+
+// Returns a task for each tray on each line, with the portions that the list of dishes gives it.
+fn tray_by_tray(event: Event, printed: Printout) -> List<Task> {
+  var tasks = List<((Int, Int, Int), Task)>()
+  for entry in printed.entries {
+    Entry { dish, step, station, span, .. } = entry
+    recipe = event.dishes[dish]
+    line = printed.dishes.first_where(line => line[0] == recipe.name) else panic("it isn't listed")
+    for tray in entry.trays {
+      noted = line[line.size - 1].strip_prefix("tray {tray} has ")?.cut(' ').0.to_int()
+      portions = noted else recipe.portions_per_tray
+      task = Task { dish, step, station, start: span.start, end: span.end, trays: 1, portions }
+      tasks.push(((dish, tray, step), task))
+    }
+  }
+
+  // No number is used twice or changes between steps, which the check alone wouldn't see.
+  tasks.sort_by(((key, _)) => key)
+  var expected = List<(Int, Int, Int)>()
+  for dish, recipe in event.dishes {
+    for tray in 1..=recipe.trays() {
+      for step in 0..recipe.steps.size { expected.push((dish, tray, step)) }
+    }
+  }
+
+  expect tasks.map(((key, _)) => key) == expected
+  tasks.map(((_, task)) => task)
+}
+
+fn audit_overview(event: Event, printed: Printout) {
+  expect printed.overview.map(line => line[0]) == ["Work starts", "Work ends", "Cutoff", "Serving"]
+  times = printed.overview.map(line => {
+    if line[1] == "none" { none } else { some(read_day_and_hour(event, line[1])) }
+  })
+
+  expect times[0] == printed.entries.map(entry => entry.span.start).min()
+  expect times[1] == printed.entries.map(entry => entry.span.end).max()
+  expect times[2] == event.cutoff and times[3] == event.serve
+}
+
+fn audit_dishes(event: Event, printed: Printout) {
+  ordered = event.dishes.filter(dish => dish.portions > 0)
+  expect printed.dishes.size == ordered.size
+  for at, dish in ordered {
+    line = printed.dishes[at]
+    entries = printed.entries.filter(entry => event.dishes[entry.dish].name == dish.name)
+    expect line[..4] == [
+      dish.name,
+      dish.food.name,
+      dish.portions.with_noun("portion"),
+      dish.trays().with_noun("tray"),
+    ]
+    expect read_day_and_hour(event, line[4].trim_prefix("ready "))
+      == entries.map(entry => entry.span.end).max()
+    for side in Designation.all {
+      is_used = entries.any(entry => event.stations[entry.station].designation == side)
+      expect line[line.size - 1].contains("uses {side} equipment")
+        == (is_used and side != dish.food)
+    }
+  }
+}
+
+fn audit_timelines(event: Event, printed: Printout) {
+  for at, station in event.stations {
+    holds = station.trays.with_noun("tray")
+    expect printed.titles[at]
+      == "{station.name} ({station.designation} {station.kind}, holds {holds})"
+    entries = printed.entries.filter(entry => entry.station == at)
+    expect entries.map(entry => entry.span.start).is_sorted()
+    for line, entry in entries {
+      heat = event.dishes[entry.dish].steps[entry.step].heat
+      expect entry.heat
+        == (heat.map(set => "{set.degrees}{set.scale.name[..1].upper_ascii()}") else "")
+      present = entries.filter(other => other.span.has(entry.span.start))
+      expect entry.fullness == "{present.sum(other => other.trays.size)}/{station.trays} full"
+      expect entry.notes == warnings(event, entries[..line], entry)
+      expect entry.supervised == needs_supervisor(event, entry)
+    }
+  }
+}
+
+// The warning that a line needs if the one above it has another designation.
+fn warnings(event: Event, above: [Entry], entry: Entry) -> List<Text> {
+  food = event.dishes[entry.dish].food
+  earlier = event.dishes[(above.last() else return []).dish].food
+  if earlier == food { return [] }
+  wait = event.rules.changeover_wait(event.contact(entry.dish, entry.station), earlier)
+  [
+    if wait == 0 {
+      "{food} after {earlier}"
+    } else {
+      "{food} {length(wait)} or more after {earlier}"
+    },
+  ]
+}
+
+fn needs_supervisor(event: Event, entry: Entry) -> Span? {
+  needed = event.supervised_minutes(entry.dish, entry.step, entry.station)
+  if needed > 0 { Span { ..entry.span, end: entry.span.start + needed } } else { none }
+}
+
+fn audit_visits(event: Event, printed: Printout) {
+  duties = printed.entries.filter_map(entry => Duty {
+    span: try needs_supervisor(event, entry),
+    station: event.stations[entry.station].name,
+    job: job(event, entry.dish, entry.step),
+    trays: entry.trays,
+  })
+
+  listed = printed.visits.flat_map(visit => visit.duties)
+  expect listed.size == duties.size and duties.all(duty => listed.has(duty))
+  expect listed.map(duty => duty.span.start).is_sorted()
+  for at, visit in printed.visits {
+    // A visit is just as long as its duties, and he can leave before the next one.
+    var busy_until = visit.span.start
+    for duty in visit.duties {
+      expect visit.span.start <= duty.span.start <= busy_until
+      busy_until = max(busy_until, duty.span.end)
+    }
+
+    expect busy_until == visit.span.end and visit.length == length(busy_until - visit.span.start)
+    if at > 0 { expect printed.visits[at - 1].span.end < visit.span.start }
+  }
+}
+
+fn length(minutes: Int) -> Text {
+  hours = if minutes >= 60 { "{minutes / 60}h" } else { "" }
+  if minutes % 60 == 0 { hours } else { "{hours}{minutes % 60}m" }
+}
