@@ -94,19 +94,28 @@ fn audit_timelines(event: Event, printed: Printout) {
   }
 }
 
-// The warning that a line needs if the one above it has another designation.
+// A line warns of each other designation that the station has held, unless a line since then has
+// already brought the same food in after as long a wait.
 fn warnings(event: Event, above: [Entry], entry: Entry) -> List<Text> {
   food = event.dishes[entry.dish].food
-  earlier = event.dishes[(above.last() else return []).dish].food
-  if earlier == food { return [] }
-  wait = event.rules.changeover_wait(event.contact(entry.dish, entry.station), earlier)
-  [
+  Designation.all.filter(earlier => earlier != food).filter_map(earlier => {
+    last = try above.find_last_where(other => event.dishes[other.dish].food == earlier)
+    wait = wait_after(event, entry, earlier)
+    is_known = above[last + 1..].any(other => {
+      event.dishes[other.dish].food == food and wait_after(event, other, earlier) >= wait
+    })
+
+    if is_known { return none }
     if wait == 0 {
       "{food} after {earlier}"
     } else {
       "{food} {length(wait)} or more after {earlier}"
-    },
-  ]
+    }
+  })
+}
+
+fn wait_after(event: Event, entry: Entry, earlier: Designation) -> Int {
+  event.rules.changeover_wait(event.contact(entry.dish, entry.station), earlier)
 }
 
 fn needs_supervisor(event: Event, entry: Entry) -> Span? {

@@ -102,11 +102,10 @@ fn timeline(local: Zone, plan: Schedule, station: Size, rows: [Row]) -> Text {
   title = "{equipment.name} ({equipment.designation} {equipment.kind}, holds {equipment.trays.with_noun("tray")})"
   if rows.is_empty() { return section(title, [["not used"]]) }
 
-  var lines = List<List<Text>>()
-  for at, row in rows {
+  var lines = List<List<Text>>(), history = History {}
+  for row in rows {
     task = row.task
-    var notes = List<Text>()
-    if at > 0 and changeover(event, rows[at - 1].task, task) is some(note) { notes.push(note) }
+    var notes = history.changeovers(event, task)
     if supervised(event, task) is some(span) { notes.push("SUPERVISOR {clock.hours(local, span)}") }
     lines.push([
       clock.day(local, task.start),
@@ -122,17 +121,27 @@ fn timeline(local: Zone, plan: Schedule, station: Size, rows: [Row]) -> Text {
   section(title, lines)
 }
 
-// Warns the cook that a station passes from one designation to another.
-fn changeover(event: Event, earlier: Task, later: Task) -> Text? {
-  contact = event.contact(later.dish, later.station)
-  food = event.dishes[earlier.dish].food
-  if food == contact.food { return none }
-  wait = event.rules.changeover_wait(contact, food)
-  if wait == 0 {
-    "{contact.food} after {food}"
-  } else {
-    "{contact.food} {clock.length(wait)} or more after {food}"
+// For each food that a station has held, the other foods that have followed since it was last
+// there, and the longest wait that the cook was told of for each.
+data History { followers: Map<Designation, Map<Designation, Int>> = Map() }
+
+// Returns the warnings that a station's next task needs. The rules cover all that it has held, so
+// dairy that follows meat gets one even if neutral food came between.
+fn History.changeovers(edit self, event: Event, task: Task) -> List<Text> {
+  contact = event.contact(task.dish, task.station)
+  var warnings = List<Text>()
+  for earlier in Designation.all {
+    if earlier == contact.food { continue }
+    edit told = @followers.get(earlier) else continue
+    wait = event.rules.changeover_wait(contact, earlier)
+    if told.get(contact.food) is some(longest) and wait <= longest { continue }
+    told[contact.food] = wait
+    pause = if wait > 0 { " {clock.length(wait)} or more" } else { "" }
+    warnings.push("{contact.food}{pause} after {earlier}")
   }
+
+  @followers[contact.food] = Map()
+  warnings
 }
 
 // Lists each stretch for which the supervisor has to stay, and below it the steps that need him.

@@ -27,6 +27,35 @@ test "a changeover's wait, an idle station and a day without the supervisor" {
     """)
 }
 
+test "a warning isn't lost because other food came between" {
+  dairy = dish(:dairy, 10, [bake(10)])
+  dishes = [dish(:meat, 10, [bake(60)]), dish(:neutral, 10, [bake(10)]), dairy, dairy, dairy]
+  var event = event_with([oven(:neutral, 1)], dishes)
+  event.rules.contacts = [
+    allow(:meat, :neutral),
+    allow(:neutral, :neutral),
+    allow(:dairy, :neutral),
+  ]
+  event.rules.changeovers = [
+    ChangeoverRule { allows: true, scope: Scope {}, after: none },
+    ChangeoverRule { allows: true, scope: Scope { food: :dairy }, after: :meat, wait: 60 },
+    ChangeoverRule { allows: true, scope: Scope { dish: 4 }, after: :meat, wait: 120 },
+  ]
+
+  tasks = [(0, 0), (1, 60), (2, 120), (3, 130), (4, 180)].map(((at, start)) => {
+    end = start + dishes[at].steps[0].length
+    Task { dish: at, step: 0, station: 0, start, end, trays: 1, portions: 10 }
+  })
+
+  expect report(Zone.new_utc(), Schedule.checked(event, tasks)).contains("""
+      Thu 1 Jan  00:00-01:00  meat dish: Bake     tray 1  180C  1/1 full
+      Thu 1 Jan  01:00-01:10  neutral dish: Bake  tray 1  180C  1/1 full  neutral after meat
+      Thu 1 Jan  02:00-02:10  dairy dish: Bake    tray 1  180C  1/1 full  dairy 1h or more after meat; dairy after neutral
+      Thu 1 Jan  02:10-02:20  dairy dish: Bake    tray 1  180C  1/1 full
+      Thu 1 Jan  03:00-03:10  dairy dish: Bake    tray 1  180C  1/1 full  dairy 2h or more after meat
+    """)
+}
+
 test "a cook can follow each tray through its steps by its number" (seed: u16) {
   :found(plan) = planner.search(any_event(seed)) else return
   rows = rows_of(plan)
