@@ -12,16 +12,35 @@ pub data Question { food: Designation, after: Designation?, equipment: Designati
 // Returns questions such that the event has a schedule if he allows them all. Each is one that the
 // search couldn't do without. Returns none if no answers would help.
 pub fn worth_asking(event: Event) -> List<Question>? {
+  // Once he has allowed them all, running the program again gives a schedule.
+  claim if result is some(asked) { would_fit(event, asked) }
+
   candidates = uncovered(event)
   if candidates.is_empty() { return none }
+  boldest_first = candidates.sorted_by(question => -question.boldness())
   var relied_on = try needed_with(event, candidates), kept = copy candidates
-  for question in candidates.sorted_by(question => -question.boldness()) {
+  for question in boldest_first {
     others = kept.filter(other => other != question)
     if relied_on.has(question) { relied_on = needed_with(event, others) else continue }
     kept = others
   }
 
+  if would_fit(event, kept) { return kept }
+
+  // The search can miss a plan once it has fewer answers, even ones that the plan didn't rely on.
+  // That's rare, so only then is it run again for every question that's dropped.
+  kept = candidates
+  for question in boldest_first {
+    others = kept.filter(other => other != question)
+    if would_fit(event, others) { kept = others }
+  }
+
   kept
+}
+
+// Whether the search would find a schedule if he allowed each of these.
+pub fn would_fit(event: Event, questions: [Question]) -> Bool {
+  planner.search(assuming(event, questions)) is :found(_)
 }
 
 // Returns the questions about steps that have no allowed equipment at all.

@@ -1,5 +1,7 @@
 import ./rule_lines
-import ./samples { any_event, bake, dish, event_with, oven }
+import ./event { Station, Step }
+import ./samples { allow, any_event, bake, dish, event_with, mix, mixer, oven }
+import ./spans { Times }
 
 fn asked(event: Event) -> List<Text>? {
   (try worth_asking(event)).map(question => question.rule_text())
@@ -26,6 +28,44 @@ test "a changeover is a question of its own" {
   expect questions.map(question => question.rule_text())
     == ["neutral on meat oven", "neutral after meat on meat oven"]
   expect questions.map(question => question.dishes(event)) == [[1], [1]]
+}
+
+// In both of these, the search finds a plan with more answers than the plan needs, but misses it
+// with just those that it does need.
+test "the search finds a schedule with just the answers that were asked for" {
+  stations = [oven(:dairy, 3), mixer(:dairy, 3), oven(:neutral, 3), mixer(:neutral, 3)]
+  var event = event_with(stations, [
+    dish(:meat, 19, [bake(53, 200)]),
+    dish(:meat, 14, [mix(59), bake(44, 200)]),
+    dish(:dairy, 41, [bake(47), bake(16, 200), bake(40, 200)]),
+  ])
+
+  event.open = Times.between(407, 600)
+  event.rules.contacts.push(allow(:meat, :dairy))
+  questions = worth_asking(event) else panic("a yes would do")
+  expect planner.search(assuming(event, questions)) is :found(_)
+}
+
+test "the supervisor is never sent an empty list of questions" {
+  slow_oven = Station { ..oven(:neutral, 4), heat_change: 10 }
+  var event = event_with(
+    [oven(:neutral, 2), mixer(:meat, 1), slow_oven, mixer(:dairy, 2)],
+    [
+      dish(:meat, 21, [bake(47, 200), mix(45), bake(11)]),
+      dish(:neutral, 28, [mix(9), bake(27, 200), bake(33)]),
+      dish(:meat, 1, [mix(11), bake(34, 200), bake(60)]),
+      dish(:meat, 15, [bake(21), Step { ..bake(47), within: 4 }]),
+    ],
+  )
+
+  event.open = Times.between(417, 600)
+  event.rules.contacts.push(ContactRule { allows: true, scope: Scope {} })
+  event.rules.changeovers = [
+    ChangeoverRule { allows: true, scope: Scope { kind: "oven" }, after: none, wait: 9 },
+  ]
+
+  expect planner.search(event) is :stuck(_)
+  expect worth_asking(event) is some([_, ..])
 }
 
 test "a yes to each question gives a schedule, and a no settles it" {
