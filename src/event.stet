@@ -74,11 +74,21 @@ pub fn Dish.trays(self) -> Size {
 }
 
 pub fn Event.ordered_dishes(self) -> List<Size> {
+  claim every dish: Size {
+    result.has(dish) == (dish < @dishes.size and @dishes[dish].portions > 0)
+  }
+
   List<Size>.filled_by(@dishes.size, at => at).filter(dish => @dishes[dish].portions > 0)
 }
 
 // Returns the stations of the kinds that a dish's steps call for, whatever the rules say of them.
 pub fn Event.stations_for(self, dish: Size) -> List<Size> {
+  claim every station: Size {
+    result.has(station)
+      == (station < @stations.size
+        and any step in @dishes[dish].steps { step.kind == @stations[station].kind })
+  }
+
   List<Size>.filled_by(@stations.size, at => at).filter(station => {
     @dishes[dish].steps.any(step => step.kind == @stations[station].kind)
   })

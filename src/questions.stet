@@ -9,11 +9,68 @@ import ./schedule { Task }
 // May this food go on this equipment? With `after`, may it follow that food there?
 pub data Question { food: Designation, after: Designation?, equipment: Designation, kind: Text }
 
+// Whether this menu could run into the question's case, and the rules don't cover it.
+pub spec fn is_open(event: Event, question: Question) -> Bool {
+  any dish in 0..event.dishes.size {
+    event.dishes[dish].portions > 0 and raises(event, dish, question)
+  }
+}
+
+// Whether the question is open, and about a step that has no allowed equipment at all.
+pub spec fn is_unavoidable(event: Event, question: Question) -> Bool {
+  any dish in 0..event.dishes.size {
+    event.dishes[dish].portions > 0 and hangs_on(event, dish, question)
+  }
+}
+
+spec fn raises(event: Event, dish: Size, question: Question) -> Bool {
+  opaque
+  dish < event.dishes.size and any station in 0..event.stations.size {
+    (any step in event.dishes[dish].steps { step.kind == event.stations[station].kind })
+      and is_open_for(event, event.contact(dish, station), question)
+  }
+}
+
+spec fn hangs_on(event: Event, dish: Size, question: Question) -> Bool {
+  question.after is none
+    and raises(event, dish, question)
+    and has_nowhere(event, dish, question.kind)
+}
+
+// Whether the question is about this contact, and no rule answers it or forbids the contact.
+spec fn is_open_for(event: Event, contact: Contact, question: Question) -> Bool {
+  is_about = question.food == contact.food
+    and question.equipment == contact.equipment
+    and question.kind == contact.kind
+  earlier = question.after else return is_about and event.rules.on_contact(contact) == :uncovered
+  is_about
+    and earlier != contact.food
+    and event.rules.on_contact(contact) != :forbidden
+    and event.rules.on_changeover(contact, earlier) == :uncovered
+}
+
+spec fn has_nowhere(event: Event, dish: Size, kind: Text) -> Bool {
+  opaque
+  dish < event.dishes.size and every station in 0..event.stations.size {
+    if event.stations[station].kind == kind {
+      event.rules.on_contact(event.contact(dish, station)) != :allowed
+    }
+  }
+}
+
 // Returns questions such that the event has a schedule if he allows them all. Each is one that the
 // search couldn't do without. Returns none if no answers would help.
 pub fn worth_asking(event: Event) -> List<Question>? {
   // Once he has allowed them all, running the program again gives a schedule.
   claim if result is some(asked) { would_fit(event, asked) }
+  claim if result is some(asked) {
+    every question in asked { is_open(event, question) }
+  }
+
+  // It only gives up if there's nothing to ask, or a yes to everything wouldn't help.
+  claim if result is none {
+    uncovered(event).is_empty() or not would_fit(event, uncovered(event))
+  }
 
   candidates = uncovered(event)
   if candidates.is_empty() { return none }
@@ -45,25 +102,58 @@ pub fn would_fit(event: Event, questions: [Question]) -> Bool {
 
 // Returns the questions about steps that have no allowed equipment at all.
 pub fn unavoidable(event: Event) -> List<Question> {
-  var questions = List<Question>()
-  for dish in event.ordered_dishes() {
-    contacts = event.stations_for(dish).map(station => event.contact(dish, station))
-    for contact in contacts {
-      if contacts.any(
-        other => other.kind == contact.kind and event.rules.on_contact(other) == :allowed
-      ) {
-        continue
-      }
+  claim every question: Question { result.has(question) == is_unavoidable(event, question) }
 
-      if ask(event, contact, none) is some(question) { questions.push_unique(question) }
+  var questions = List<Question>()
+  for dish, recipe in event.dishes {
+    invariant every question: Question {
+      questions.has(question) == any done in 0..dish {
+        event.dishes[done].portions > 0 and hangs_on(event, done, question)
+      }
+    }
+
+    if recipe.portions > 0 { add_new(edit questions, unavoidable_for(event, dish)) }
+  }
+
+  questions
+}
+
+fn unavoidable_for(event: Event, dish: Size) -> List<Question> {
+  proved require dish < event.dishes.size
+  claim every question: Question { result.has(question) == hangs_on(event, dish, question) }
+
+  raised = uncovered_for(event, dish)
+  var questions = List<Question>()
+  for at, question in raised {
+    invariant every other: Question {
+      questions.has(other) == (raised[..at].has(other) and hangs_on(event, dish, other))
+    }
+
+    if question.after is none and not has_allowed(event, dish, question.kind) {
+      questions.push(question)
     }
   }
 
   questions
 }
 
+fn has_allowed(event: Event, dish: Size, kind: Text) -> Bool {
+  proved require dish < event.dishes.size
+  claim result == not has_nowhere(event, dish, kind)
+
+  any station, equipment in event.stations {
+    equipment.kind == kind and event.rules.on_contact(event.contact(dish, station)) == :allowed
+  }
+}
+
 // Returns the event as it would be if he allowed each of these. What's forbidden stays forbidden.
 pub fn assuming(take event: Event, questions: [Question]) -> Event {
+  claim if questions.is_empty() { identical(result, old event) }
+  claim identical(result, Event { ..old event, rules: result.rules })
+  claim result.rules.supervision == (old event).rules.supervision
+  claim every rule in (old event).rules.contacts { result.rules.contacts.has(rule) }
+  claim every rule in (old event).rules.changeovers { result.rules.changeovers.has(rule) }
+
   for question in questions {
     scope = Scope { food: question.food, equipment: question.equipment, kind: question.kind }
     if question.after is some(after) {
@@ -113,19 +203,45 @@ fn ask(event: Event, contact: Contact, after: Designation?) -> Question? {
 
 // Returns every uncovered case that this menu could run into.
 fn uncovered(event: Event) -> List<Question> {
+  claim every question: Question { result.has(question) == is_open(event, question) }
+
   var questions = List<Question>()
-  for dish in event.ordered_dishes() {
-    for station in event.stations_for(dish) {
-      contact = event.contact(dish, station)
-      if event.rules.on_contact(contact) == :forbidden { continue }
-      if ask(event, contact, none) is some(question) { questions.push_unique(question) }
-      for earlier in Designation.all {
-        if ask(event, contact, earlier) is some(question) { questions.push_unique(question) }
+  for dish, recipe in event.dishes {
+    invariant every question: Question {
+      questions.has(question) == any done in 0..dish {
+        event.dishes[done].portions > 0 and raises(event, done, question)
       }
     }
+
+    if recipe.portions > 0 { add_new(edit questions, uncovered_for(event, dish)) }
   }
 
   questions
+}
+
+fn uncovered_for(event: Event, dish: Size) -> List<Question> {
+  proved require dish < event.dishes.size
+  claim every question: Question { result.has(question) == raises(event, dish, question) }
+
+  event.stations_for(dish).flat_map(station => uncovered_at(event, event.contact(dish, station)))
+}
+
+fn uncovered_at(event: Event, contact: Contact) -> List<Question> {
+  claim every question: Question {
+    result.has(question) == is_open_for(event, contact, question)
+  }
+
+  if event.rules.on_contact(contact) == :forbidden { return [] }
+  earlier: List<Designation?> = [none, :meat, :dairy, :neutral]
+  earlier.filter_map(after => ask(event, contact, after))
+}
+
+fn add_new(edit questions: List<Question>, more: [Question]) {
+  claim every question: Question {
+    questions.has(question) == ((old questions).has(question) or more.has(question))
+  }
+
+  for question in more { questions.push_unique(question) }
 }
 
 // Plans as if the questions were allowed, and returns the ones that the plan relies on.
