@@ -202,7 +202,7 @@ fn ask(event: Event, contact: Contact, after: Designation?) -> Question? {
 }
 
 // Returns every uncovered case that this menu could run into.
-fn uncovered(event: Event) -> List<Question> {
+pub fn uncovered(event: Event) -> List<Question> {
   claim every question: Question { result.has(question) == is_open(event, question) }
 
   var questions = List<Question>()

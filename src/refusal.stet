@@ -9,19 +9,50 @@ import ./questions { Question }
 // `awaits_ruling` is true if the supervisor's answers are all that's missing.
 pub data Refusal { awaits_ruling: Bool, text: Text }
 
-// `stuck` has the dishes that the search failed to place.
-pub fn explain(event: Event, stuck: [Size]) -> Refusal {
-  if questions.worth_asking(event) is some(needed) { return for_supervisor(event, needed) }
+// `asked` is what goes to the supervisor. `stuck` has the dishes that wouldn't fit even if he
+// allowed all of that, and is none if they all would.
+data Referral { asked: List<Question>, stuck: List<Size>? }
+
+fn refer(event: Event, stuck: [Size]) -> Referral {
+  // He's only asked about cases that this menu could run into, and that no rule answers.
+  claim every question in result.asked { questions.is_open(event, question) }
+
+  // If the schedule awaits his ruling, there's something to ask, and a yes gives a schedule.
+  claim if result.stuck is none { questions.would_fit(event, result.asked) }
+  claim if result.stuck is none and planner.search(event) is :stuck(_) {
+    not result.asked.is_empty()
+  }
+
+  // If something else is in the way too, he's still asked about each step that has no equipment.
+  claim if result.stuck is not none {
+    every question: Question {
+      result.asked.has(question) == questions.is_unavoidable(event, question)
+    }
+  }
+
+  // A schedule that a yes to every open case would give is never reported as impossible.
+  claim if result.stuck is not none {
+    questions.uncovered(event).is_empty()
+      or not questions.would_fit(event, questions.uncovered(event))
+  }
+
+  if questions.worth_asking(event) is some(asked) { return Referral { asked, stuck: none } }
 
   // Look past the questions that have to be asked anyway, to what else is wrong.
   asked = questions.unavoidable(event)
-  hoped = questions.assuming(event, asked)
-  var still_stuck = copy stuck
-  if not asked.is_empty() {
-    :stuck(dishes) = planner.search(hoped) else return for_supervisor(event, asked)
-    still_stuck = dishes
+  if asked.is_empty() { return Referral { asked, stuck: copy stuck } }
+  match planner.search(questions.assuming(event, asked)) {
+    :found(_) => Referral { asked, stuck: none }
+    :stuck(dishes) => Referral { asked, stuck: dishes }
   }
+}
 
+// `stuck` has the dishes that the search failed to place.
+pub fn explain(event: Event, stuck: [Size]) -> Refusal {
+  referral = refer(event, stuck)
+  asked = referral.asked
+  still_stuck = referral.stuck else return for_supervisor(event, asked)
+  hoped = questions.assuming(event, asked)
   var text = "NO SCHEDULE FOUND\n"
   for obstacle in obstacles.find(hoped, still_stuck) { text += "- {describe(event, obstacle)}\n" }
   if obstacles.would_fit_with_supervisor(hoped) {
