@@ -93,14 +93,9 @@ fn read_visits(event: Event, lines: [Str]) -> List<Visit> {
       edit visit = visits[visits.size - 1]
 
       // A duty has no day of its own, so it's on the visit's first day unless that's too early.
-      on_first_day = read_span(event, day_of(visit.span.start), hours)
-      is_next_day = on_first_day.start < visit.span.start
-      span = if is_next_day {
-        read_span(event, day_of(visit.span.end), hours)
-      } else {
-        on_first_day
-      }
-
+      is_next_day = hours[..5] < formatted("%H:%M", visit.span.start)
+      day = day_of(if is_next_day { visit.span.end } else { visit.span.start })
+      span = read_span(event, day, hours)
       visit.duties.push(Duty { span, station, job: name, trays: read_trays(trays) })
     } else {
       (when, some(length)) = line.cut_text(" (") else panic("a visit has a length")

@@ -1,0 +1,127 @@
+import ./audit { audit }
+import ./catering { catering_event, new_york }
+import ./event { Dish, Step }
+import ./printout { read_printout }
+import ./reader { Source }
+import ./report
+import ./rulings { ChangeoverRule, Scope }
+import ./samples { allow, bake, dish, event_with, mix, mixer, oven }
+import ./spans { Times }
+import ./typist { typed }
+
+fn refusal(event: Event) -> Refusal? {
+  :stuck(dishes) = planner.search(event) else return none
+  explain(event, dishes)
+}
+
+fn printed(event: Event) -> Text { (refusal(event) else panic("it has a schedule")).text }
+
+// Returns the rest of each line that has these words.
+fn after_each(text: Str, words: Str) -> List<Text> {
+  text.lines().filter_map(line => copy (try line.cut_text(words).1).trim())
+}
+
+// Reads the event again, with a file of the supervisor's answers.
+fn answered(event: Event, answers: [Text]) -> Event {
+  files = typed(new_york(), event, 0) + [answers.join("\n")]
+  reader.read_event(new_york(), files.map(text => Source { name: "file", text }))
+}
+
+// Leaves out one of the rules that allow everything, or both. Most events get the whole night too,
+// so that the rules are all that's in the way.
+fn with_gaps_in_the_rules(seed: Int) -> Event {
+  var event = catering_event(seed)
+  if seed % 3 != 0 { event.rules.contacts.retain(rule => rule.scope != Scope {}) }
+  if seed % 3 != 1 {
+    event.rules.changeovers.retain(rule => rule.scope != Scope {})
+  }
+
+  if seed % 5 != 0 {
+    event.open = Times.between(event.open.spans[0].start - 600, event.serve)
+    event.attendance = event.open
+  }
+
+  event
+}
+
+test "the printed lines for a yes give a schedule, and those for a no settle the questions" {
+  set_time_limit(240s)
+  var events_asked_about = 0
+  for seed in 0..160 {
+    event = with_gaps_in_the_rules(seed)
+    why = refusal(event) else continue
+    yes = after_each(why.text, "If so, add this line:")
+    no = after_each(why.text, "If not, add this line:")
+    if why.awaits_ruling {
+      allowed = answered(event, yes)
+      :found(plan) = planner.search(allowed) else panic("event {seed} doesn't fit after a yes")
+      audit(allowed, read_printout(allowed, report.report(new_york(), plan)))
+      events_asked_about += 1
+    }
+
+    // A no allows nothing, and closes just the cases that a yes would.
+    refused = answered(event, no)
+    for question in questions.uncovered(event) {
+      is_asked = no.has("forbid {question.rule_text()}")
+      expect is_asked == yes.has("allow {question.rule_text()}")
+      if is_asked { expect not questions.uncovered(refused).has(question) }
+    }
+
+    expect no.size == yes.size and no.all(line => line.starts_with("forbid "))
+    expect not why.text.contains("It concerns .")
+  }
+
+  expect events_asked_about >= 60
+}
+
+test "a question about a changeover names both foods, and only the dishes that it's open for" {
+  var dishes: List<Dish> = [dish(:meat, 10, [Step { ..bake(90), supervised: 90 }])]
+  for (name, portions) in [("Kugel", 10), ("Challah", 10), ("Rolls", 10), ("Cake", 0)] {
+    dishes.push(Dish { ..dish(:neutral, portions, [bake(300)]), name })
+  }
+
+  var event = Event { ..event_with([oven(:meat, 3)], dishes), attendance: Times.between(0, 90) }
+  event.rules.contacts.push(allow(:neutral, :meat))
+  event.rules.changeovers = [
+    ChangeoverRule { allows: true, scope: Scope { dish: 2 }, after: :meat },
+  ]
+  expect printed(event).ends_with("""
+
+    1. May neutral food use a meat oven after meat food?
+       It concerns Kugel, Rolls.
+       If so, add this line:   allow neutral after meat on meat oven
+       If not, add this line:  forbid neutral after meat on meat oven
+
+    """)
+}
+
+test "each obstacle is put into words" {
+  watched = Step { ..bake(60), supervised: 60 }
+  var event = event_with(
+    [mixer(:dairy, 1), oven(:meat, 1)],
+    [
+      Dish { ..dish(:meat, 10, [bake(601)]), name: "Cholent" },
+      Dish { ..dish(:meat, 10, [watched]), name: "Liver" },
+      Dish { ..dish(:neutral, 10, [mix(5), bake(60)]), name: "Challah" },
+      Dish { ..dish(:meat, 10, [bake(400), bake(400)]), name: "Brisket" },
+    ],
+  )
+
+  event.attendance = Times.between(0, 59)
+  event.rules.contacts += [allow(:neutral, :meat), allow(:neutral, :dairy)]
+  expect printed(event) == """
+    NO SCHEDULE FOUND
+    - Cholent: Bake (10h1m) doesn't fit in the kitchen's hours before the cutoff and serving time.
+    - Liver: Bake (1h) needs the supervisor, and doesn't fit in his hours.
+    - Challah is neutral, and would touch both meat and dairy equipment. That's never planned, so take it to the supervisor.
+    - Brisket: its steps don't fit one after another, in the hours and the waits that are given.
+
+    """
+
+  dishes = [dish(:meat, 10, [bake(400)]), dish(:meat, 10, [bake(400)])]
+  expect printed(event_with([oven(:meat, 1)], dishes)) == """
+    NO SCHEDULE FOUND
+    - Each dish fits alone, but no way was found to fit them all. Room ran out most often for meat dish, meat dish.
+
+    """
+}
