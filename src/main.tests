@@ -1,5 +1,9 @@
 // These tests run the real main on a simulated machine.
 import server/scenarios { CommandResult, run_command, start_command }
+import ./audit { audit }
+import ./catering { catering_event, new_york, new_york_tz }
+import ./printout { read_printout }
+import ./typist { typed }
 
 const kitchen: [u8] = embed "../examples/kitchen.txt"
 const rules: [u8] = embed "../examples/rules.txt"
@@ -20,6 +24,30 @@ test "the example's schedule, whatever the order of its files" with scenarios {
   with_tool(() => {
     expect run_command(each("kitchen rules friday", "friday rules kitchen"))
       == CommandResult { stdout: friday_schedule.utf8_lossy() }
+  })
+}
+
+test "from typed files to a printout that keeps their rules, in the machine's time zone"
+    with scenarios {
+  set_time_limit(120s)
+  with_tool(() => {
+    var audited = 0
+    for seed in 500..530 {
+      event = catering_event(seed)
+      if planner.search(event) is :stuck(_) { continue }
+      var command = "TZ={new_york_tz}"
+      for at, text in typed(new_york(), event, seed) {
+        scenarios.write_file("typed{at}", text)
+        command += " typed{at}"
+      }
+
+      done = run_command(command)
+      expect done.exit_code == 0 and done.stderr == ""
+      audit(event, read_printout(event, done.stdout))
+      audited += 1
+    }
+
+    expect audited >= 8
   })
 }
 

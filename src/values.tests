@@ -1,3 +1,5 @@
+import ./catering { new_york }
+
 fn utc() -> Zone { Zone.new_utc() }
 
 expect described(" Beans,  baked : Oven ,3H")
@@ -36,6 +38,16 @@ test "times and hours" {
   expect span(utc(), "1970-01-01 08:00 TO 09:30") == Span { start: 480, end: 570 }
   expect span(utc(), "1970-01-01 23:00 to 1970-01-02 01:00") == Span { start: 1380, end: 1500 }
   expect span(utc(), each("1970-01-01 23:00 to 01:00", "1970-01-01 08:00 to 08:00")) fails _
+}
+
+test "a time that the clocks skip or repeat is a mistake" {
+  expect moment(new_york(), "2027-03-14 02:30") fails Mistake {
+    message: "2027-03-14 02:30 doesn't happen, since the clocks go forward then",
+  }
+
+  expect span(new_york(), "2027-11-07 00:30 to 01:30") fails Mistake {
+    message: "2027-11-07 01:30 happens twice, since the clocks go back then",
+  }
 }
 
 test "a time that isn't plainly on the 24-hour clock is refused" {

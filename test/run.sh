@@ -27,6 +27,12 @@ diff "$project/test/friday.out" out
 expect_exit 2 "$PROGRAM" missing
 expect_text err 'no such file or folder'
 
+# A schedule that's cut short must not pass for a whole one.
+if [ -w /dev/full ]; then
+  expect_exit 4 sh -c '"$PROGRAM" kitchen.txt rules.txt friday.txt > /dev/full'
+  expect_text err 'the output is incomplete'
+fi
+
 # In New York the clocks go forward on this night, so twelve hours of chilling start at 21:00.
 cat > spring.txt <<'END'
 serve 2027-03-14 10:00
