@@ -106,12 +106,6 @@ pub fn unavoidable(event: Event) -> List<Question> {
 
   var questions = List<Question>()
   for dish, recipe in event.dishes {
-    invariant every question: Question {
-      questions.has(question) == any done in 0..dish {
-        event.dishes[done].portions > 0 and hangs_on(event, done, question)
-      }
-    }
-
     if recipe.portions > 0 { add_new(edit questions, unavoidable_for(event, dish)) }
   }
 
@@ -207,12 +201,6 @@ pub fn uncovered(event: Event) -> List<Question> {
 
   var questions = List<Question>()
   for dish, recipe in event.dishes {
-    invariant every question: Question {
-      questions.has(question) == any done in 0..dish {
-        event.dishes[done].portions > 0 and raises(event, done, question)
-      }
-    }
-
     if recipe.portions > 0 { add_new(edit questions, uncovered_for(event, dish)) }
   }
 

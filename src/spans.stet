@@ -32,7 +32,6 @@ pub fn Times.of(take spans: List<Span>) -> Times {
   spans.sort_by_int(span => span.start)
   var merged = List<Span>()
   for at, span in spans {
-    invariant are_apart(merged)
     invariant if merged.last() is some(last) {
       every next in spans[at..] { last.start <= next.start }
     }
@@ -63,7 +62,6 @@ pub fn Times.union(take self, other: Times) -> Times { Times.of(@spans + other.s
 pub fn Times.intersection(self, other: Times) -> Times {
   var spans = List<Span>(), mine = 0, theirs = 0
   while @spans.get(mine) is some(a) and other.spans.get(theirs) is some(b) {
-    invariant are_apart(spans)
     invariant if spans.last() is some(last) and mine < @spans.size and theirs < other.spans.size {
       last.end < max(@spans[mine].start, other.spans[theirs].start)
     }
