@@ -3,7 +3,7 @@
 ## Open questions about the spec
 - **Is "the closing time" the cutoff, or the end of the kitchen's day?** Both can be entered: `open` lines give the kitchen's hours, and `cutoff` gives the start of the Sabbath or holiday.
 - **May work resume after the Sabbath?** The spec says that all work ends before the cutoff, so none is planned after it, even if the meal is days later.
-- **Does a case that the rules don't cover stop the schedule?** Only if the schedule needs it. Then the questions for the supervisor are printed in place of a schedule. Otherwise that equipment just isn't used for that food.
+- **Does a case that the rules don't cover stop the schedule?** Only if the search finds no schedule without it. Then the questions for the supervisor are printed in place of a schedule. Otherwise that equipment just isn't used for that food.
 - **What if two rules disagree?** The one that forbids wins, however narrow the one that allows.
 - **May a neutral dish touch both meat and dairy equipment, if each is allowed?** The spec doesn't say. It's never planned, since that's the safer choice.
 - **Does a neutral dish stop being neutral on meat or dairy equipment?** That's left to the supervisor. The schedule marks the dish "uses meat equipment", and its later steps still go by the rules for neutral food.
@@ -27,7 +27,7 @@
 - Temperatures agree only if they have the same number and scale, so 212F and 100C don't share.
 - An `after` rule applies to everything that the equipment held earlier in the schedule, and not just the last load. Where several rules give a wait, or a time to supervise, the longest applies.
 - A timeline warns the first time that a food follows another designation, even with other loads between them, and again if a later dish needs a longer wait.
-- A question for the supervisor is about a designation and a kind of equipment, and not one dish. He can narrow his answer with `for`.
+- A question for the supervisor is about a designation and a kind of equipment, and not one dish. He can narrow his answer with `for`. Otherwise the line for a no also forbids a dish that an earlier rule allowed by name.
 - Orders for one dish add up, and only its last tray is partly filled.
 - Names and words are matched whatever their case. A name can't contain a colon.
 - A line ends at any kind of line break, including a lone carriage return and a word processor's line separator.

@@ -77,8 +77,28 @@ Foods of two designations never share equipment at the same time. For one to use
 - Every minute that a recipe or a rule needs the supervisor is within his attendance.
 - All work ends before the cutoff, and by serving time.
 - Every ordered portion goes through every step, in order, for its full time, and within the kitchen's hours and the recipe's waits.
+- A dish takes the fewest trays that hold its order. Each is full but the last, and keeps its number from step to step.
 - No equipment holds more trays than it fits, at any minute.
 
-**Proved.** A case counts as uncovered exactly when no rule matches it, and as forbidden exactly when a matching rule forbids it.
+That's about the event as it was read, and the schedule before it's put into words. That the check accepts a good schedule is only tested.
 
-**Only tested.** Reading the files, converting times, printing the schedule, choosing the supervisor's questions, and explaining a failure. So is the search itself, which can miss a schedule that exists when the day is very tight. In tests it agrees with trying everything on 500 tiny events, and solves 400 tight ones that are known to have a schedule. A banquet of 40 dishes for 2,000 guests takes about a second, and giving up on one of that size can take ten.
+**Proved.**
+
+| What's proved | Where the proof stops |
+|-|-|
+| A case counts as uncovered exactly when no rule matches it, and as forbidden exactly when a matching rule forbids it. | |
+| A rule's line adds one rule, which allows, forbids or supervises as its verb says, or else it's refused. It changes no earlier rule. | Finding the lines, and reading what each rule is about, are only tested. |
+| Merging hours that touch or overlap loses no minute, and adds none. | Converting them from the wall clock is only tested. |
+| The schedule that's printed is for the event that was read, and never for one in which an answer of the supervisor's was assumed. | |
+| Every task has a row, and every row is a task's. The supervisor's visits are exactly the minutes that some step needs him, and all are within his attendance. | Putting the rows and visits into words, with their trays and warnings, is only tested. |
+| He's asked only about cases that this menu could run into and that no rule answers. | That he's asked few questions, and the mildest, is only tested. |
+| If the search fails, but would succeed with a yes to every such case, the schedule waits for his ruling. There's then at least one question, and the search succeeds with a yes to all that are asked. | That the printed lines mean that yes, and the exit code, are only tested. |
+| If something else is in the way too, he's still asked about all the uncovered equipment for each step that has no allowed equipment. | Naming what's in the way is only tested. |
+
+The proofs are about runs that end without a panic.
+
+**Only tested.**
+- *Reading.* 300 drawn events are typed out in varied order and spelling, and have to read back the same.
+- *Printing.* The schedules of about 150 drawn events are read back from their text, tray by tray, and given to the proved check. Their temperatures, warnings and supervisor's times are compared with the event. They include changeovers, overnight steps, partly filled trays, `within`, `keeps`, supervised steps and both changes of the clocks. A script audits a banquet without any of the program's code.
+- *Answering.* For over 60 drawn events that wait for a ruling, the printed lines for a yes are typed in and give a schedule, and those for a no settle the questions.
+- *The search,* which can miss a schedule that exists when the day is very tight. In tests it agrees with trying everything on 500 tiny events, and solves 400 tight ones that are known to have a schedule. A banquet of 40 dishes for 2,000 guests takes about a second, and giving up on one of that size can take ten.
