@@ -169,3 +169,19 @@ test "tiny events get a schedule whenever trying everything finds one" {
 
   expect missed == []
 }
+
+test "trays share a load even though they leave it one at a time" {
+  steps: List<Step> = [bake(20, 250), Step { ..bake(120, 160), within: 30 }, mix(10)]
+  roasts = event_with([oven(:meat, 6), mixer(:meat, 1)], [dish(:meat, 60, steps)])
+  in_oven = (planned(roasts) else panic("it fits")).filter(((_, station, _)) => station == 0)
+  expect Set.of(in_oven.map(((_, _, start)) => start)).keys() == [400, 420]
+}
+
+test "a pot that holds the whole order gets a schedule, though it's emptied a tray at a time" {
+  pot = Station { name: "Stockpot", kind: "pot", designation: :meat, trays: 4 }
+  steps: List<Step> = [Step { name: "Simmer", kind: "pot", length: 150 }, mix(10)]
+  var soup = event_with([pot, mixer(:meat, 1)], [dish(:meat, 40, steps)])
+  soup.dishes[0].keeps = 60
+  soup.dishes[0].steps[1].within = 60
+  expect planned(soup) is not none
+}
