@@ -1,5 +1,6 @@
 import random
 import ./event { Station, Step }
+import ./forward_cook { cooked_forward }
 import ./rulings { ChangeoverRule, Scope }
 import ./samples { allow, any_event, bake, dish, event_with, mix, mixer, oven }
 import ./spans { Span, Times }
@@ -184,4 +185,11 @@ test "a pot that holds the whole order gets a schedule, though it's emptied a tr
   soup.dishes[0].keeps = 60
   soup.dishes[0].steps[1].within = 60
   expect planned(soup) is not none
+}
+
+test "orders of many trays on stations of unlike sizes get a schedule, with time to spare" {
+  set_time_limit(120s)
+  dishes = each(1, 3)
+  seeds = List.filled_by(400, seed => seed)
+  expect seeds.filter(seed => planned(cooked_forward(seed, dishes)) is none) == []
 }
