@@ -1,4 +1,6 @@
 // Places the trays of one dish, as late as they can go, among what's already booked.
+part board_groups
+
 import ./event { Event }
 import ./schedule { Task }
 import ./spans { Minute, Span, Times }
@@ -19,8 +21,8 @@ pub type Board {
 pub data Placement { tasks: List<Task>, trays: Int }
 
 // How to go about one dish. After each step its trays wait for at least that step's pause, which
-// leaves a gap that another dish can use.
-pub data Approach { stations: List<Size>, pauses: List<Int> }
+// leaves a gap that another dish can use. `groups` has the sizes of group that are worth trying.
+pub data Approach { stations: List<Size>, pauses: List<Int>, groups: List<Int> }
 
 // When a step could start at one station.
 data Opening { station: Size, starts: Times }
@@ -42,8 +44,23 @@ pub fn Board.remove_dish(edit self, dish: Size) {
   for edit line in @timelines { line.remove_dish(dish) }
 }
 
-// Books trays until the order is filled, or the next one doesn't fit.
-pub fn Board.place_dish(edit self, event: Event, dish: Size, approach: Approach) -> Placement {
+// Books a placement again, after its dish was removed.
+pub fn Board.restore(edit self, placement: Placement) {
+  for task in placement.tasks {
+    Task { dish, step, station, start, end, trays, .. } = task
+    @timelines[station].book(Load { dish, step, span: Span { start, end }, trays })
+  }
+}
+
+// Books trays until the order is filled, or the next one doesn't fit. It tries to take up to
+// `group` of them through the recipe together.
+pub fn Board.place_dish(
+  edit self,
+  event: Event,
+  dish: Size,
+  approach: Approach,
+  group: Int,
+) -> Placement {
   steps = event.dishes[dish].steps
   by_hours = List.filled_by(steps.size, step => {
     approach.stations
@@ -53,14 +70,17 @@ pub fn Board.place_dish(edit self, event: Event, dish: Size, approach: Approach)
 
   var batches = List<Batch>(), placed = 0
   while placed < event.dishes[dish].trays() {
+    left = event.dishes[dish].trays() - placed
     openings = @reachable(event, dish, approach, by_hours)
-    slots = @latest_route(event, dish, approach, openings) else break
-    var trays = event.dishes[dish].trays() - placed
-    for slot in slots {
-      room = event.stations[slot.station].trays - @timelines[slot.station].fullest(slot.span)
-      trays = min(trays, room)
+    if @book_group(event, dish, approach, openings, min(group, left)) is some(booked) {
+      placed += booked.sum(batch => batch.trays)
+      batches += booked
+      continue
     }
 
+    slots = @latest_route(event, dish, approach, openings) else break
+    var trays = left
+    for slot in slots { trays = min(trays, @room_in(event, slot)) }
     if trays < 1 { panic("a route is only found where there's room") }
     for step, slot in slots {
       @timelines[slot.station].book(Load { dish, step, span: slot.span, trays })
@@ -71,6 +91,10 @@ pub fn Board.place_dish(edit self, event: Event, dish: Size, approach: Approach)
   }
 
   Placement { tasks: tasks_of(event, dish, batches), trays: placed }
+}
+
+fn Board.room_in(self, event: Event, slot: Slot) -> Int {
+  event.stations[slot.station].trays - @timelines[slot.station].fullest(slot.span)
 }
 
 // Returns when a step could start in an empty kitchen, by the hours of the kitchen and the
@@ -157,6 +181,14 @@ fn leading_to(
   openings: [List<Opening>],
   chosen: [Slot],
 ) -> List<Opening> {
+  openings[openings.size - 1 - chosen.size].map(opening => {
+    suits = window(event, dish, approach, opening.station, chosen)
+    Opening { station: opening.station, starts: opening.starts.intersection(suits) }
+  })
+}
+
+// Returns when the step before the chosen ones could start at a station, for a tray to reach them.
+fn window(event: Event, dish: Size, approach: Approach, station: Size, chosen: [Slot]) -> Times {
   recipe = event.dishes[dish]
   last = recipe.steps.size - 1
   step = last - chosen.size
@@ -166,19 +198,15 @@ fn leading_to(
     (event.serve, recipe.keeps)
   }
 
-  length = recipe.steps[step].length
-  openings[step].map(opening => {
-    var last_end = needed_at - approach.pauses[step]
-    for back, slot in chosen {
-      if slot.station == opening.station
-          and recipe.steps[last - back].heat != recipe.steps[step].heat {
-        last_end = min(last_end, slot.span.start - event.stations[slot.station].heat_change)
-      }
+  var last_end = needed_at - approach.pauses[step]
+  for back, slot in chosen {
+    if slot.station == station and recipe.steps[last - back].heat != recipe.steps[step].heat {
+      last_end = min(last_end, slot.span.start - event.stations[station].heat_change)
     }
+  }
 
-    window = Times.between(needed_at - (may_wait else forever) - length, last_end - length + 1)
-    Opening { station: opening.station, starts: opening.starts.intersection(window) }
-  })
+  length = recipe.steps[step].length
+  Times.between(needed_at - (may_wait else forever) - length, last_end - length + 1)
 }
 
 // Removes the latest start from the openings. In a tie it takes the fullest station, so that loads

@@ -3,12 +3,12 @@ import ./samples { bake, dish, event_with, mix, mixer, oven }
 import ./schedule { Schedule }
 
 // Places the dishes in order, and returns the station, start and trays of each task.
-fn placed(event: Event, pause: Int = 0) -> List<(Int, Minute, Int)> {
+fn placed(event: Event, pause: Int = 0, group: Int = 1) -> List<(Int, Minute, Int)> {
   var board = Board.new(event), tasks = List<Task>()
   stations = List<Size>.filled_by(event.stations.size, at => at)
   for at, recipe in event.dishes {
-    approach = Approach { stations, pauses: List.filled(recipe.steps.size, pause) }
-    tasks += board.place_dish(event, at, approach).tasks
+    approach = Approach { stations, pauses: List.filled(recipe.steps.size, pause), groups: [group] }
+    tasks += board.place_dish(event, at, approach, group).tasks
   }
 
   if not tasks.is_empty() { _ = Schedule.checked(event, tasks) }
@@ -72,4 +72,20 @@ test "a tray leaves time for the oven to change between its own steps" {
 test "a pause leaves a gap after each step" {
   event = event_with([mixer(:meat, 1), oven(:meat, 1)], [dish(:meat, 10, [mix(20), bake(60)])])
   expect placed(event, pause: 10) == [(0, 500, 1), (1, 530, 1)]
+}
+
+test "a group's load ends in time for all its trays, and the group shrinks if they can't wait" {
+  steps: List<Step> = [mix(60), bake(10)]
+  var event = event_with([mixer(:meat, 3), oven(:meat, 1)], [dish(:meat, 30, steps)])
+  expect placed(event, group: 3)
+    == [(0, 510, 1), (1, 570, 1), (0, 510, 1), (1, 580, 1), (0, 510, 1), (1, 590, 1)]
+  event.dishes[0].steps[1].within = 10
+  expect placed(event, group: 3)
+    == [(0, 460, 1), (1, 530, 1), (0, 520, 1), (1, 580, 1), (0, 520, 1), (1, 590, 1)]
+}
+
+test "a group that doesn't fit leaves nothing booked" {
+  steps: List<Step> = [mix(10), Step { ..bake(60), within: 0 }]
+  event = event_with([mixer(:meat, 1), oven(:meat, 3)], [dish(:meat, 30, steps)])
+  expect placed(event, group: 3) == placed(event)
 }

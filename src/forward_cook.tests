@@ -57,7 +57,8 @@ fn cook_group(event: Event, at: Size, size: Int, edit uses: List<Use>) -> List<T
   for step, wanted in event.dishes[at].steps {
     var next = 0
     while next < size {
-      station = List<Size>.filled_by(uses.size, station => station)
+      station = List<Size>
+          .filled_by(uses.size, station => station)
           .filter(station => event.stations[station].kind == wanted.kind)
           .min_by(station => uses[station].free_at)
         else panic("there's one of each kind")
@@ -96,7 +97,9 @@ fn limit_waits(edit event: Event, tasks: [Task], edit rng: Rng) {
 
     if rng.chance(0.4) { event.dishes[at].keeps = kept + kept / 2 }
     for step in 1..=last {
-      if rng.chance(0.5) { event.dishes[at].steps[step].within = waits[step] + waits[step] / 2 }
+      if rng.chance(0.5) {
+        event.dishes[at].steps[step].within = waits[step] + waits[step] / 2
+      }
     }
   }
 }

@@ -60,7 +60,7 @@ fn propose(event: Event) -> Proposal {
     } else {
       order.insert(rng.below(max(stuck_at, 1)), stuck)
       if rng.chance(0.1) { rng.shuffle(edit order) }
-      varied = order[rng.below(order.size)]
+      varied = if rng.chance(0.5) { stuck } else { order[rng.below(order.size)] }
       approaches[varied] = varied_approaches(event, varied, edit rng)
     }
   }
@@ -73,18 +73,39 @@ fn freedom(dish: Dish) -> (Int, Int) {
   (dish.keeps else Int.max_value(), -dish.steps.sum(step => step.length))
 }
 
-// Tries each approach until one takes the whole order. If none does, this books nothing, and
-// returns the placement that came closest.
+// Tries each approach until one takes the whole order, and books it in its best size of group. If
+// none does, this books nothing, and returns the placement that came closest.
 fn place(edit kitchen: Board, event: Event, dish: Size, approaches: [Approach]) -> Placement {
   var best = Placement { tasks: [], trays: 0 }
   for approach in approaches {
-    placement = kitchen.place_dish(event, dish, approach)
-    if placement.trays == event.dishes[dish].trays() { return placement }
-    kitchen.remove_dish(dish)
-    if placement.trays > best.trays { best = placement }
+    for group in approach.groups {
+      placement = kitchen.place_dish(event, dish, approach, group)
+      kitchen.remove_dish(dish)
+      if merit(placement) > merit(best) { best = placement }
+      if kitchen.effort > max_effort { break }
+    }
+
+    if best.trays == event.dishes[dish].trays() {
+      kitchen.restore(best)
+      break
+    }
   }
 
   best
+}
+
+// More trays are better, and then a later start, which fuller loads allow.
+fn merit(placement: Placement) -> (Int, Int) {
+  (placement.trays, placement.tasks.map(task => task.start).min() else 0)
+}
+
+// Trays can go by themselves, in groups that fill one of the stations, or all together.
+fn group_sizes(event: Event, dish: Size, stations: [Size]) -> List<Int> {
+  trays = event.dishes[dish].trays()
+  var sizes: List<Int> = [1]
+  for station in stations { sizes.push_unique(min(event.stations[station].trays, trays)) }
+  sizes.push_unique(trays)
+  sizes
 }
 
 // Returns an approach for each set of allowed stations that a dish could keep to. The first has
@@ -107,6 +128,7 @@ fn usual_approaches(event: Event, dish: Size) -> List<Approach> {
     approaches.push_unique(Approach {
       stations,
       pauses: List.filled(event.dishes[dish].steps.size, 0),
+      groups: group_sizes(event, dish, stations),
     })
   }
 
@@ -120,6 +142,10 @@ fn varied_approaches(event: Event, dish: Size, edit rng: random.Rng) -> List<App
   rng.shuffle(edit approaches)
   var generous = copy approaches[0]
   if rng.chance(0.3) { generous.stations.retain(_ => rng.chance(0.7)) }
+  if rng.chance(0.5) {
+    generous.groups = [1 + rng.below(event.dishes[dish].trays())]
+  }
+
   if rng.chance(0.5) {
     other = rng.choice(event.ordered_dishes()) else panic("this dish is ordered")
     room = event.dishes[other].steps.sum(step => step.length)

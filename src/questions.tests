@@ -40,7 +40,7 @@ test "the search finds a schedule with just the answers that were asked for" {
     dish(:dairy, 41, [bake(47), bake(16, 200), bake(40, 200)]),
   ])
 
-  event.open = Times.between(407, 600)
+  event.open = Times.between(441, 600)
   event.rules.contacts.push(allow(:meat, :dairy))
   questions = worth_asking(event) else panic("a yes would do")
   expect planner.search(assuming(event, questions)) is :found(_)
@@ -51,14 +51,13 @@ test "the supervisor is never sent an empty list of questions" {
   var event = event_with(
     [oven(:neutral, 2), mixer(:meat, 1), slow_oven, mixer(:dairy, 2)],
     [
-      dish(:meat, 21, [bake(47, 200), mix(45), bake(11)]),
-      dish(:neutral, 28, [mix(9), bake(27, 200), bake(33)]),
-      dish(:meat, 1, [mix(11), bake(34, 200), bake(60)]),
-      dish(:meat, 15, [bake(21), Step { ..bake(47), within: 4 }]),
+      dish(:meat, 13, [mix(41), bake(57, 200), bake(31)]),
+      dish(:neutral, 24, [mix(31), bake(41, 200), bake(44)]),
+      dish(:meat, 2, [bake(50), bake(48), bake(20)]),
     ],
   )
 
-  event.open = Times.between(417, 600)
+  event.open = Times.between(403, 600)
   event.rules.contacts.push(ContactRule { allows: true, scope: Scope {} })
   event.rules.changeovers = [
     ChangeoverRule { allows: true, scope: Scope { kind: "oven" }, after: none, wait: 9 },

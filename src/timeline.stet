@@ -40,6 +40,15 @@ pub fn Timeline.book(edit self, load: Load) {
   }
 }
 
+// Takes back a load that was booked, which may have joined another.
+pub fn Timeline.cancel(edit self, load: Load) {
+  same = (load.dish, load.step, load.span)
+  at = @loads.find_last_where(other => (other.dish, other.step, other.span) == same)
+    else panic("that load was booked")
+  @loads[at].trays -= load.trays
+  if @loads[at].trays == 0 { _ = @loads.remove(at) }
+}
+
 pub fn Timeline.remove_dish(edit self, dish: Size) { @loads.retain(load => load.dish != dish) }
 
 pub fn Timeline.clear(edit self) { @loads.clear() }
