@@ -1,4 +1,4 @@
-import ./event { Step }
+import ./event { Dish, Station, Step }
 import ./samples { allow, bake, dish, event_with, mix, mixer, oven }
 
 fn obstacles(event: Event) -> List<Obstacle> {
@@ -37,4 +37,16 @@ test "too much of one dish, or of all of them" {
   [:crowded(stuck)] =
     obstacles(event_with([oven(:meat, 2), oven(:dairy, 1)], dishes)) else panic("each fits alone")
   expect stuck.sorted() == [0, 2]
+}
+
+test "a dish that gets a schedule by itself isn't blamed for another that doesn't" {
+  pot = Station { name: "Pot", kind: "pot", designation: :meat, trays: 2 }
+  simmer = Step { name: "Simmer", kind: "pot", length: 110, within: 15 }
+  steps: List<Step> = [bake(130), simmer, Step { ..bake(110), within: 200 }]
+  brisket = Dish { ..dish(:meat, 60, steps), keeps: 275 }
+  var event = event_with([oven(:meat, 2), pot, pot, mixer(:meat, 1)], [brisket])
+  event.open = Times.between(-2000, 600)
+  expect obstacles(event) == []
+  event.dishes.push(dish(:meat, 10, [mix(3000)]))
+  expect obstacles(event) == [:kitchen_closed(1, 0)]
 }
