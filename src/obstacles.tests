@@ -1,4 +1,5 @@
 import ./event { Dish, Station, Step }
+import ./forward_cook { cooked_forward }
 import ./samples { allow, bake, dish, event_with, mix, mixer, oven }
 
 fn obstacles(event: Event) -> List<Obstacle> {
@@ -49,4 +50,22 @@ test "a dish that gets a schedule by itself isn't blamed for another that doesn'
   expect obstacles(event) == []
   event.dishes.push(dish(:meat, 10, [mix(3000)]))
   expect obstacles(event) == [:kitchen_closed(1, 0)]
+}
+
+test "a dish is blamed exactly when ordering nothing else would give no schedule" {
+  set_time_limit(120s)
+  var blamed = 0, wrong = List<Int>()
+  for seed in 0..100 {
+    var event = cooked_forward(seed, 1)
+    edit recipe = event.dishes[0]
+    recipe.keeps = recipe.keeps.map(keeps => keeps / 2)
+    for edit step in recipe.steps { step.within = step.within.map(within => within / 2) }
+    fits_alone = planner.search(event) is :found(_)
+    event.dishes.push(dish(:dairy, 10, [mix(5)]))
+    if fits_alone != (find(event, [1]) == [:forbidden(1, 0)]) { wrong.push(seed) }
+    if not fits_alone { blamed += 1 }
+  }
+
+  expect wrong == []
+  expect blamed >= 5
 }
