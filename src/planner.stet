@@ -6,8 +6,8 @@ import ./event { Dish, Event }
 import ./rulings { Designation }
 import ./schedule { Schedule, Task }
 
-// The search gives up after `max_attempts`. On a large event it stops sooner, once it has made
-// `min_attempts` and spent `max_effort`, which is a second or two.
+// The search gives up after `max_attempts`. On a large event it stops sooner, once it has spent
+// `max_effort`, which is a second or two, and tried the dishes in up to `min_attempts` orders.
 const max_attempts = 2_000
 const min_attempts = 4
 const max_effort = 20_000_000
@@ -19,35 +19,46 @@ pub fn search(event: Event) -> Search {
   // The schedule is for the event that was asked about.
   claim if result is :found(found) { identical(found.event, event) }
 
-  match propose(event) {
+  match propose(event, max_effort) {
     :tasks(tasks) => :found(Schedule.checked(event, tasks) catch breach {
       panic("the planner broke a rule: {breach}")
     })
-    :stuck(dishes) => :stuck(dishes)
+    :stuck(dishes, _) => :stuck(dishes)
   }
 }
 
-// Returns how many of a dish's trays can be placed when it has the kitchen to itself.
-pub fn trays_placed_alone(event: Event, dish: Size) -> Int {
-  var kitchen = Board.new(event)
-  place(edit kitchen, event, dish, usual_approaches(event, dish)).trays
+// Returns how many of a dish's trays the search places when nothing else is ordered. This may be
+// asked of every dish, so each gets a share of the effort.
+pub fn trays_placed_alone(take event: Event, dish: Size) -> Int {
+  ordered = event.ordered_dishes()
+  for other in ordered {
+    if other != dish { event.dishes[other].portions = 0 }
+  }
+
+  match propose(event, max_effort / ordered.size) {
+    :tasks(_) => event.dishes[dish].trays()
+    :stuck(_, most_trays) => most_trays
+  }
 }
 
-type Proposal = tasks(List<Task>) | stuck(List<Size>)
+// `most_trays` is the most that were placed of a dish that didn't fit.
+type Proposal = tasks(List<Task>) | stuck(dishes: List<Size>, most_trays: Int)
 
-fn propose(event: Event) -> Proposal {
+fn propose(event: Event, effort: Int) -> Proposal {
   var order = event.ordered_dishes().sorted_by(dish => freedom(event.dishes[dish]))
   var approaches = List.filled_by(event.dishes.size, dish => usual_approaches(event, dish))
-  var kitchen = Board.new(event), failures = Map<Size, Int>()
+  var kitchen = Board.new(event), failures = Map<Size, Int>(), most_trays = 0
   var rng = random.new(1)  // The seed is fixed, so the same event always gets the same schedule.
   for attempt in 0..max_attempts {
-    if attempt >= min_attempts and kitchen.effort > max_effort { break }
+    if attempt >= min(min_attempts, order.size) and kitchen.effort > effort { break }
     kitchen.clear()
     var tasks = List<Task>()
     stuck_at = order.find_where(dish => {
-      placement = place(edit kitchen, event, dish, approaches[dish])
+      placement = place(edit kitchen, event, dish, approaches[dish], effort)
       tasks += placement.tasks
-      placement.trays < event.dishes[dish].trays()
+      is_stuck = placement.trays < event.dishes[dish].trays()
+      if is_stuck { most_trays = max(most_trays, placement.trays) }
+      is_stuck
     }) else return :tasks(tasks)
 
     stuck = order.remove(stuck_at)
@@ -65,7 +76,8 @@ fn propose(event: Event) -> Proposal {
     }
   }
 
-  :stuck(failures.entry_list().sorted_by(entry => -entry.value).map(entry => entry.key))
+  most_often_first = failures.entry_list().sorted_by(entry => -entry.value)
+  :stuck(most_often_first.map(entry => entry.key), most_trays)
 }
 
 // Dishes with the least freedom get first pick of the late hours.
@@ -74,15 +86,22 @@ fn freedom(dish: Dish) -> (Int, Int) {
 }
 
 // Tries each approach until one takes the whole order, and books it in its best size of group. If
-// none does, this books nothing, and returns the placement that came closest.
-fn place(edit kitchen: Board, event: Event, dish: Size, approaches: [Approach]) -> Placement {
+// none does, this books nothing, and returns the placement that came closest. Once `effort` is
+// spent, it only tries the first size of group.
+fn place(
+  edit kitchen: Board,
+  event: Event,
+  dish: Size,
+  approaches: [Approach],
+  effort: Int,
+) -> Placement {
   var best = Placement { tasks: [], trays: 0 }
   for approach in approaches {
     for group in approach.groups {
       placement = kitchen.place_dish(event, dish, approach, group)
       kitchen.remove_dish(dish)
       if merit(placement) > merit(best) { best = placement }
-      if kitchen.effort > max_effort { break }
+      if kitchen.effort > effort { break }
     }
 
     if best.trays == event.dishes[dish].trays() {
