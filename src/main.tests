@@ -78,6 +78,30 @@ test "a case that the rules don't cover goes to the supervisor" with scenarios {
   })
 }
 
+test "a no leaves alone a dish that the rules allow by name" with scenarios {
+  with_tool(() => {
+    scenarios.write_file(
+      "named",
+      rules.utf8_lossy()
+        .replace("allow neutral on meat oven", "allow neutral on meat oven for Challah"),
+    )
+    scenarios.write_file(
+      "kugel",
+      """
+        recipe Kugel: neutral, 20 portions per tray
+          step Bake: oven, 30m, 180C
+        """,
+    )
+    scenarios.write_file("more", "order Kugel: 20 portions")
+    asked = run_command("kitchen named friday kugel more").stdout
+    (_, some(no)) = asked.cut_text("If not, add this line:") else panic("there's a question")
+    scenarios.write_file("no", no)
+    expect run_command("kitchen named friday kugel no").stdout == friday_schedule.utf8_lossy()
+    expect run_command("kitchen named friday kugel more no").stdout
+      == "NO SCHEDULE FOUND\n- Kugel: Bake (30m): the rules forbid every oven.\n"
+  })
+}
+
 test "what's in the way is listed, along with any question that has to be asked" with scenarios {
   with_tool(() => {
     scenarios.write_file("fewer", rules.utf8_lossy().replace("allow neutral on meat oven", ""))
