@@ -4,7 +4,7 @@ import ./event { Dish, Step }
 import ./printout { read_printout }
 import ./reader { Source }
 import ./report
-import ./rulings { ChangeoverRule, Scope }
+import ./rulings { ChangeoverRule, Designation, Scope }
 import ./samples { allow, bake, dish, event_with, mix, mixer, oven }
 import ./spans { Times }
 import ./typist { typed }
@@ -25,6 +25,24 @@ fn after_each(text: Str, words: Str) -> List<Text> {
 fn answered(event: Event, answers: [Text]) -> Event {
   files = typed(new_york(), event, 0) + [answers.join("\n")]
   reader.read_event(new_york(), files.map(text => Source { name: "file", text }))
+}
+
+// Returns each recipe and station that the rules allow, by itself or after another food.
+fn permissions(event: Event) -> List<(Int, Int, Designation?)> {
+  var allowed = List<(Int, Int, Designation?)>()
+  for recipe in 0..event.dishes.size {
+    for station in 0..event.stations.size {
+      contact = event.contact(recipe, station)
+      if event.rules.on_contact(contact) == :allowed { allowed.push((recipe, station, none)) }
+      for earlier in Designation.all {
+        if event.rules.on_changeover(contact, earlier) == :allowed {
+          allowed.push((recipe, station, earlier))
+        }
+      }
+    }
+  }
+
+  allowed
 }
 
 // Leaves out one of the rules that allow everything, or both. Most events get the whole night too,
@@ -59,8 +77,9 @@ test "the printed lines for a yes give a schedule, and those for a no settle the
       events_asked_about += 1
     }
 
-    // A no allows nothing, and closes just the cases that a yes would.
+    // A no allows nothing and takes nothing back, and closes just the cases that a yes would.
     refused = answered(event, no)
+    expect permissions(refused) == permissions(event)
     for question in questions.uncovered(event) {
       is_asked = no.has("forbid {question.rule_text()}")
       expect is_asked == yes.has("allow {question.rule_text()}")
