@@ -27,7 +27,7 @@
 - Temperatures agree only if they have the same number and scale, so 212F and 100C don't share.
 - An `after` rule applies to everything that the equipment held earlier in the schedule, and not just the last load. Where several rules give a wait, or a time to supervise, the longest applies.
 - A timeline warns the first time that a food follows another designation, even with other loads between them, and again if a later dish needs a longer wait.
-- A question for the supervisor is about a designation and a kind of equipment, and not one dish. He can narrow his answer with `for`. Otherwise the line for a no also forbids a dish that an earlier rule allowed by name.
+- A question for the supervisor is about a designation and a kind of equipment, and not one dish. He can narrow his answer with `for`. A no never takes back what a rule allows: if some recipe is allowed by name, there's a line for each dish that he's asked about.
 - Orders for one dish add up, and only its last tray is partly filled.
 - Names and words are matched whatever their case. A name can't contain a colon.
 - A line ends at any kind of line break, including a lone carriage return and a word processor's line separator.

@@ -18,7 +18,7 @@ Part of [what that prints](test/friday.out):
 | 0 | The schedule. |
 | 1 | No schedule was found, and what's in the way. |
 | 2 | Mistakes in the input, by file and line. |
-| 3 | Questions for the supervisor, each with the line to add for a yes or a no. |
+| 3 | Questions for the supervisor, each with the lines to add for a yes or a no. |
 | 4 | The output couldn't be written. |
 
 ## The input
@@ -100,5 +100,5 @@ The proofs are about runs that end without a panic.
 **Only tested.**
 - *Reading.* 300 drawn events are typed out in varied order and spelling, and have to read back the same.
 - *Printing.* The schedules of about 180 drawn events are read back from their text, tray by tray, and given to the proved check. Their temperatures, warnings and supervisor's times are compared with the event. They include changeovers, overnight steps, partly filled trays, `within`, `keeps`, supervised steps and both changes of the clocks. A script audits a banquet without any of the program's code.
-- *Answering.* For over 60 drawn events that wait for a ruling, the printed lines for a yes are typed in and give a schedule, and those for a no settle the questions.
+- *Answering.* For over 60 drawn events that wait for a ruling, the printed lines for a yes are typed in and give a schedule, and those for a no settle the questions and take back nothing that was allowed.
 - *The search,* which can miss a schedule that exists when the day is very tight. In tests it agrees with trying everything on 500 tiny events, and solves 400 tight ones that are known to have a schedule. A banquet of 40 dishes for 2,000 guests takes about a second, and giving up on one of that size can take ten.

@@ -3,7 +3,7 @@
 // To see which cases matter, this plans as if he had said yes. Those plans never leave this module.
 import ./event { Event }
 import ./planner
-import ./rulings { ChangeoverRule, Contact, ContactRule, Designation, Scope }
+import ./rulings { ChangeoverRule, Contact, ContactRule, Designation, Ruling, Scope }
 import ./schedule { Task }
 
 // May this food go on this equipment? With `after`, may it follow that food there?
@@ -174,6 +174,18 @@ pub fn Question.rule_text(self) -> Text {
   "{@food}{after} on {@equipment} {@kind}"
 }
 
+// The words of the rules that a no adds. One that forbids always wins, so if the rules allow some
+// recipe by name, these name the dishes that he was asked about.
+pub fn Question.rule_texts_for_no(self, event: Event) -> List<Text> {
+  allows_some = any dish, recipe in event.dishes {
+    contact = Contact { dish, food: recipe.food, equipment: @equipment, kind: @kind }
+    recipe.food == @food and ruling_on(event, contact, @after) == :allowed
+  }
+
+  if not allows_some { return [@rule_text()] }
+  @dishes(event).map(dish => "{@rule_text()} for {event.dishes[dish].name}")
+}
+
 // The boldest questions are dropped first, so he isn't asked about meat in a dairy oven when
 // vegetables in a meat oven would do.
 fn Question.boldness(self) -> Int {
@@ -184,15 +196,13 @@ fn Question.boldness(self) -> Int {
 
 // Returns the question that a contact raises, or a changeover to it, if the rules don't settle it.
 fn ask(event: Event, contact: Contact, after: Designation?) -> Question? {
-  if after == contact.food { return none }
-  ruling = if after is some(earlier) {
-    event.rules.on_changeover(contact, earlier)
-  } else {
-    event.rules.on_contact(contact)
-  }
-
-  if ruling != :uncovered { return none }
+  if after == contact.food or ruling_on(event, contact, after) != :uncovered { return none }
   Question { food: contact.food, after, equipment: contact.equipment, kind: contact.kind }
+}
+
+fn ruling_on(event: Event, contact: Contact, after: Designation?) -> Ruling {
+  earlier = after else return event.rules.on_contact(contact)
+  event.rules.on_changeover(contact, earlier)
 }
 
 // Returns every uncovered case that this menu could run into.

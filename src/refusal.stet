@@ -116,7 +116,10 @@ fn question_list(event: Event, asked: [Question]) -> Text {
     text += "\n{at + 1}. May {question.food} food use {case}?\n"
     text += "   It concerns {names(event, question.dishes(event))}.\n"
     text += "   If so, add this line:   allow {question.rule_text()}\n"
-    text += "   If not, add this line:  forbid {question.rule_text()}\n"
+    for line, rule in question.rule_texts_for_no(event) {
+      lead = if line == 0 { "If not, add this line:" } else { "and this one:" }
+      text += "   {lead.pad_start(22)}  forbid {rule}\n"
+    }
   }
 
   text

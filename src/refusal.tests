@@ -69,7 +69,8 @@ test "the printed lines for a yes give a schedule, and those for a no settle the
     event = with_gaps_in_the_rules(seed)
     why = refusal(event) else continue
     yes = after_each(why.text, "If so, add this line:")
-    no = after_each(why.text, "If not, add this line:")
+    first_of_no = after_each(why.text, "If not, add this line:")
+    no = first_of_no + after_each(why.text, "and this one:")
     if why.awaits_ruling {
       allowed = answered(event, yes)
       :found(plan) = planner.search(allowed) else panic("event {seed} doesn't fit after a yes")
@@ -81,12 +82,12 @@ test "the printed lines for a yes give a schedule, and those for a no settle the
     refused = answered(event, no)
     expect permissions(refused) == permissions(event)
     for question in questions.uncovered(event) {
-      is_asked = no.has("forbid {question.rule_text()}")
+      is_asked = no.any(line => line.cut_text(" for ").0 == "forbid {question.rule_text()}")
       expect is_asked == yes.has("allow {question.rule_text()}")
       if is_asked { expect not questions.uncovered(refused).has(question) }
     }
 
-    expect no.size == yes.size and no.all(line => line.starts_with("forbid "))
+    expect first_of_no.size == yes.size and no.all(line => line.starts_with("forbid "))
     expect not why.text.contains("It concerns .")
   }
 
@@ -109,7 +110,8 @@ test "a question about a changeover names both foods, and only the dishes that i
     1. May neutral food use a meat oven after meat food?
        It concerns Kugel, Rolls.
        If so, add this line:   allow neutral after meat on meat oven
-       If not, add this line:  forbid neutral after meat on meat oven
+       If not, add this line:  forbid neutral after meat on meat oven for Kugel
+                and this one:  forbid neutral after meat on meat oven for Rolls
 
     """)
 }
