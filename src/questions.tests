@@ -30,6 +30,18 @@ test "a changeover is a question of its own" {
   expect questions.map(question => question.dishes(event)) == [[1], [1]]
 }
 
+test "a changeover doesn't concern a dish that may never use the equipment" {
+  bread = dish(:neutral, 10, [bake(60)])
+  var event = event_with([oven(:meat, 1), oven(:neutral, 1)], [bread, bread])
+  event.rules.contacts += [
+    allow(:neutral, :meat),
+    ContactRule { allows: false, scope: Scope { equipment: :meat, dish: 1 } },
+  ]
+
+  question = Question { food: :neutral, after: :meat, equipment: :meat, kind: "oven" }
+  expect question.dishes(event) == [0]
+}
+
 // In both of these, the search finds a plan with more answers than the plan needs, but misses it
 // with just those that it does need.
 test "the search finds a schedule with just the answers that were asked for" {
