@@ -162,6 +162,10 @@ pub fn assuming(take event: Event, questions: [Question]) -> Event {
 
 // Returns the ordered dishes that could raise this question.
 pub fn Question.dishes(self, event: Event) -> List<Size> {
+  claim every dish: Size {
+    result.has(dish) == (raises(event, dish, self) and event.dishes[dish].portions > 0)
+  }
+
   event.ordered_dishes().filter(dish => {
     event.stations_for(dish)
       .any(station => ask(event, event.contact(dish, station), @after) == self)
