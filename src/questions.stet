@@ -166,10 +166,7 @@ pub fn Question.dishes(self, event: Event) -> List<Size> {
     result.has(dish) == (raises(event, dish, self) and event.dishes[dish].portions > 0)
   }
 
-  event.ordered_dishes().filter(dish => {
-    event.stations_for(dish)
-      .any(station => ask(event, event.contact(dish, station), @after) == self)
-  })
+  event.ordered_dishes().filter(dish => uncovered_for(event, dish).has(self))
 }
 
 // The question in the words of a rule, as in "neutral after meat on meat oven".
