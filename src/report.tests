@@ -27,6 +27,24 @@ test "a changeover's wait, an idle station and a day without the supervisor" {
     """)
 }
 
+test "each duty of a visit that runs past midnight has its day" {
+  var event = event_with([oven(:meat, 1)], [dish(:meat, 40, [bake(480)])])
+  event.dishes[0].steps[0].supervised = 480
+  event.serve = 2760
+  event.open = Times.between(0, 2760)
+  event.attendance = event.open
+  :found(plan) = planner.search(event) else panic("that fits")
+  expect report(Zone.new_utc(), plan).ends_with("""
+    SUPERVISOR MUST BE PRESENT
+      Thu 1 Jan 14:00 to Fri 2 Jan 22:00 (32h)
+        Thu 1 Jan  14:00-22:00               meat oven  meat dish: Bake  tray 1
+        Thu 1 Jan  22:00 to Fri 2 Jan 06:00  meat oven  meat dish: Bake  tray 2
+        Fri 2 Jan  06:00-14:00               meat oven  meat dish: Bake  tray 3
+        Fri 2 Jan  14:00-22:00               meat oven  meat dish: Bake  tray 4
+
+    """)
+}
+
 test "a warning isn't lost because other food came between" {
   dairy = dish(:dairy, 10, [bake(10)])
   dishes = [dish(:meat, 10, [bake(60)]), dish(:neutral, 10, [bake(10)]), dairy, dairy, dairy]
