@@ -89,12 +89,12 @@ fn read_visits(event: Event, lines: [Str]) -> List<Visit> {
   var visits = List<Visit>()
   for line in lines[1..] {
     if line.starts_with("    ") {
-      [hours, station, name, trays] = cells(line)[..] else panic("a duty has four cells")
       edit visit = visits[visits.size - 1]
 
-      // A duty has no day of its own, so it's on the visit's first day unless that's too early.
-      is_next_day = hours[..5] < formatted("%H:%M", visit.span.start)
-      day = day_of(if is_next_day { visit.span.end } else { visit.span.start })
+      // A duty that has no day of its own is on the day in the title above it.
+      var duty = cells(line)
+      if duty.size == 4 { duty.insert(0, day_of(visit.span.start)) }
+      [day, hours, station, name, trays] = duty[..] else panic("a duty has four or five cells")
       span = read_span(event, day, hours)
       visit.duties.push(Duty { span, station, job: name, trays: read_trays(trays) })
     } else {
