@@ -152,8 +152,10 @@ fn supervision(local: Zone, plan: Schedule, rows: [Row]) -> Text {
 
   var sections = List<Text>()
   for visit in visits(plan).spans {
+    is_one_day = clock.day(local, visit.start) == clock.day(local, visit.end - 1)
     lines = duties.filter(((span, _)) => visit.has(span.start)).map(((span, row)) => {
       line: List<Text> = [
+        if is_one_day { "" } else { clock.day(local, span.start) },
         clock.hours(local, span),
         event.stations[row.task.station].name,
         job(event, row.task),
