@@ -74,6 +74,13 @@ test "a comment ends at any kind of line break, so it can't swallow a rule" {
     == ["file1:3: cutoff is already given at file0:3"]
 }
 
+test "a Hebrew name is the same with or without the marks that an editor puts around it" {
+  recipe = "recipe חלה\u{200f}: neutral, 9 portions per tray\nstep Bake: oven, 1h, 180C\n"
+  expect read([whole, recipe + "order חלה: 9 portions"]).dishes[1].portions == 9
+  expect mistakes([whole, recipe, recipe.replace("\u{200f}", "")])
+    == ["file2:1: there's already a recipe named חלה"]
+}
+
 test "the cutoff can't be forgotten, only waived" {
   expect read([whole.replace("cutoff 1970-01-01 09:00", "cutoff none")]).cutoff is none
   expect mistakes([whole.replace("cutoff 1970-01-01 09:00", "")]) == [
