@@ -140,7 +140,19 @@ fn Typist.line(edit self, keyword: Str, rest: Str) -> Text {
   endings = ["\n", "\n", "\r\n", "\r", "\n\n", " # allow any on any\n", "\n#cutoff none\n"]
   space = spaces[@rng.below(spaces.size)]
   words = "{space.repeat(@rng.below(2))}{@word(keyword)} {rest}".replace(" ", space)
-  words + endings[@rng.below(endings.size)]
+  @with_direction_marks(words) + endings[@rng.below(endings.size)]
+}
+
+// An editor may leave these anywhere on a line that has Hebrew, and they can't be seen.
+fn Typist.with_direction_marks(edit self, line: Str) -> Text {
+  marks = "\u{200e}\u{200f}\u{61c}\u{202a}\u{202b}\u{202c}\u{2066}\u{2067}\u{2068}\u{2069}"
+  var marked = ""
+  for c in line.chars {
+    if @rng.chance(0.01) { marked.push_char(marks.char_list()[@rng.below(marks.char_count())]) }
+    marked.push_char(c)
+  }
+
+  marked
 }
 
 fn Typist.word(edit self, text: Str) -> Text {
