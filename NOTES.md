@@ -29,7 +29,7 @@
 - A timeline warns the first time that a food follows another designation, even with other loads between them, and again if a later dish needs a longer wait.
 - A question for the supervisor is about a designation and a kind of equipment, and not one dish. He can narrow his answer with `for`. A no never takes back what a rule allows: if some recipe is allowed by name, there's a line for each dish that he's asked about.
 - Orders for one dish add up, and only its last tray is partly filled.
-- Names and words are matched whatever their case. A name can't contain a colon.
+- Names and words are matched whatever their case, and without the invisible direction marks that editors put beside Hebrew. A name can't contain a colon.
 - A line ends at any kind of line break, including a lone carriage return and a word processor's line separator.
 - A rule that names an unknown recipe or kind of equipment is a mistake, since a misspelled one would forbid nothing.
 - A time that the clocks skip or repeat is refused. Lengths are real minutes, even across a change of the clocks.

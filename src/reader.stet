@@ -64,7 +64,7 @@ fn lines_of(source: Source) -> List<Line> {
   var lines = List<Line>()
   text = source.text.trim_prefix("\u{feff}").replace("\r\n", "\n")
   for at, raw in unicode.split_where(text, is_line_break) {
-    words = "{values.tidy(raw)} "
+    words = "{values.tidy(without_direction_marks(raw))} "
     if words == " " or words.starts_with("#") { continue }
     (keyword, rest) = words.cut_text(" # ").0.trim().cut(' ')
     lines.push(Line {
@@ -80,6 +80,18 @@ fn lines_of(source: Source) -> List<Line> {
 // An editor shows any of these as a new line. If one were taken for a space, a comment would
 // swallow the rule below it.
 fn is_line_break(c: Char) -> Bool { c is '\n'..='\r' | '\u{85}' | '\u{2028}' | '\u{2029}' }
+
+// Editors put these invisible marks beside Hebrew, which would make two names of one.
+fn without_direction_marks(text: Str) -> Text {
+  var plain = ""
+  for c in text.chars {
+    if c is '\u{200e}' | '\u{200f}' | '\u{61c}' { continue }
+    if c is '\u{202a}'..='\u{202c}' | '\u{2066}'..='\u{2069}' { continue }
+    plain.push_char(c)
+  }
+
+  plain
+}
 
 fn Draft.note(edit self, line: Line, mistake: Mistake) {
   @messages.push("{line.place}: {mistake.message}")

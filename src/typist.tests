@@ -148,7 +148,10 @@ fn Typist.with_direction_marks(edit self, line: Str) -> Text {
   marks = "\u{200e}\u{200f}\u{61c}\u{202a}\u{202b}\u{202c}\u{2066}\u{2067}\u{2068}\u{2069}"
   var marked = ""
   for c in line.chars {
-    if @rng.chance(0.01) { marked.push_char(marks.char_list()[@rng.below(marks.char_count())]) }
+    if @rng.chance(0.01) {
+      marked.push_char(marks.char_list()[@rng.below(marks.char_count())])
+    }
+
     marked.push_char(c)
   }
 
