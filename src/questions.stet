@@ -148,7 +148,36 @@ pub fn assuming(take event: Event, questions: [Question]) -> Event {
   claim every rule in (old event).rules.contacts { result.rules.contacts.has(rule) }
   claim every rule in (old event).rules.changeovers { result.rules.changeovers.has(rule) }
 
-  for question in questions {
+  // A yes allows the case that was asked about if no rule covered it, and changes no other ruling.
+  claim every contact: Contact {
+    result.rules.on_contact(contact)
+      == after_yes((old event).rules.on_contact(contact), questions, contact, none)
+  }
+
+  claim every contact: Contact {
+    every earlier: Designation {
+      result.rules.on_changeover(contact, earlier)
+        == after_yes((old event).rules.on_changeover(contact, earlier), questions, contact, earlier)
+    }
+  }
+
+  for at, question in questions {
+    invariant every contact: Contact {
+      event.rules.on_contact(contact)
+        == after_yes((old event).rules.on_contact(contact), questions[..at], contact, none)
+    }
+
+    invariant every contact: Contact {
+      every earlier: Designation {
+        event.rules.on_changeover(contact, earlier) == after_yes(
+          (old event).rules.on_changeover(contact, earlier),
+          questions[..at],
+          contact,
+          earlier,
+        )
+      }
+    }
+
     scope = Scope { food: question.food, equipment: question.equipment, kind: question.kind }
     if question.after is some(after) {
       event.rules.changeovers.push(ChangeoverRule { allows: true, scope, after })
@@ -158,6 +187,17 @@ pub fn assuming(take event: Event, questions: [Question]) -> Event {
   }
 
   event
+}
+
+spec fn after_yes(
+  before: Ruling,
+  asked: [Question],
+  contact: Contact,
+  after: Designation?,
+) -> Ruling {
+  Contact { food, equipment, kind, .. } = contact
+  is_asked = asked.has(Question { food, after, equipment, kind })
+  if before == :uncovered and is_asked { :allowed } else { before }
 }
 
 // Returns the ordered dishes that could raise this question.
