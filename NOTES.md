@@ -7,6 +7,8 @@
 - **What if two rules disagree?** The one that forbids wins, however narrow the one that allows.
 - **May a neutral dish touch both meat and dairy equipment, if each is allowed?** The spec doesn't say. It's never planned, since that's the safer choice.
 - **Does a neutral dish stop being neutral on meat or dairy equipment?** That's left to the supervisor. The schedule marks the dish "uses meat equipment", and its later steps still go by the rules for neutral food.
+- **Should a yes to a changeover come with a wait?** The printed line has none, so dairy could follow meat in the next minute. The supervisor has to add `: wait` himself.
+- **Should a file that's named twice be refused?** It's read twice, so a file that has only orders doubles them.
 - **Are cooks a limit?** The spec doesn't mention them, so any number of stations can work at once. The supervisor can likewise watch several steps at once.
 
 ## Rules that must always hold
@@ -23,6 +25,7 @@
 - The same input always gives the same output.
 - A dish keeps to equipment of its own designation when its whole order fits there, even if it then cooks earlier. On a tight day the search may give that up.
 - Equipment is taken to be clean, and ready at its first temperature, when the schedule starts. Preheating and cleaning up aren't scheduled, and food that waits between steps takes up no equipment.
+- A dish's trays share a load, and wait their turn for a smaller station after it, when that lets the dish start later.
 - Trays may go into an oven, and come out, while others are cooking.
 - Temperatures agree only if they have the same number and scale, so 212F and 100C don't share.
 - An `after` rule applies to everything that the equipment held earlier in the schedule, and not just the last load. Where several rules give a wait, or a time to supervise, the longest applies.

@@ -19,7 +19,7 @@ Part of [what that prints](test/friday.out):
 | 1 | No schedule was found, and what's in the way. |
 | 2 | Mistakes in the input, by file and line. |
 | 3 | Questions for the supervisor, each with the lines to add for a yes or a no. |
-| 4 | The output couldn't be written. |
+| 4 | The output couldn't be written. A pipe that's closed early, as by `head`, gives 141. |
 
 ## The input
 Use one file or several, in any order. `# ` starts a comment. Times are on the 24-hour clock in this machine's time zone, or the one in `TZ`.
@@ -91,8 +91,8 @@ That's about the event as it was read, and the schedule before it's put into wor
 | Merging hours that touch or overlap loses no minute, and adds none. | Converting them from the wall clock is only tested. |
 | The schedule that's printed is for the event that was read, and never for one in which an answer of the supervisor's was assumed. | |
 | Every task has a row, and every row is a task's. The supervisor's visits are exactly the minutes that some step needs him, and all are within his attendance. | Putting the rows and visits into words, with their trays and warnings, is only tested. |
-| He's asked only about cases that this menu could run into and that no rule answers. | That he's asked few questions, and the mildest, is only tested. |
-| If the search fails, but would succeed with a yes to every such case, the schedule waits for his ruling. There's then at least one question, and the search succeeds with a yes to all that are asked. | That the printed lines mean that yes, and the exit code, are only tested. |
+| He's asked only about an ordered dish on a kind of equipment that its recipe uses, and only where no rule answers. A question concerns exactly the ordered dishes that it's open for. | That he's asked few questions, and the mildest, and none about following a food that isn't on the menu, is only tested. |
+| If the search fails, but would succeed with a yes to every such case, the schedule waits for his ruling. There's then at least one question, and the search succeeds with a yes to all that are asked. A yes allows the uncovered case that was asked about, and no other. | That the printed lines mean that yes, and the exit code, are only tested. |
 | If something else is in the way too, he's still asked about all the uncovered equipment for each step that has no allowed equipment. | Naming what's in the way is only tested. |
 
 The proofs are about runs that end without a panic.
@@ -101,4 +101,4 @@ The proofs are about runs that end without a panic.
 - *Reading.* 300 drawn events are typed out in varied order and spelling, and have to read back the same.
 - *Printing.* The schedules of about 180 drawn events are read back from their text, tray by tray, and given to the proved check. Their temperatures, warnings and supervisor's times are compared with the event. They include changeovers, overnight steps, partly filled trays, `within`, `keeps`, supervised steps and both changes of the clocks. A script audits a banquet without any of the program's code.
 - *Answering.* For over 60 drawn events that wait for a ruling, the printed lines for a yes are typed in and give a schedule, and those for a no settle the questions and take back nothing that was allowed.
-- *The search,* which can miss a schedule that exists when the day is very tight. In tests it agrees with trying everything on 500 tiny events, and solves 400 tight ones that are known to have a schedule. A banquet of 40 dishes for 2,000 guests takes about a second, and giving up on one of that size can take ten.
+- *The search,* which can miss a schedule that exists, mostly when the hours, or a recipe's `within` and `keeps`, leave little to spare. It may then ask a question that a better search wouldn't need. In tests it agrees with trying everything on 500 tiny events. Of events that are known to have a schedule, it solves 400 tight ones with one load to a dish, and 800 looser ones with many trays on stations of unlike sizes. A banquet of 40 dishes for 2,000 guests takes about a second, and giving up on one of that size can take ten.

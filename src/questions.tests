@@ -89,6 +89,10 @@ test "a yes to each question gives a schedule, and a no settles it" {
     expect not questions.is_empty()
       and questions.all(question => not question.dishes(event).is_empty())
 
+    // The claims would also let him be asked about following a food that isn't on the menu.
+    menu = event.ordered_dishes().map(at => event.dishes[at].food)
+    expect questions.all(question => menu.has(question.after else question.food))
+
     var yes = copy event, no = copy event
     for question in questions {
       rule_lines.add_rule(
