@@ -78,6 +78,124 @@ test "a case that the rules don't cover goes to the supervisor" with scenarios {
   })
 }
 
+const short_friday = """
+  serve 2027-01-08 18:00
+  cutoff 2027-01-08 16:11
+  open 2027-01-08 08:00 to 16:00
+  recipe Brisket: meat, 20 portions per tray
+    step Braise: oven, 3h, 160C
+
+  """
+
+test "he's asked how soon dairy may follow meat, and his wait is kept" with scenarios {
+  with_tool(() => {
+    scenarios.write_file(
+      "event.txt",
+      short_friday + """
+        equipment Oven: neutral oven, 4 trays
+        allow any on neutral oven
+        forbid meat after dairy on neutral oven
+        recipe Cheesecake: dairy, 16 portions per tray
+          step Bake: oven, 1h, 150C
+        order Brisket: 40 portions
+        order Cheesecake: 16 portions
+        """,
+    )
+    expect run_command("event.txt") == CommandResult {
+      exit_code: 3,
+      stdout: """
+        NO SCHEDULE UNTIL THE SUPERVISOR RULES
+        The rules don't cover the cases below. The cooking fits if he allows them all, with no wait.
+
+        1. May dairy food use a neutral oven after meat food, and how soon?
+           It concerns Cheesecake.
+           If at once, add this:   allow dairy after meat on neutral oven
+           If after a wait, add:   allow dairy after meat on neutral oven: wait LENGTH
+           If not, add this line:  forbid dairy after meat on neutral oven
+
+        """,
+    }
+
+    scenarios.write_file("answer.txt", "allow dairy after meat on neutral oven: wait LENGTH")
+    left_in = run_command("event.txt answer.txt")
+    expect left_in.exit_code == 2 and left_in.stdout == ""
+    expect left_in.stderr.starts_with("kosher-prep: answer.txt:1: ")
+
+    scenarios.write_file("answer.txt", "allow dairy after meat on neutral oven: wait 4h")
+    expect run_command("event.txt answer.txt") == CommandResult {
+      stdout: """
+        PREP SCHEDULE
+          Work starts  Fri 8 Jan 2027 08:00
+          Work ends    Fri 8 Jan 2027 16:00
+          Cutoff       Fri 8 Jan 2027 16:11
+          Serving      Fri 8 Jan 2027 18:00
+
+        DISHES
+          Brisket     meat   40 portions  2 trays  ready Fri 8 Jan 11:00  uses neutral equipment
+          Cheesecake  dairy  16 portions  1 tray   ready Fri 8 Jan 16:00  uses neutral equipment
+
+        Oven (neutral oven, holds 4 trays)
+          Fri 8 Jan  08:00-11:00  Brisket: Braise   trays 1-2  160C  2/4 full
+          Fri 8 Jan  15:00-16:00  Cheesecake: Bake  tray 1     150C  1/4 full  dairy 4h or more after meat
+
+        SUPERVISOR
+          no step needs him
+
+        """,
+    }
+  })
+}
+
+test "a wait is only mentioned for one food after another" with scenarios {
+  with_tool(() => {
+    scenarios.write_file(
+      "challah",
+      short_friday + """
+        equipment Oven: meat oven, 4 trays
+        allow meat on meat
+        forbid meat after neutral on meat oven
+        recipe Challah: neutral, 24 portions per tray
+          step Bake: oven, 35m, 180C
+        order Challah: 48 portions
+        """,
+    )
+    expect run_command("challah") == CommandResult {
+      exit_code: 3,
+      stdout: """
+        NO SCHEDULE UNTIL THE SUPERVISOR RULES
+        The rules don't cover the cases below. The cooking fits if he allows them all.
+
+        1. May neutral food use a meat oven?
+           It concerns Challah.
+           If so, add this line:   allow neutral on meat oven
+           If not, add this line:  forbid neutral on meat oven
+
+        """,
+    }
+
+    scenarios.write_file("brisket", "order Brisket: 40 portions")
+    expect run_command("challah brisket") == CommandResult {
+      exit_code: 3,
+      stdout: """
+        NO SCHEDULE UNTIL THE SUPERVISOR RULES
+        The rules don't cover the cases below. The cooking fits if he allows them all, with no wait.
+
+        1. May neutral food use a meat oven?
+           It concerns Challah.
+           If so, add this line:   allow neutral on meat oven
+           If not, add this line:  forbid neutral on meat oven
+
+        2. May neutral food use a meat oven after meat food, and how soon?
+           It concerns Challah.
+           If at once, add this:   allow neutral after meat on meat oven
+           If after a wait, add:   allow neutral after meat on meat oven: wait LENGTH
+           If not, add this line:  forbid neutral after meat on meat oven
+
+        """,
+    }
+  })
+}
+
 test "a no leaves alone a dish that the rules allow by name" with scenarios {
   with_tool(() => {
     scenarios.write_file(
