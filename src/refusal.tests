@@ -62,13 +62,33 @@ fn with_gaps_in_the_rules(seed: Int) -> Event {
   event
 }
 
+// Whether every yes that lets one food follow another is put to the supervisor as a choice of wait.
+// This goes by what the printed lines do when they're typed in.
+fn asks_how_soon(event: Event, text: Str) -> Bool {
+  paragraphs = text.split_text("\n\n").list()
+  var has_changeover = false
+  for paragraph in paragraphs {
+    yeses = after_each(paragraph, "  allow ").map(rule => "allow " + rule.replace("LENGTH", "45m"))
+    added = copy answered(event, yeses).rules.changeovers[event.rules.changeovers.size..]
+    if paragraph.contains(", and how soon?\n") == added.is_empty() { return false }
+    at_once = added.first() else continue
+    if at_once.wait != 0 or added[1..] != [ChangeoverRule { ..at_once, wait: 45 }] { return false }
+    has_changeover = true
+  }
+
+  paragraphs[0].ends_with(", with no wait.") == has_changeover
+}
+
 test "the printed lines for a yes give a schedule, and those for a no settle the questions" {
   set_time_limit(240s)
-  var events_asked_about = 0
+  var events_asked_about = 0, asked_how_soon = 0
   for seed in 0..160 {
     event = with_gaps_in_the_rules(seed)
     why = refusal(event) else continue
+    expect asks_how_soon(event, why.text)
+    if why.text.contains("how soon") { asked_how_soon += 1 }
     yes = after_each(why.text, "If so, add this line:")
+      + after_each(why.text, "If at once, add this:")
     first_of_no = after_each(why.text, "If not, add this line:")
     no = first_of_no + after_each(why.text, "and this one:")
     if why.awaits_ruling {
@@ -91,7 +111,7 @@ test "the printed lines for a yes give a schedule, and those for a no settle the
     expect not why.text.contains("It concerns .")
   }
 
-  expect events_asked_about >= 60
+  expect events_asked_about >= 60 and asked_how_soon >= 15
 }
 
 test "a question about a changeover names both foods, and only the dishes that it's open for" {
