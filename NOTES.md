@@ -7,7 +7,6 @@
 - **What if two rules disagree?** The one that forbids wins, however narrow the one that allows.
 - **May a neutral dish touch both meat and dairy equipment, if each is allowed?** The spec doesn't say. It's never planned, since that's the safer choice.
 - **Does a neutral dish stop being neutral on meat or dairy equipment?** That's left to the supervisor. The schedule marks the dish "uses meat equipment", and its later steps still go by the rules for neutral food.
-- **Should a yes to a changeover come with a wait?** The printed line has none, so dairy could follow meat in the next minute. The supervisor has to add `: wait` himself.
 - **Should a file that's named twice be refused?** It's read twice, so a file that has only orders doubles them.
 - **Are cooks a limit?** The spec doesn't mention them, so any number of stations can work at once. The supervisor can likewise watch several steps at once.
 
@@ -18,6 +17,7 @@
 4. All work ends before the cutoff, and by serving time.
 5. Every ordered portion goes through every step of its recipe, in order and for its full time.
 6. No oven, or other equipment, ever holds more trays than it fits, or two temperatures at once.
+7. The supervisor is never asked whether one food may follow another without being asked how soon.
 
 ## Other rules that a user would notice
 - Work ends at least a minute before the cutoff, and that includes unattended steps. Holding food from then until serving isn't scheduled.

@@ -70,6 +70,8 @@ A rule names a food and the equipment's designation, and either can be `any`. A 
 
 Foods of two designations never share equipment at the same time. For one to use it *after* the other, it also takes an `after` rule, in which `wait` is the least time between them. `supervise` calls for the supervisor during a whole step, or with `first`, at its start.
 
+When he's asked whether one food may follow another, he's also asked how soon. One line allows it at once, and another ends in `wait LENGTH`, where he has to replace LENGTH. The cooking is only known to fit with no wait.
+
 ## What's proved, and what's tested
 **Checked on every run.** A schedule is printed only after a check, which is proved to accept only schedules in which:
 - Food touches only equipment that a rule allows and no rule forbids.
@@ -100,5 +102,5 @@ The proofs are about runs that end without a panic.
 **Only tested.**
 - *Reading.* 300 drawn events are typed out in varied order and spelling, and have to read back the same.
 - *Printing.* The schedules of about 180 drawn events are read back from their text, tray by tray, and given to the proved check. Their temperatures, warnings and supervisor's times are compared with the event. They include changeovers, overnight steps, partly filled trays, `within`, `keeps`, supervised steps and both changes of the clocks. A script audits a banquet without any of the program's code.
-- *Answering.* For over 60 drawn events that wait for a ruling, the printed lines for a yes are typed in and give a schedule, and those for a no settle the questions and take back nothing that was allowed.
+- *Answering.* For over 60 drawn events that wait for a ruling, the printed lines for a yes are typed in and give a schedule, and those for a no settle the questions and take back nothing that was allowed. Every yes that lets one food follow another has to come with a line for a wait.
 - *The search,* which can miss a schedule that exists, mostly when the hours, or a recipe's `within` and `keeps`, leave little to spare. It may then ask a question that a better search wouldn't need. In tests it agrees with trying everything on 500 tiny events. Of events that are known to have a schedule, it solves 400 tight ones with one load to a dish, and 800 looser ones with many trays on stations of unlike sizes. A banquet of 40 dishes for 2,000 guests takes about a second, and giving up on one of that size can take ten.

@@ -68,8 +68,9 @@ pub fn explain(event: Event, stuck: [Size]) -> Refusal {
 }
 
 fn for_supervisor(event: Event, asked: [Question]) -> Refusal {
+  wait = if asked.any(question => question.after is not none) { ", with no wait" } else { "" }
   text = "NO SCHEDULE UNTIL THE SUPERVISOR RULES\n"
-    + "The rules don't cover the cases below. The cooking fits if he allows them all.\n"
+    + "The rules don't cover the cases below. The cooking fits if he allows them all{wait}.\n"
     + question_list(event, asked)
   Refusal { awaits_ruling: true, text: safe_to_print(text) }
 }
@@ -112,10 +113,16 @@ fn question_list(event: Event, asked: [Question]) -> Text {
   var text = ""
   for at, question in asked {
     place = "a {question.equipment} {question.kind}"
-    case = if question.after is some(earlier) { "{place} after {earlier} food" } else { place }
-    text += "\n{at + 1}. May {question.food} food use {case}?\n"
+    after = question.after.map(earlier => " after {earlier} food, and how soon") else ""
+    text += "\n{at + 1}. May {question.food} food use {place}{after}?\n"
     text += "   It concerns {names(event, question.dishes(event))}.\n"
-    text += "   If so, add this line:   allow {question.rule_text()}\n"
+    if question.after is none {
+      text += "   If so, add this line:   allow {question.rule_text()}\n"
+    } else {
+      text += "   If at once, add this:   allow {question.rule_text()}\n"
+      text += "   If after a wait, add:   allow {question.rule_text()}: wait LENGTH\n"
+    }
+
     for line, rule in question.rule_texts_for_no(event) {
       lead = if line == 0 { "If not, add this line:" } else { "and this one:" }
       text += "   {lead.pad_start(22)}  forbid {rule}\n"

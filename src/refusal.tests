@@ -127,9 +127,10 @@ test "a question about a changeover names both foods, and only the dishes that i
   ]
   expect printed(event).ends_with("""
 
-    1. May neutral food use a meat oven after meat food?
+    1. May neutral food use a meat oven after meat food, and how soon?
        It concerns Kugel, Rolls.
-       If so, add this line:   allow neutral after meat on meat oven
+       If at once, add this:   allow neutral after meat on meat oven
+       If after a wait, add:   allow neutral after meat on meat oven: wait LENGTH
        If not, add this line:  forbid neutral after meat on meat oven for Kugel
                 and this one:  forbid neutral after meat on meat oven for Rolls
 
