@@ -2,7 +2,7 @@ import random
 import ./event { Station, Step }
 import ./forward_cook { cooked_forward }
 import ./rulings { ChangeoverRule, Scope }
-import ./samples { allow, any_event, bake, dish, event_with, mix, mixer, oven }
+import ./samples { allow, any_event, bake, dish, event_with, mix, mixer, oven, tight_brisket }
 import ./spans { Span, Times }
 
 // Returns the dish, station and start of each task.
@@ -192,4 +192,54 @@ test "orders of many trays on stations of unlike sizes get a schedule, with time
   dishes = each(1, 3)
   seeds = List.filled_by(400, seed => seed)
   expect seeds.filter(seed => planned(cooked_forward(seed, dishes)) is none) == []
+}
+
+// Orders a side dish for each bit that's set in `sides`. Each has a mixer to itself.
+fn with_sides(take event: Event, sides: Int) -> Event {
+  mixers = event.stations.filter(station => station.kind == "mixer")
+  for bit, station in mixers {
+    event.dishes.push(dish(station.designation, 10 * ((sides >> bit) & 1), [mix(5)]))
+  }
+
+  event
+}
+
+// Some of these briskets are only placed alone, and some only when other dishes are ordered.
+test "a menu keeps its schedule when dishes that share nothing with it are added" {
+  set_time_limit(240s)
+  var scheduled = 0, lost = List<Int>()
+  for seed in List.filled_by(8, at => 140 + at) + [170, 175] {
+    fits = List.filled_by(8, sides => planned(with_sides(tight_brisket(seed), sides)) is not none)
+    for sides in 0..8 {
+      for added in 0..8 {
+        if fits[sides] and not fits[sides | added] { lost.push_unique(seed) }
+      }
+    }
+
+    if fits.has(true) { scheduled += 1 }
+  }
+
+  expect lost == []
+  expect scheduled >= 8
+}
+
+// The second event is cooked beside the first, as dairy, in a kitchen of its own.
+fn side_by_side(take first: Event, second: Event) -> Event {
+  first.stations += second.stations.map(station => Station { ..station, designation: :dairy })
+  first.dishes += second.dishes.map(recipe => Dish { ..recipe, food: :dairy })
+  first
+}
+
+test "two tight dishes that each get a schedule get one in separate kitchens" {
+  set_time_limit(240s)
+  seeds =
+    List.filled_by(24, at => 172 + at).filter(seed => planned(tight_brisket(seed)) is not none)
+  var lost = List<Int>()
+  for at in 1..seeds.size {
+    both = side_by_side(tight_brisket(seeds[at - 1]), tight_brisket(seeds[at]))
+    if planned(both) is none { lost.push(seeds[at]) }
+  }
+
+  expect lost == []
+  expect seeds.size >= 20
 }
