@@ -81,6 +81,15 @@ pub fn Event.ordered_dishes(self) -> List<Size> {
   List<Size>.filled_by(@dishes.size, at => at).filter(dish => @dishes[dish].portions > 0)
 }
 
+// Returns the event as it would be if the orders for all other dishes were left out.
+pub fn Event.ordering_only(take self, kept: [Size]) -> Event {
+  for dish in 0..@dishes.size {
+    if not kept.has(dish) { @dishes[dish].portions = 0 }
+  }
+
+  self
+}
+
 // Returns the stations of the kinds that a dish's steps call for, whatever the rules say of them.
 pub fn Event.stations_for(self, dish: Size) -> List<Size> {
   claim every station: Size {
@@ -92,6 +101,11 @@ pub fn Event.stations_for(self, dish: Size) -> List<Size> {
   List<Size>.filled_by(@stations.size, at => at).filter(station => {
     @dishes[dish].steps.any(step => step.kind == @stations[station].kind)
   })
+}
+
+// Returns those of a dish's stations that the rules allow it.
+pub fn Event.allowed_stations(self, dish: Size) -> List<Size> {
+  @stations_for(dish).filter(station => @rules.on_contact(@contact(dish, station)) == :allowed)
 }
 
 pub fn Event.contact(self, dish: Size, station: Size) -> Contact {

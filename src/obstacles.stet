@@ -34,11 +34,8 @@ fn obstacle_to(event: Event, dish: Size) -> Obstacle? {
   recipe = event.dishes[dish]
   var only_sides = List<Designation>()
   for step, wanted in recipe.steps {
-    allowed = event.stations_for(dish).filter(station => {
-      event.stations[station].kind == wanted.kind
-        and event.rules.on_contact(event.contact(dish, station)) == :allowed
-    })
-
+    allowed =
+      event.allowed_stations(dish).filter(station => event.stations[station].kind == wanted.kind)
     if allowed.is_empty() { return :forbidden(dish, step) }
     if not has_hours(event, dish, step, allowed) {
       if has_hours(always_supervised(event), dish, step, allowed) {

@@ -1,5 +1,8 @@
 // Searches for a schedule. It places one dish at a time, and starts again in another order when a
 // dish doesn't fit. That can miss a schedule that exists, but it can't return a wrong one.
+part planner_apart
+
+import parallel
 import random
 import ./board { Approach, Board, Placement }
 import ./event { Dish, Event }
@@ -12,6 +15,9 @@ const max_attempts = 2_000
 const min_attempts = 4
 const max_effort = 20_000_000
 
+// How many separate searches run side by side. It's fixed, so every machine gives the same answer.
+const searches_at_once = 4
+
 // `stuck` has the dishes that failed to fit, beginning with the one that failed most often.
 pub type Search = found(Schedule) | stuck(List<Size>)
 
@@ -19,32 +25,37 @@ pub fn search(event: Event) -> Search {
   // The schedule is for the event that was asked about.
   claim if result is :found(found) { identical(found.event, event) }
 
-  match propose(event, max_effort) {
+  // Groups are only searched apart if the search of the whole menu fails.
+  claim if try_orders(event, max_effort).proposal is :tasks(tasks) {
+    result is :found(found) and found.tasks == tasks
+  }
+
+  match propose(event) {
     :tasks(tasks) => :found(Schedule.checked(event, tasks) catch breach {
       panic("the planner broke a rule: {breach}")
     })
-    :stuck(dishes, _) => :stuck(dishes)
+    :stuck(dishes) => :stuck(dishes)
   }
 }
 
 // Returns how many of a dish's trays the search places when nothing else is ordered. This may be
 // asked of every dish, so each gets a share of the effort.
-pub fn trays_placed_alone(take event: Event, dish: Size) -> Int {
-  ordered = event.ordered_dishes()
-  for other in ordered {
-    if other != dish { event.dishes[other].portions = 0 }
-  }
-
-  match propose(event, max_effort / ordered.size) {
-    :tasks(_) => event.dishes[dish].trays()
-    :stuck(_, most_trays) => most_trays
-  }
+pub fn trays_placed_alone(event: Event, dish: Size) -> Int {
+  trial = try_orders(event.ordering_only([dish]), max_effort / event.ordered_dishes().size)
+  if trial.proposal is :tasks(_) { event.dishes[dish].trays() } else { trial.most_trays }
 }
 
-// `most_trays` is the most that were placed of a dish that didn't fit.
-type Proposal = tasks(List<Task>) | stuck(dishes: List<Size>, most_trays: Int)
+type Proposal = tasks(List<Task>) | stuck(dishes: List<Size>)
 
-fn propose(event: Event, effort: Int) -> Proposal {
+// `most_trays` is the most that were placed of a dish that didn't fit.
+data Trial { proposal: Proposal, most_trays: Int }
+
+fn propose(event: Event) -> Proposal {
+  together = try_orders(event, max_effort).proposal
+  if together is :stuck(dishes) { propose_apart(event, dishes) } else { together }
+}
+
+fn try_orders(event: Event, effort: Int) -> Trial {
   var order = event.ordered_dishes().sorted_by(dish => freedom(event.dishes[dish]))
   var approaches = List.filled_by(event.dishes.size, dish => usual_approaches(event, dish))
   var kitchen = Board.new(event), failures = Map<Size, Int>(), most_trays = 0
@@ -59,7 +70,7 @@ fn propose(event: Event, effort: Int) -> Proposal {
       is_stuck = placement.trays < event.dishes[dish].trays()
       if is_stuck { most_trays = max(most_trays, placement.trays) }
       is_stuck
-    }) else return :tasks(tasks)
+    }) else return Trial { proposal: :tasks(tasks), most_trays }
 
     stuck = order.remove(stuck_at)
     failures.increment(stuck)
@@ -77,7 +88,7 @@ fn propose(event: Event, effort: Int) -> Proposal {
   }
 
   most_often_first = failures.entry_list().sorted_by(entry => -entry.value)
-  :stuck(most_often_first.map(entry => entry.key), most_trays)
+  Trial { proposal: :stuck(most_often_first.map(entry => entry.key)), most_trays }
 }
 
 // Dishes with the least freedom get first pick of the late hours.
@@ -139,11 +150,8 @@ fn usual_approaches(event: Event, dish: Size) -> List<Approach> {
 
   var approaches = List<Approach>()
   for side in sides {
-    stations = event.stations_for(dish).filter(station => {
-      contact = event.contact(dish, station)
-      side.has(contact.equipment) and event.rules.on_contact(contact) == :allowed
-    })
-
+    stations =
+      event.allowed_stations(dish).filter(station => side.has(event.stations[station].designation))
     approaches.push_unique(Approach {
       stations,
       pauses: List.filled(event.dishes[dish].steps.size, 0),

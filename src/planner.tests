@@ -243,3 +243,27 @@ test "two tight dishes that each get a schedule get one in separate kitchens" {
   expect lost == []
   expect seeds.size >= 20
 }
+
+test "dishes are in one group if a third may use the equipment of both" {
+  dishes = [
+    dish(:meat, 10, [bake(9)]),
+    dish(:dairy, 10, [bake(9)]),
+    dish(:meat, 10, [mix(9)]),
+    dish(:neutral, 10, [bake(9)]),
+  ]
+  var event = event_with([oven(:meat, 1), oven(:dairy, 1), mixer(:meat, 1)], dishes)
+  event.rules.contacts.push(allow(:neutral, :meat))
+  expect separate_groups(event) == [[1], [2], [0, 3]]
+  event.rules.contacts.push(allow(:neutral, :dairy))
+  expect separate_groups(event) == [[2], [0, 1, 3]]
+  expect separate_groups(event.ordering_only([0, 1, 2])) == [[0], [1], [2]]
+  expect separate_groups(event.ordering_only([])) == []
+}
+
+test "room isn't said to run out for a dish whose group gets a schedule" {
+  set_time_limit(120s)
+  var event = tight_brisket(147)
+  event.dishes += List.filled(2, dish(:dairy, 10, [mix(2000)]))
+  :stuck(dishes) = search(event) else panic("there's time to mix only one")
+  expect dishes.sorted() == [1, 2]
+}

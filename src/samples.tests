@@ -47,12 +47,24 @@ pub fn tight_brisket(seed: Int) -> Event {
   pot = Station { name: "Pot", kind: "pot", designation: :meat }
   steps: List<Step> = [
     bake(25 + 5 * rng.below(5)),
-    Step { name: "Simmer", kind: "pot", length: 60 + 5 * rng.below(8), within: 15 + 5 * rng.below(6) },
+    Step {
+      name: "Simmer",
+      kind: "pot",
+      length: 60 + 5 * rng.below(8),
+      within: 15 + 5 * rng.below(6),
+    },
     Step { ..bake(70 + 5 * rng.below(8)), within: 60 + 5 * rng.below(12) },
   ]
 
   brisket = Dish { ..dish(:meat, 70 + 10 * rng.below(3), steps), keeps: 200 + 5 * rng.below(20) }
-  stations = [oven(:meat, 3), pot, Station { ..pot, trays: 2 }, mixer(:neutral, 1), mixer(:dairy, 1), mixer(:meat, 1)]
+  stations = [
+    oven(:meat, 3),
+    pot,
+    Station { ..pot, trays: 2 },
+    mixer(:neutral, 1),
+    mixer(:dairy, 1),
+    mixer(:meat, 1),
+  ]
   Event { ..event_with(stations, [brisket]), open: Times.between(-1560, 600) }
 }
 
