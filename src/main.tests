@@ -282,6 +282,29 @@ test "salads on a bench of their own don't cost the brisket its schedule" with s
   })
 }
 
+test "only the pickles are blamed, and not a brisket that fits" with scenarios {
+  set_time_limit(120s)
+  with_tool(() => {
+    scenarios.write_file("menu.txt", tight_brisket + salads(4))
+    scenarios.write_file(
+      "pickles.txt",
+      """
+        order Pickles: 10 portions
+        recipe Pickles: neutral, 10 portions per tray
+          step Cure: bench, 72h
+        """,
+    )
+    expect run_command("menu.txt pickles.txt") == CommandResult {
+      exit_code: 1,
+      stdout: """
+        NO SCHEDULE FOUND
+        - Pickles: Cure (72h) doesn't fit in the kitchen's hours before the cutoff and serving time.
+
+        """,
+    }
+  })
+}
+
 test "input that can't be used exits with 2" with scenarios {
   with_tool(() => {
     expect run_command("x")
