@@ -41,6 +41,11 @@ pub fn search(event: Event) -> Search {
 // Returns how many of a dish's trays the search places when nothing else is ordered. This may be
 // asked of every dish, so each gets a share of the effort.
 pub fn trays_placed_alone(event: Event, dish: Size) -> Int {
+  require dish < event.dishes.size
+
+  // It only falls short if ordering the dish alone gives no schedule.
+  claim if result < event.dishes[dish].trays() { search(event.ordering_only([dish])) is :stuck(_) }
+
   trial = try_orders(event.ordering_only([dish]), max_effort / event.ordered_dishes().size)
   if trial.proposal is :tasks(_) { event.dishes[dish].trays() } else { trial.most_trays }
 }

@@ -1,11 +1,11 @@
 import ./audit { audit }
 import ./catering { catering_event, new_york }
-import ./event { Dish, Step }
+import ./event { Dish, Station, Step }
 import ./printout { read_printout }
 import ./reader { Source }
 import ./report
-import ./rulings { ChangeoverRule, Designation, Scope }
-import ./samples { allow, bake, dish, event_with, mix, mixer, oven }
+import ./rulings { ChangeoverRule, ContactRule, Designation, Scope }
+import ./samples { allow, bake, dish, event_with, mix, mixer, oven, tight_brisket }
 import ./spans { Times }
 import ./typist { typed }
 
@@ -166,4 +166,52 @@ test "each obstacle is put into words" {
     - Each dish fits alone, but no way was found to fit them all. Room ran out most often for meat dish, meat dish.
 
     """
+}
+
+// Adds dairy dishes that each fit alone, though no two fit together.
+fn with_crowd(take event: Event, size: Int) -> Event {
+  event.stations.retain(station => station.kind != "mixer" or station.designation == :dairy)
+  event.dishes += List.filled(size, dish(:dairy, 10, [mix(2000)]))
+  event
+}
+
+// Adds a dish that raises a question. A yes would let the brisket use another pot too, which
+// changes what the search tries for it.
+fn with_question(take event: Event) -> Event {
+  simmer = Step { name: "Simmer", kind: "pot", length: 5 }
+  scope = Scope { equipment: :meat, dish: event.dishes.size }
+  event.rules.contacts.push(ContactRule { allows: false, scope })
+  event.dishes.push(Dish { ..dish(:meat, 10, [simmer]), name: "Liver" })
+  event.stations.push(Station { name: "Spare pot", kind: "pot", designation: :neutral })
+  event
+}
+
+test "however long the menu, a dish is blamed exactly when it gets no schedule alone" {
+  set_time_limit(240s)
+  others = each(2, 39)
+  var blamed = 0, wrong = List<Int>()
+  for seed in 144..150 {
+    fits_alone = planner.search(tight_brisket(seed)) is :found(_)
+    text = printed(with_crowd(tight_brisket(seed), others))
+    is_blamed = text.contains("- meat dish")
+    if is_blamed == fits_alone or text.contains("Each dish fits alone") != fits_alone {
+      wrong.push(seed)
+    }
+
+    if is_blamed { blamed += 1 }
+  }
+
+  expect wrong == []
+  expect blamed >= 1
+}
+
+test "a yes that's assumed for another dish doesn't get one that fits blamed" {
+  set_time_limit(240s)
+  wrong = List.filled_by(4, at => 118 + at).filter(seed => {
+    event = tight_brisket(seed)
+    planner.search(event) is :found(_)
+      and printed(with_crowd(with_question(event), 2)).contains("- meat dish")
+  })
+
+  expect wrong == []
 }
