@@ -2,6 +2,7 @@
 
 ## Open questions about the spec
 - **Which groups count, when a menu can be split in several ways?** The smallest groups always do. But a tight dish that gets no schedule alone can get one, by chance, beside a salad that shares nothing with it. If the menu has up to four smallest groups, every such combination is tried, so any way of splitting it counts. With more, only those with three of the others are, since each further group would double the time to give up.
+- **Does a dish "fit alone" if it's waiting for a ruling?** When questions are listed below what's in the way, a dish counts as fitting if it fits either as the rules stand or with a yes to those questions.
 - **Is "the closing time" the cutoff, or the end of the kitchen's day?** Both can be entered: `open` lines give the kitchen's hours, and `cutoff` gives the start of the Sabbath or holiday.
 - **May work resume after the Sabbath?** The spec says that all work ends before the cutoff, so none is planned after it, even if the meal is days later.
 - **Does a case that the rules don't cover stop the schedule?** Only if the search finds no schedule without it. Then the questions for the supervisor are printed in place of a schedule. Otherwise that equipment just isn't used for that food.
@@ -21,6 +22,7 @@
 7. The supervisor is never asked whether one food may follow another without being asked how soon.
 8. Groups of dishes that have no allowed equipment in common never cost each other a schedule. If each gets one when it's ordered alone, the whole menu gets one.
 9. A menu that the search can place all together keeps that schedule. Its groups are only searched apart when that fails.
+10. A dish that gets a schedule alone is never blamed, and "Each dish fits alone" is only said when every dish has been placed alone.
 
 ## Other rules that a user would notice
 - Work ends at least a minute before the cutoff, and that includes unattended steps. Holding food from then until serving isn't scheduled.
@@ -28,6 +30,8 @@
 - The same input always gives the same output.
 - A dish keeps to equipment of its own designation when its whole order fits there, even if it then cooks earlier. On a tight day the search may give that up.
 - A dish's allowed equipment is what the rules allow it, of the kinds that its recipe uses. Room isn't said to run out for a dish whose group gets a schedule alone.
+- Every dish that doesn't fit alone is named, unless checking them all would take more than a few seconds. Then the first three are, followed by "Other dishes may not fit either."
+- Giving up on 40 dishes should take under half a minute.
 - Equipment is taken to be clean, and ready at its first temperature, when the schedule starts. Preheating and cleaning up aren't scheduled, and food that waits between steps takes up no equipment.
 - A dish's trays share a load, and wait their turn for a smaller station after it, when that lets the dish start later.
 - Trays may go into an oven, and come out, while others are cooking.

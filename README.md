@@ -95,7 +95,8 @@ That's about the event as it was read, and the schedule before it's put into wor
 | Every task has a row, and every row is a task's. The supervisor's visits are exactly the minutes that some step needs him, and all are within his attendance. | Putting the rows and visits into words, with their trays and warnings, is only tested. |
 | He's asked only about an ordered dish on a kind of equipment that its recipe uses, and only where no rule answers. A question concerns exactly the ordered dishes that it's open for. | That he's asked few questions, and the mildest, and none about following a food that isn't on the menu, is only tested. |
 | If the search fails, but would succeed with a yes to every such case, the schedule waits for his ruling. There's then at least one question, and the search succeeds with a yes to all that are asked. A yes allows the uncovered case that was asked about, and no other. | That the printed lines mean that yes, and the exit code, are only tested. |
-| If something else is in the way too, he's still asked about all the uncovered equipment for each step that has no allowed equipment. | Naming what's in the way is only tested. |
+| If something else is in the way too, he's still asked about all the uncovered equipment for each step that has no allowed equipment. | Naming what's in the way is only tested, apart from the next row. |
+| The check of a dish only finds that its trays can't all be placed if ordering it alone gives no schedule, however long the menu. | The other reasons for blaming a dish, "Each dish fits alone", and listing them are only tested. |
 
 The proofs are about runs that end without a panic.
 

@@ -83,6 +83,12 @@ pub fn Event.ordered_dishes(self) -> List<Size> {
 
 // Returns the event as it would be if the orders for all other dishes were left out.
 pub fn Event.ordering_only(take self, kept: [Size]) -> Event {
+  claim identical(result, Event { ..old self, dishes: result.dishes })
+  claim result.dishes.size == (old @dishes).size
+  claim every dish, recipe in old @dishes {
+    result.dishes[dish] == if kept.has(dish) { recipe } else { Dish { ..recipe, portions: 0 } }
+  }
+
   for dish in 0..@dishes.size {
     if not kept.has(dish) { @dishes[dish].portions = 0 }
   }

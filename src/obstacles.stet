@@ -1,10 +1,15 @@
 // Works out why the search found no schedule, as far as it can.
+import parallel
 import ./board
 import ./event { Event }
 import ./planner
 import ./rulings { Designation }
 import ./spans { Times }
 import ./timeline { forever }
+
+// Once this much effort has gone into checking the dishes, it's enough to name a few.
+const slow_effort = 5 * planner.max_effort
+const enough_to_name = 3
 
 pub type Obstacle =
   | forbidden(dish: Size, step: Size)        // The rules allow no equipment for the step.
@@ -13,11 +18,44 @@ pub type Obstacle =
   | both_sides(dish: Size)                   // A neutral dish needs both meat and dairy equipment.
   | too_much(dish: Size, trays_placed: Int)  // The dish doesn't fit even in an empty kitchen.
   | crowded(dishes: List<Size>)              // Each dish fits alone, and these ran out of room.
+  | maybe_others                             // Checking every dish would be slow.
 
-// `stuck` has the dishes that the search failed to place.
-pub fn find(event: Event, stuck: [Size]) -> List<Obstacle> {
-  found = event.ordered_dishes().filter_map(dish => obstacle_to(event, dish))
+data Check { obstacle: Obstacle?, effort: Int }
+
+// `stuck` has the dishes that the search failed to place. `hoped` is the event with a yes to the
+// questions that the supervisor has to be asked anyway.
+pub fn find(event: Event, hoped: Event, stuck: [Size]) -> List<Obstacle> {
+  var found = List<Obstacle>(), effort = 0
+  for round in event.ordered_dishes().chunks(planner.searches_at_once) {
+    if effort > slow_effort and found.size >= enough_to_name {
+      return found.first_items(enough_to_name) + [:maybe_others]
+    }
+
+    checks = parallel.map(round, dish => check(event, hoped, dish))
+    found += checks.filter_map(done => done.obstacle)
+    effort += checks.sum(done => done.effort)
+  }
+
   if found.is_empty() { [:crowded(copy stuck)] } else { found }
+}
+
+// Finds the first thing that stops a dish which has the kitchen to itself.
+fn check(event: Event, hoped: Event, dish: Size) -> Check {
+  // An order is only called too much if it gets no schedule alone, under the rules as they stand.
+  claim if result.obstacle is some(:too_much(blamed, _)) {
+    blamed == dish and planner.search(event.ordering_only([dish])) is :stuck(_)
+  }
+
+  if obstacle_in_steps(hoped, dish) is some(obstacle) { return Check { obstacle, effort: 0 } }
+
+  // A yes changes what the search tries, so it can miss a schedule that it finds without one.
+  var alone = planner.try_alone(event, dish), effort = alone.effort
+  if not alone.fits and hoped.rules != event.rules {
+    alone = planner.try_alone(hoped, dish)
+    effort += alone.effort
+  }
+
+  Check { obstacle: if alone.fits { none } else { :too_much(dish, alone.most_trays) }, effort }
 }
 
 pub fn would_fit_with_supervisor(event: Event) -> Bool {
@@ -29,8 +67,8 @@ fn always_supervised(take event: Event) -> Event {
   event
 }
 
-// Returns the first thing that stops a dish which has the kitchen to itself.
-fn obstacle_to(event: Event, dish: Size) -> Obstacle? {
+// Returns what would stop even one tray of a dish, and can be seen without a search.
+fn obstacle_in_steps(event: Event, dish: Size) -> Obstacle? {
   recipe = event.dishes[dish]
   var only_sides = List<Designation>()
   for step, wanted in recipe.steps {
@@ -53,8 +91,7 @@ fn obstacle_to(event: Event, dish: Size) -> Obstacle? {
     return :both_sides(dish)
   }
 
-  placed = planner.trays_placed_alone(event, dish)
-  if placed < recipe.trays() { :too_much(dish, placed) } else { none }
+  none
 }
 
 fn has_hours(event: Event, dish: Size, step: Size, stations: [Size]) -> Bool {

@@ -4,7 +4,7 @@ import ./samples { allow, bake, dish, event_with, mix, mixer, oven }
 
 fn obstacles(event: Event) -> List<Obstacle> {
   :stuck(dishes) = planner.search(event) else return []
-  find(event, dishes)
+  find(event, event, dishes)
 }
 
 test "a step with no allowed equipment" {
@@ -62,10 +62,15 @@ test "a dish is blamed exactly when ordering nothing else would give no schedule
     for edit step in recipe.steps { step.within = step.within.map(within => within / 2) }
     fits_alone = planner.search(event) is :found(_)
     event.dishes.push(dish(:dairy, 10, [mix(5)]))
-    if fits_alone != (find(event, [1]) == [:forbidden(1, 0)]) { wrong.push(seed) }
+    if fits_alone != (find(event, event, [1]) == [:forbidden(1, 0)]) { wrong.push(seed) }
     if not fits_alone { blamed += 1 }
   }
 
   expect wrong == []
   expect blamed >= 5
+}
+
+test "every dish that doesn't fit is named when that's quick" {
+  event = event_with([oven(:meat, 2)], List.filled(12, dish(:meat, 70, [bake(200)])))
+  expect obstacles(event) == List<Obstacle>.filled_by(12, at => :too_much(at, 6))
 }

@@ -13,10 +13,10 @@ import ./schedule { Schedule, Task }
 // `max_effort`, which is a second or two, and tried the dishes in up to `min_attempts` orders.
 const max_attempts = 2_000
 const min_attempts = 4
-const max_effort = 20_000_000
+pub const max_effort = 20_000_000
 
 // How many separate searches run side by side. It's fixed, so every machine gives the same answer.
-const searches_at_once = 4
+pub const searches_at_once = 4
 
 // `stuck` has the dishes that failed to fit, beginning with the one that failed most often.
 pub type Search = found(Schedule) | stuck(List<Size>)
@@ -30,7 +30,7 @@ pub fn search(event: Event) -> Search {
     result is :found(found) and found.tasks == tasks
   }
 
-  match propose(event) {
+  match propose(event).proposal {
     :tasks(tasks) => :found(Schedule.checked(event, tasks) catch breach {
       panic("the planner broke a rule: {breach}")
     })
@@ -38,26 +38,30 @@ pub fn search(event: Event) -> Search {
   }
 }
 
-// Returns how many of a dish's trays the search places when nothing else is ordered. This may be
-// asked of every dish, so each gets a share of the effort.
-pub fn trays_placed_alone(event: Event, dish: Size) -> Int {
-  require dish < event.dishes.size
+// `most_trays` is the most that were placed, if the dish doesn't fit.
+pub data Alone { fits: Bool, most_trays: Int, effort: Int }
 
-  // It only falls short if ordering the dish alone gives no schedule.
-  claim if result < event.dishes[dish].trays() { search(event.ordering_only([dish])) is :stuck(_) }
+// Finds out whether a dish gets a schedule when nothing else is ordered.
+pub fn try_alone(event: Event, dish: Size) -> Alone {
+  claim if not result.fits { search(event.ordering_only([dish])) is :stuck(_) }
 
-  trial = try_orders(event.ordering_only([dish]), max_effort / event.ordered_dishes().size)
-  if trial.proposal is :tasks(_) { event.dishes[dish].trays() } else { trial.most_trays }
+  // With no effort to spend, this only tries what the whole search is sure to try. Most dishes fit
+  // that way, which saves finding their best size of group.
+  alone = event.ordering_only([dish])
+  quick = try_orders(alone, 0)
+  trial = if quick.proposal is :tasks(_) { quick } else { propose(alone) }
+  Alone { fits: trial.proposal is :tasks(_), most_trays: trial.most_trays, effort: trial.effort }
 }
 
 type Proposal = tasks(List<Task>) | stuck(dishes: List<Size>)
 
 // `most_trays` is the most that were placed of a dish that didn't fit.
-data Trial { proposal: Proposal, most_trays: Int }
+data Trial { proposal: Proposal, most_trays: Int, effort: Int }
 
-fn propose(event: Event) -> Proposal {
-  together = try_orders(event, max_effort).proposal
-  if together is :stuck(dishes) { propose_apart(event, dishes) } else { together }
+fn propose(event: Event) -> Trial {
+  together = try_orders(event, max_effort)
+  :stuck(dishes) = together.proposal else return together
+  Trial { ..together, proposal: propose_apart(event, dishes) }
 }
 
 fn try_orders(event: Event, effort: Int) -> Trial {
@@ -75,7 +79,7 @@ fn try_orders(event: Event, effort: Int) -> Trial {
       is_stuck = placement.trays < event.dishes[dish].trays()
       if is_stuck { most_trays = max(most_trays, placement.trays) }
       is_stuck
-    }) else return Trial { proposal: :tasks(tasks), most_trays }
+    }) else return Trial { proposal: :tasks(tasks), most_trays, effort: kitchen.effort }
 
     stuck = order.remove(stuck_at)
     failures.increment(stuck)
@@ -93,7 +97,11 @@ fn try_orders(event: Event, effort: Int) -> Trial {
   }
 
   most_often_first = failures.entry_list().sorted_by(entry => -entry.value)
-  Trial { proposal: :stuck(most_often_first.map(entry => entry.key)), most_trays }
+  Trial {
+    proposal: :stuck(most_often_first.map(entry => entry.key)),
+    most_trays,
+    effort: kitchen.effort,
+  }
 }
 
 // Dishes with the least freedom get first pick of the late hours.

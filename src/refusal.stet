@@ -54,7 +54,10 @@ pub fn explain(event: Event, stuck: [Size]) -> Refusal {
   still_stuck = referral.stuck else return for_supervisor(event, asked)
   hoped = questions.assuming(event, asked)
   var text = "NO SCHEDULE FOUND\n"
-  for obstacle in obstacles.find(hoped, still_stuck) { text += "- {describe(event, obstacle)}\n" }
+  for obstacle in obstacles.find(event, hoped, still_stuck) {
+    text += "- {describe(event, obstacle)}\n"
+  }
+
   if obstacles.would_fit_with_supervisor(hoped) {
     text += "- It would fit if the supervisor could be there at other hours too.\n"
   }
@@ -101,6 +104,7 @@ fn describe(event: Event, obstacle: Obstacle) -> Text {
       "Each dish fits alone, but no way was found to fit them all. "
         + "Room ran out most often for {names(event, dishes.first_items(3))}."
     }
+    :maybe_others => "Other dishes may not fit either."
   }
 }
 

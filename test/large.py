@@ -115,3 +115,4 @@ audit(banquet.stdout, 50)
 
 too_much = run(10_000)
 assert too_much.returncode == 1 and too_much.stdout.startswith("NO SCHEDULE FOUND\n"), too_much
+assert "Each dish fits alone" in too_much.stdout, too_much
