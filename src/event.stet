@@ -114,6 +114,11 @@ pub fn Event.allowed_stations(self, dish: Size) -> List<Size> {
   @stations_for(dish).filter(station => @rules.on_contact(@contact(dish, station)) == :allowed)
 }
 
+pub fn Event.allowed_for_step(self, dish: Size, step: Size) -> List<Size> {
+  kind = @dishes[dish].steps[step].kind
+  @allowed_stations(dish).filter(station => @stations[station].kind == kind)
+}
+
 pub fn Event.contact(self, dish: Size, station: Size) -> Contact {
   claim result.dish == dish and result.food == @dishes[dish].food
   claim result.equipment == @stations[station].designation

@@ -58,8 +58,19 @@ fn check(event: Event, hoped: Event, dish: Size) -> Check {
   Check { obstacle: if alone.fits { none } else { :too_much(dish, alone.most_trays) }, effort }
 }
 
+// The event has no schedule. If his hours hold back no step, the search would only fail again.
 pub fn would_fit_with_supervisor(event: Event) -> Bool {
-  planner.search(always_supervised(event)) is :found(_)
+  always = always_supervised(event)
+  holds_back = event.ordered_dishes().any(dish => {
+    any step in 0..event.dishes[dish].steps.size {
+      event.allowed_for_step(dish, step).any(station => {
+        board.starts_by_hours(event, dish, step, station)
+          != board.starts_by_hours(always, dish, step, station)
+      })
+    }
+  })
+
+  holds_back and planner.search(always) is :found(_)
 }
 
 fn always_supervised(take event: Event) -> Event {
@@ -71,9 +82,8 @@ fn always_supervised(take event: Event) -> Event {
 fn obstacle_in_steps(event: Event, dish: Size) -> Obstacle? {
   recipe = event.dishes[dish]
   var only_sides = List<Designation>()
-  for step, wanted in recipe.steps {
-    allowed =
-      event.allowed_stations(dish).filter(station => event.stations[station].kind == wanted.kind)
+  for step in 0..recipe.steps.size {
+    allowed = event.allowed_for_step(dish, step)
     if allowed.is_empty() { return :forbidden(dish, step) }
     if not has_hours(event, dish, step, allowed) {
       if has_hours(always_supervised(event), dish, step, allowed) {

@@ -58,11 +58,9 @@ fn separate_groups(event: Event) -> List<List<Size>> {
 
 // Whether one of the dish's steps has no allowed equipment, or no hours, so no search can place it.
 fn is_hopeless(event: Event, dish: Size) -> Bool {
-  any step, wanted in event.dishes[dish].steps {
-    event.allowed_stations(dish).all(station => {
-      event.stations[station].kind != wanted.kind
-        or board.starts_by_hours(event, dish, step, station).is_empty()
-    })
+  any step in 0..event.dishes[dish].steps.size {
+    event.allowed_for_step(dish, step)
+      .all(station => { board.starts_by_hours(event, dish, step, station).is_empty() })
   }
 }
 
