@@ -320,6 +320,47 @@ test "input that can't be used exits with 2" with scenarios {
   })
 }
 
+const meat_kitchen = short_friday + "equipment Oven: meat oven, 4 trays\nallow meat on meat\n"
+const forty_portions = "order Brisket: 40 portions\n"
+
+test "a file that's named twice is refused" with scenarios {
+  with_tool(() => {
+    scenarios.write_file("kitchen.txt", meat_kitchen)
+    scenarios.write_file("orders.txt", forty_portions)
+    expect run_command("kitchen.txt orders.txt ./orders.txt") == CommandResult {
+      exit_code: 2,
+      stderr: "kosher-prep: ./orders.txt: this file is already given as orders.txt\n",
+    }
+  })
+}
+
+test "two files with the same text add up" with scenarios {
+  with_tool(() => {
+    scenarios.write_file("kitchen.txt", meat_kitchen)
+    scenarios.write_file("hall.txt", forty_portions)
+    scenarios.write_file("home.txt", forty_portions)
+    expect run_command("kitchen.txt hall.txt home.txt") == CommandResult {
+      stdout: """
+        PREP SCHEDULE
+          Work starts  Fri 8 Jan 2027 13:00
+          Work ends    Fri 8 Jan 2027 16:00
+          Cutoff       Fri 8 Jan 2027 16:11
+          Serving      Fri 8 Jan 2027 18:00
+
+        DISHES
+          Brisket  meat  80 portions  4 trays  ready Fri 8 Jan 16:00
+
+        Oven (meat oven, holds 4 trays)
+          Fri 8 Jan  13:00-16:00  Brisket: Braise  trays 1-4  160C  4/4 full
+
+        SUPERVISOR
+          no step needs him
+
+        """,
+    }
+  })
+}
+
 test "there's help" with scenarios {
   with_tool(() => { expect run_command("--help").stdout.contains("usage") })
 }
