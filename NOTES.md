@@ -9,7 +9,6 @@
 - **What if two rules disagree?** The one that forbids wins, however narrow the one that allows.
 - **May a neutral dish touch both meat and dairy equipment, if each is allowed?** The spec doesn't say. It's never planned, since that's the safer choice.
 - **Does a neutral dish stop being neutral on meat or dairy equipment?** That's left to the supervisor. The schedule marks the dish "uses meat equipment", and its later steps still go by the rules for neutral food.
-- **Should a file that's named twice be refused?** It's read twice, so a file that has only orders doubles them.
 - **Are cooks a limit?** The spec doesn't mention them, so any number of stations can work at once. The supervisor can likewise watch several steps at once.
 
 ## Rules that must always hold
@@ -39,6 +38,7 @@
 - An `after` rule applies to everything that the equipment held earlier in the schedule, and not just the last load. Where several rules give a wait, or a time to supervise, the longest applies.
 - A timeline warns the first time that a food follows another designation, even with other loads between them, and again if a later dish needs a longer wait.
 - A question for the supervisor is about a designation and a kind of equipment, and not one dish. He can narrow his answer with `for`. A no never takes back what a rule allows: if some recipe is allowed by name, there's a line for each dish that he's asked about.
+- One pipe that's named twice is refused, as a file is. Only the first repeated file is reported.
 - Orders for one dish add up, and only its last tray is partly filled.
 - Names and words are matched whatever their case, and without the invisible direction marks that editors put beside Hebrew. A name can't contain a colon.
 - A line ends at any kind of line break, including a lone carriage return and a word processor's line separator.

@@ -22,7 +22,7 @@ Part of [what that prints](test/friday.out):
 | 4 | The output couldn't be written. A pipe that's closed early, as by `head`, gives 141. |
 
 ## The input
-Use one file or several, in any order. `# ` starts a comment. Times are on the 24-hour clock in this machine's time zone, or the one in `TZ`.
+Use one file or several, in any order. Naming the same file twice, even by another spelling or through a link, is a mistake. `# ` starts a comment. Times are on the 24-hour clock in this machine's time zone, or the one in `TZ`.
 
 ### The event
     serve 2027-01-08 18:00

@@ -7,7 +7,7 @@ import printf
 import system
 import zone
 import ./planner
-import ./reader { Source }
+import ./reader { BadInput, Source }
 import ./refusal
 import ./report
 
@@ -51,14 +51,31 @@ fn print(outcome: Outcome, text: Str) -> Outcome {
   outcome
 }
 
-fn run(options: Options) -> Outcome {
-  local = zone.local(system.time_zone()) catch e { return complain(:bad_input, ["{e}"]) }
-  var sources = List<Source>()
-  for file in options.files {
-    text = io.read_text(file.path()) catch e { return complain(:bad_input, ["{e}"]) }
-    sources.push(Source { name: file.text(), text })
+// A file that was read twice would double its orders. It's known by its device and inode, which are
+// the same under every name, and is refused before it's opened again, since a pipe would wait.
+fn read_sources(files: [cli.File]) -> List<Source> {
+  var sources = List<Source>(), names = Map<(Int, Int), Text>()
+  for file in files {
+    name = file.text()
+    stat = io.stat(file.path()) catch e { fail BadInput { messages: ["{e}"] } }
+    if stat.map(found => (found.device, found.inode)) is some(identity) {
+      if names.get(identity) is some(first) {
+        fail BadInput { messages: ["{name}: this file is already given as {first}"] }
+      }
+
+      names[identity] = name
+    }
+
+    text = io.read_text(file.path()) catch e { fail BadInput { messages: ["{e}"] } }
+    sources.push(Source { name, text })
   }
 
+  sources
+}
+
+fn run(options: Options) -> Outcome {
+  local = zone.local(system.time_zone()) catch e { return complain(:bad_input, ["{e}"]) }
+  sources = read_sources(options.files) catch bad { return complain(:bad_input, bad.messages) }
   event = reader.read_event(local, sources) catch bad { return complain(:bad_input, bad.messages) }
   match planner.search(event) {
     :found(plan) => print(:scheduled, report.report(local, plan))
