@@ -19,7 +19,7 @@
 5. Every ordered portion goes through every step of its recipe, in order and for its full time.
 6. No oven, or other equipment, ever holds more trays than it fits, or two temperatures at once.
 7. The supervisor is never asked whether one food may follow another without being asked how soon.
-8. Groups of dishes that have no allowed equipment in common never cost each other a schedule. If each gets one when it's ordered alone, the whole menu gets one.
+8. Groups of dishes that have no allowed equipment in common never cost each other a schedule. If each gets one when it's ordered alone, the whole menu gets one. See above for which groups count.
 9. A menu that the search can place all together keeps that schedule. Its groups are only searched apart when that fails.
 10. A dish that gets a schedule alone is never blamed, and "Each dish fits alone" is only said when every dish has been placed alone.
 
