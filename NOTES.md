@@ -1,6 +1,8 @@
 # Notes
 
 ## Open questions about the spec
+- **Does "It would fit if no food had to be held" assume a ruling?** When questions are listed below it, it's said if the menu without its holds fits either as the rules stand or with a yes to those questions, as for "fits alone".
+- **Is the supervisor asked about a hold that might never be used?** Not if there's a schedule without it. But when something else is in the way too, he's asked about every hold that has no allowed equipment, as he is for a step.
 - **Which groups count, when a menu can be split in several ways?** The smallest groups always do. But a tight dish that gets no schedule alone can get one, by chance, beside a salad that shares nothing with it. If the menu has up to four smallest groups, every such combination is tried, so any way of splitting it counts. With more, only those with three of the others are, since each further group would double the time to give up.
 - **Does a dish "fit alone" if it's waiting for a ruling?** When questions are listed below what's in the way, a dish counts as fitting if it fits either as the rules stand or with a yes to those questions.
 - **Is "the closing time" the cutoff, or the end of the kitchen's day?** Both can be entered: `open` lines give the kitchen's hours, and `cutoff` gives the start of the Sabbath or holiday.
@@ -15,26 +17,30 @@
 1. Food touches only equipment that my rules allow. What they don't cover is never assumed: it goes to the supervisor.
 2. Meat and dairy are kept apart. Foods of different designations are never in the same equipment together, and follow each other there only as my rules allow.
 3. The supervisor is there for every minute that needs him.
-4. All work ends before the cutoff, and by serving time.
+4. All work ends before the cutoff, and by serving time. Holding isn't work.
 5. Every ordered portion goes through every step of its recipe, in order and for its full time.
-6. No oven, or other equipment, ever holds more trays than it fits, or two temperatures at once.
+6. No oven, or other equipment, ever holds more trays than it fits, or two temperatures at once. Here and in rules 1 to 3, held trays count together with those that are cooking.
 7. The supervisor is never asked whether one food may follow another without being asked how soon.
 8. Groups of dishes that have no allowed equipment in common never cost each other a schedule. If each gets one when it's ordered alone, the whole menu gets one. See above for which groups count.
 9. A menu that the search can place all together keeps that schedule. Its groups are only searched apart when that fails.
 10. A dish that gets a schedule alone is never blamed, and "Each dish fits alone" is only said when every dish has been placed alone.
+11. After a step with a hold, every tray is in exactly one allowed place for every minute that it waits, and none is moved between the cutoff and serving.
+12. If each hold has just one allowed piece of equipment, and the holds can be added to the schedule that the menu gets without them, the menu gets a schedule.
+13. An event with no holds is answered as if holds didn't exist, and as quickly.
 
 ## Other rules that a user would notice
-- Work ends at least a minute before the cutoff, and that includes unattended steps. Holding food from then until serving isn't scheduled.
+- Work ends at least a minute before the cutoff, and that includes unattended steps.
 - There's never a partial schedule. If one tray doesn't fit, none is printed.
 - The same input always gives the same output.
 - A dish keeps to equipment of its own designation when its whole order fits there, even if it then cooks earlier. On a tight day the search may give that up.
-- A dish's allowed equipment is what the rules allow it, of the kinds that its recipe uses. Room isn't said to run out for a dish whose group gets a schedule alone.
+- A dish's allowed equipment is what the rules allow it, of the kinds that its recipe uses. That includes what its holds can use, so dishes that may share a fridge are in one group. Room isn't said to run out for a dish whose group gets a schedule alone.
 - Every dish that doesn't fit alone is named, unless checking them all would take more than a few seconds. Then the first three are, followed by "Other dishes may not fit either."
-- Giving up on 40 dishes should take under half a minute.
-- Equipment is taken to be clean, and ready at its first temperature, when the schedule starts. Preheating and cleaning up aren't scheduled, and food that waits between steps takes up no equipment.
+- Giving up on 40 dishes should take under half a minute, or with holds, under a minute on four cores.
+- A hold is only named as forbidden if its dish gets no schedule alone, since a tray that doesn't wait needs no place. The first such hold is named.
+- Equipment is taken to be clean, and ready at its first temperature, when the schedule starts. Preheating and cleaning up aren't scheduled, and food that waits after a step with no hold takes up no equipment.
 - A dish's trays share a load, and wait their turn for a smaller station after it, when that lets the dish start later.
 - Trays may go into an oven, and come out, while others are cooking.
-- Temperatures agree only if they have the same number and scale, so 212F and 100C don't share.
+- Temperatures agree only if they have the same number and scale, so 212F and 100C don't share. A step or a hold with no temperature doesn't share with one that has one.
 - An `after` rule applies to everything that the equipment held earlier in the schedule, and not just the last load. Where several rules give a wait, or a time to supervise, the longest applies.
 - A timeline warns the first time that a food follows another designation, even with other loads between them, and again if a later dish needs a longer wait.
 - A question for the supervisor is about a designation and a kind of equipment, and not one dish. He can narrow his answer with `for`. A no never takes back what a rule allows: if some recipe is allowed by name, there's a line for each dish that he's asked about.
