@@ -25,6 +25,9 @@ pub data Station {
 
 pub type StepLength = Minutes where it > 0
 
+// Where a step's trays wait until their next step starts, or until they're served.
+pub data Hold { kind: Text, heat: Heat? = none }
+
 pub data Step {
   name: Text,
   kind: Text,
@@ -39,6 +42,27 @@ pub data Step {
 
   // Whether it may go on while the kitchen is closed.
   is_unattended: Bool = false,
+  hold: Hold? = none,
+}
+
+// Whether trays are going through a step, or are in its hold.
+pub type Phase = cooking | held
+
+pub fn Step.heat_while(self, phase: Phase) -> Heat? {
+  claim if phase == :cooking { result == @heat }
+  claim if phase == :held and @hold is some(hold) { result == hold.heat }
+
+  match phase {
+    :cooking => @heat
+    :held => (try @hold).heat
+  }
+}
+
+pub fn Station.can_hold_after(self, step: Step) -> Bool {
+  claim result == (@is_shared and step.hold is some(hold) and hold.kind == @kind)
+
+  hold = step.hold else return false
+  @is_shared and @kind == hold.kind
 }
 
 pub type Steps = List<Step> where it.size > 0

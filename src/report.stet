@@ -113,7 +113,7 @@ fn timeline(local: Zone, plan: Schedule, station: Size, rows: [Row]) -> Text {
       job(event, task),
       tray_numbers(row),
       task.recipe_step(event).heat.map(heat => heat_text(heat)) else "",
-      "{schedule.count_trays(plan.tasks, station, task.start)}/{equipment.trays} full",
+      "{schedule.count_trays(plan.stays, station, task.start)}/{equipment.trays} full",
       notes.join("; "),
     ])
   }

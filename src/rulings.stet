@@ -24,7 +24,7 @@ pub data ContactRule { allows: Bool, scope: Scope }
 // has to be free of the earlier food for `wait`, as for cleaning.
 pub data ChangeoverRule { allows: Bool, scope: Scope, after: Designation?, wait: Minutes = 0 }
 
-// Calls for the supervisor during the first minutes of a step, or with none, during all of it.
+// Calls for the supervisor during the first minutes of a step or a hold, or with none, all of it.
 pub data SupervisionRule { scope: Scope, first: Minutes? }
 
 pub data Rules {
@@ -96,8 +96,9 @@ pub fn Rules.changeover_wait(self, contact: Contact, earlier: Designation) -> Mi
   longest
 }
 
-// Returns for how long the rules need the supervisor, from the start of a step of this length.
-pub fn Rules.supervised_minutes(self, contact: Contact, length: Minutes) -> Minutes {
+// Returns for how long the rules need the supervisor, from the start of a step or a hold of this
+// length. Nobody enters a hold's length, so it can be more than `Minutes` allows.
+pub fn Rules.supervised_minutes(self, contact: Contact, length: Size) -> Size {
   claim result <= length
   claim every rule in @supervision {
     if rule.scope.covers(contact) { result >= min(rule.first else length, length) }
@@ -109,7 +110,7 @@ pub fn Rules.supervised_minutes(self, contact: Contact, length: Minutes) -> Minu
     }
   }
 
-  var longest: Minutes = 0
+  var longest: Size = 0
   for rule in @supervision {
     if rule.scope.covers(contact) { longest = max(longest, min(rule.first else length, length)) }
   }

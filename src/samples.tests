@@ -1,6 +1,6 @@
 // Small events for the other tests. Their minutes count from 0, when the kitchen opens.
 import random
-import ./event { Dish, Event, Heat, Station, Step }
+import ./event { Dish, Event, Heat, Hold, Station, Step }
 import ./rulings { ChangeoverRule, ContactRule, Designation, Rules, Scope, SupervisionRule }
 import ./spans { Span, Times }
 
@@ -12,11 +12,21 @@ pub fn mixer(designation: Designation, trays: Int) -> Station {
   Station { name: "{designation} mixer", kind: "mixer", designation, trays }
 }
 
+pub fn fridge(designation: Designation, trays: Int) -> Station {
+  Station { name: "{designation} fridge", kind: "fridge", designation, trays, is_shared: true }
+}
+
 pub fn bake(length: Int, degrees: Int = 180) -> Step {
   Step { name: "Bake", kind: "oven", length, heat: Heat { degrees, scale: :celsius } }
 }
 
 pub fn mix(length: Int) -> Step { Step { name: "Mix", kind: "mixer", length } }
+
+pub fn then_fridge(take step: Step) -> Step { Step { ..step, hold: Hold { kind: "fridge" } } }
+
+pub fn then_oven(take step: Step, degrees: Int = 90) -> Step {
+  Step { ..step, hold: Hold { kind: "oven", heat: Heat { degrees, scale: :celsius } } }
+}
 
 // A dish with ten portions to a tray.
 pub fn dish(food: Designation, portions: Size, steps: [Step]) -> Dish {

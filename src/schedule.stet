@@ -2,7 +2,7 @@
 // until `Schedule.checked` has accepted them.
 part schedule_check
 
-import ./event { Count, Dish, Event, Step }
+import ./event { Count, Dish, Event, Heat, Phase, Step }
 import ./rulings { Minutes }
 import ./spans { Minute, Span, Times }
 
@@ -16,14 +16,60 @@ pub data Task {
   end: Minute,
   trays: Count,
   portions: Size,
+  held: Holding? = none,
+}
+
+// Where all of a task's trays are, from the minute that it ends.
+pub data Holding { station: Size, until: Minute }
+
+// Some trays in one piece of equipment, for a step or for its hold. The rules about equipment are
+// the same for both.
+pub data Stay {
+  dish: Size,
+  step: Size,
+  phase: Phase,
+  station: Size,
+  start: Minute,
+  end: Minute,
+  trays: Count,
 }
 
 pub fn Task.recipe_step(self, event: Event) -> read Step { event.dishes[@dish].steps[@step] }
 
+pub fn Task.cooking(self) -> Stay {
+  Task { dish, step, station, start, end, trays, .. } = self
+  Stay { dish, step, phase: :cooking, station, start, end, trays }
+}
+
+pub fn Task.holding(self) -> Stay? {
+  Holding { station, until } = try @held
+  Stay { ..@cooking(), phase: :held, station, start: @end, end: until }
+}
+
+pub fn Stay.heat(self, event: Event) -> Heat? {
+  event.dishes[@dish].steps[@step].heat_while(@phase)
+}
+
+// A step's own `supervised` doesn't extend to its hold.
+pub fn Stay.supervised_minutes(self, event: Event) -> Size {
+  match @phase {
+    :cooking => event.supervised_minutes(@dish, @step, @station)
+    :held => event.rules.supervised_minutes(event.contact(@dish, @station), @end - @start)
+  }
+}
+
 // Trays that go through a recipe together are a batch. Each batch's tasks are side by side in
 // `tasks`, in the recipe's order.
-pub type Schedule { pub readonly event: Event, pub readonly tasks: List<Task> }
+pub type Schedule {
+  pub readonly event: Event,
+  pub readonly tasks: List<Task>,
+  pub readonly stays: List<Stay>,
+}
   claim every task in @tasks { exists_in(@event, task) }
+
+  // There's one stay for each task, and one for each task's hold.
+  claim @stays == @tasks.map(task => task.cooking()) + @tasks.filter_map(task => task.holding())
+  claim every stay in @stays { is_known(@event, stay) and stay.start < stay.end }
 
   // All work ends before the cutoff, and by serving time.
   claim every task in @tasks { task.start < task.end <= @event.serve }
@@ -31,11 +77,21 @@ pub type Schedule { pub readonly event: Event, pub readonly tasks: List<Task> }
     every task in @tasks { task.end < cutoff }
   }
 
+  // After a step with a hold, trays have one place for all the time that they wait.
+  claim every at in 0..@tasks.size { is_held_as_written(@event, @tasks, at) }
+
+  // No tray is put in or taken out between the cutoff and serving.
+  claim if @event.cutoff is some(cutoff) {
+    every stay in @stays {
+      stay.start < cutoff and (stay.end < cutoff or stay.end == @event.serve)
+    }
+  }
+
   // Food touches only equipment that some rule allows, and that no rule forbids.
-  claim every task in @tasks { is_allowed(@event, task) }
+  claim every stay in @stays { is_allowed(@event, stay) }
 
   // The supervisor is there for every minute that needs him.
-  claim every task in @tasks { is_supervised(@event, task) }
+  claim every stay in @stays { is_supervised(@event, stay) }
 
   // Each step gets its full time on the right kind of equipment, while the kitchen is open.
   claim every task in @tasks { is_as_written(@event, task) }
@@ -61,23 +117,23 @@ pub type Schedule { pub readonly event: Event, pub readonly tasks: List<Task> }
   // No equipment ever holds more trays than it fits.
   claim every station in 0..@event.stations.size {
     every minute: Int {
-      trays_at(@tasks, station, minute) <= @event.stations[station].trays
+      trays_at(@stays, station, minute) <= @event.stations[station].trays
     }
   }
 
   // What's in one piece of equipment at the same minute has one designation and one temperature.
-  claim every a in @tasks {
-    every b in @tasks { agree_if_together(@event, a, b) }
+  claim every a in @stays {
+    every b in @stays { agree_if_together(@event, a, b) }
   }
 
   // Another designation follows only by the rules, and another temperature only after a pause.
-  claim every a in @tasks {
-    every b in @tasks { may_follow(@event, a, b) }
+  claim every a in @stays {
+    every b in @stays { may_follow(@event, a, b) }
   }
 
   // No neutral dish touches both meat and dairy equipment.
-  claim every a in @tasks {
-    every b in @tasks { not crosses_sides(@event, a, b) }
+  claim every a in @stays {
+    every b in @stays { not crosses_sides(@event, a, b) }
   }
 
 spec fn exists_in(event: Event, task: Task) -> Bool {
@@ -86,23 +142,41 @@ spec fn exists_in(event: Event, task: Task) -> Bool {
     and task.step < event.dishes[task.dish].steps.size
 }
 
+spec fn is_known(event: Event, stay: Stay) -> Bool {
+  stay.station < event.stations.size
+    and stay.dish < event.dishes.size
+    and stay.step < event.dishes[stay.dish].steps.size
+}
+
 spec fn is_during(times: Times, minute: Int) -> Bool {
   any span in times.spans { span.start <= minute < span.end }
 }
 
-spec fn is_allowed(event: Event, task: Task) -> Bool {
-  if not exists_in(event, task) { return false }
-  contact = event.contact(task.dish, task.station)
+spec fn is_allowed(event: Event, stay: Stay) -> Bool {
+  if not is_known(event, stay) { return false }
+  contact = event.contact(stay.dish, stay.station)
   (any rule in event.rules.contacts { rule.scope.covers(contact) and rule.allows })
     and (every rule in event.rules.contacts {
       if rule.scope.covers(contact) { rule.allows }
     })
 }
 
-spec fn is_supervised(event: Event, task: Task) -> Bool {
-  if not exists_in(event, task) { return false }
-  needed = event.supervised_minutes(task.dish, task.step, task.station)
-  every minute in task.start..task.start + needed { is_during(event.attendance, minute) }
+spec fn is_supervised(event: Event, stay: Stay) -> Bool {
+  if not is_known(event, stay) { return false }
+  if stay.phase == :held {
+    contact = event.contact(stay.dish, stay.station)
+    return every rule in event.rules.supervision {
+      every minute in stay.start..stay.end {
+        if rule.scope.covers(contact)
+            and minute - stay.start < (rule.first else stay.end - stay.start) {
+          is_during(event.attendance, minute)
+        }
+      }
+    }
+  }
+
+  needed = event.supervised_minutes(stay.dish, stay.step, stay.station)
+  every minute in stay.start..stay.start + needed { is_during(event.attendance, minute) }
 }
 
 spec fn is_as_written(event: Event, task: Task) -> Bool {
@@ -175,27 +249,44 @@ spec fn is_in_sequence(event: Event, tasks: [Task], at: Int) -> Bool {
     and before.end <= task.start
 }
 
-spec fn trays_at(tasks: [Task], station: Int, minute: Int) -> Int {
-  tasks.sum(task => {
-    if task.station == station and task.start <= minute < task.end { task.trays } else { 0 }
+spec fn is_held_as_written(event: Event, tasks: [Task], at: Int) -> Bool {
+  if not 0 <= at < tasks.size or not exists_in(event, tasks[at]) { return false }
+  task = tasks[at]
+  steps = event.dishes[task.dish].steps
+  hold = steps[task.step].hold else return task.held is none
+  is_last = task.step == steps.size - 1
+  if not is_last and (at + 1 == tasks.size or tasks[at + 1].step != task.step + 1) { return false }
+
+  needed_at = if is_last { event.serve } else { tasks[at + 1].start }
+  held = task.held else return task.end == needed_at
+  task.end < needed_at
+    and held.until == needed_at
+    and held.station < event.stations.size
+    and event.stations[held.station].is_shared
+    and event.stations[held.station].kind == hold.kind
+}
+
+spec fn trays_at(stays: [Stay], station: Int, minute: Int) -> Int {
+  stays.sum(stay => {
+    if stay.station == station and stay.start <= minute < stay.end { stay.trays } else { 0 }
   })
 }
 
-spec fn agree_if_together(event: Event, a: Task, b: Task) -> Bool {
-  if not exists_in(event, a) or not exists_in(event, b) { return false }
+spec fn agree_if_together(event: Event, a: Stay, b: Stay) -> Bool {
+  if not is_known(event, a) or not is_known(event, b) { return false }
   if a.station != b.station or max(a.start, b.start) >= min(a.end, b.end) { return true }
   event.dishes[a.dish].food == event.dishes[b.dish].food
-    and event.dishes[a.dish].steps[a.step].heat == event.dishes[b.dish].steps[b.step].heat
+    and a.heat(event) == b.heat(event)
     and (event.stations[a.station].is_shared
       or (a.dish == b.dish and a.step == b.step and a.start == b.start))
 }
 
-spec fn may_follow(event: Event, earlier: Task, later: Task) -> Bool {
-  if not exists_in(event, earlier) or not exists_in(event, later) { return false }
+spec fn may_follow(event: Event, earlier: Stay, later: Stay) -> Bool {
+  if not is_known(event, earlier) or not is_known(event, later) { return false }
   if earlier.station != later.station or later.start < earlier.end { return true }
   pause = later.start - earlier.end
-  old_heat = event.dishes[earlier.dish].steps[earlier.step].heat
-  new_heat = event.dishes[later.dish].steps[later.step].heat
+  old_heat = earlier.heat(event)
+  new_heat = later.heat(event)
   if old_heat != new_heat and pause < event.stations[later.station].heat_change { return false }
 
   food = event.dishes[earlier.dish].food
@@ -207,9 +298,9 @@ spec fn may_follow(event: Event, earlier: Task, later: Task) -> Bool {
     }
 }
 
-spec fn crosses_sides(event: Event, a: Task, b: Task) -> Bool {
-  exists_in(event, a)
-    and exists_in(event, b)
+spec fn crosses_sides(event: Event, a: Stay, b: Stay) -> Bool {
+  is_known(event, a)
+    and is_known(event, b)
     and a.dish == b.dish
     and event.dishes[a.dish].food == :neutral
     and event.stations[a.station].designation == :meat

@@ -1,6 +1,6 @@
 // Each test gives the check some tasks that just keep a rule, and some that just break it.
 import ./rulings { ChangeoverRule, ContactRule, Scope, SupervisionRule }
-import ./samples { allow, bake, dish, event_with, mix, mixer, oven }
+import ./samples { allow, bake, dish, event_with, fridge, mix, mixer, oven, then_fridge, then_oven }
 import ./spans { Span }
 
 fn breach(event: Event, tasks: [Task]) -> Breach? {
@@ -145,4 +145,88 @@ test "a neutral dish doesn't touch both sides" {
   event.rules.contacts = [allow(:neutral, :meat), allow(:neutral, :dairy)]
   expect breach(event, [task(0), task(60)]) is none
   expect breach(event, [task(0), task(60, station: 1)]) == :both_sides
+}
+
+fn Task.held_in(self, station: Size, until: Minute = 600) -> Task {
+  Task { ..self, held: Holding { station, until } }
+}
+
+fn chilled_roast() -> Event {
+  event_with([oven(:meat, 2), fridge(:meat, 1)], [dish(:meat, 10, [then_fridge(bake(60))])])
+}
+
+test "a tray is held from its last step until serving, past closing and the cutoff" {
+  event = Event { ..chilled_roast(), cutoff: 61, open: Times.between(0, 60) }
+  expect breach(event, [task(0).held_in(1)]) is none
+  expect breach(event, [task(0)]) == :wrong_hold
+  expect breach(event, [task(0).held_in(1, each(599, 601))]) == :wrong_hold
+}
+
+test "a tray is held until its next step, and only if it waits after a step with a hold" {
+  var event = chilled_roast()
+  event.dishes[0].steps.push(bake(60))
+  expect breach(event, [task(0).held_in(1, 90), task(90, step: 1)]) is none
+  expect breach(event, [task(0), task(60, step: 1)]) is none
+  expect breach(event, [task(0), task(61, step: 1)]) == :wrong_hold
+  expect breach(event, [task(0).held_in(1, each(89, 91, 600)), task(90, step: 1)]) == :wrong_hold
+  expect breach(event, [task(0).held_in(1, 60), task(60, step: 1)]) == :wrong_hold
+  expect breach(event, [task(0), task(60, step: 1).held_in(1)]) == :wrong_hold
+}
+
+test "a hold needs shared equipment of its kind, which the rules allow" {
+  var event = chilled_roast()
+  event.stations += [fridge(:dairy, 1), fridge(:meat, 1)]
+  event.stations[3].is_shared = false
+  expect breach(event, [task(0).held_in(each(0, 3, 4))]) == :wrong_hold
+  expect breach(event, [task(0).held_in(2)]) == :not_allowed
+}
+
+test "a rule calls the supervisor to a hold, for no longer than it lasts, and a recipe doesn't" {
+  var event = Event { ..chilled_roast(), attendance: Times.between(0, 100) }
+  event.dishes[0].steps[0].supervised = 90
+  expect breach(event, [task(40).held_in(1)]) is none
+  event.rules.supervision = [SupervisionRule { scope: Scope { kind: "fridge" }, first: 30 }]
+  expect breach(event, [task(10).held_in(1)]) is none
+  expect breach(event, [task(11).held_in(1)]) == :unsupervised
+  expect breach(Event { ..event, serve: 100 }, [task(39).held_in(1, 100)]) is none
+
+  event.rules.supervision[0].first = none
+  event.serve = each(101, 5_000_000)
+  expect breach(event, [task(0).held_in(1, event.serve)]) == :unsupervised
+  event.attendance = Times.between(0, event.serve)
+  expect breach(event, [task(0).held_in(1, event.serve)]) is none
+}
+
+test "held and cooking trays share an oven's room, temperature and designation" {
+  dishes = [dish(:meat, 10, [then_oven(mix(60), 180)]), dish(:meat, 10, [bake(60)])]
+  var event = event_with([oven(:meat, 1), mixer(:meat, 1)], dishes)
+  soup = task(100, station: 1).held_in(0)
+  expect breach(event, [soup, task(100, dish: 1)]) is none
+  expect breach(event, [soup, task(101, dish: 1)]) == :overfull
+  event.stations[0].trays = 2
+  expect breach(event, [soup, task(101, dish: 1)]) is none
+
+  if each(false, true) {
+    event.dishes[1].steps[0] = bake(60, 220)
+    event.stations[0].heat_change = 15
+  } else {
+    event.dishes[1].food = :neutral
+    event.rules.contacts.push(allow(:neutral, :meat))
+    event.rules.changeovers = [
+      ChangeoverRule { allows: true, scope: Scope {}, after: none, wait: 15 },
+    ]
+  }
+
+  expect breach(event, [soup, task(101, dish: 1)]) == :bad_sharing
+  expect breach(event, [soup, task(86, dish: 1)]) == :bad_changeover
+  expect breach(event, [soup, task(85, dish: 1)]) is none
+}
+
+test "a neutral dish isn't cooked on one side and held on the other" {
+  var event = chilled_roast()
+  event.stations.push(fridge(:dairy, 1))
+  event.dishes[0].food = :neutral
+  event.rules.contacts = [allow(:neutral, :meat), allow(:neutral, :dairy)]
+  expect breach(event, [task(0).held_in(1)]) is none
+  expect breach(event, [task(0).held_in(2)]) == :both_sides
 }

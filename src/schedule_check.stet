@@ -12,6 +12,7 @@ pub type Breach =
   | wrong_portions
   | out_of_sequence
   | wrong_trays
+  | wrong_hold
   | overfull
   | bad_sharing
   | bad_changeover
@@ -24,8 +25,6 @@ pub fn Schedule.checked(take event: Event, take tasks: List<Task>) -> Schedule {
 
   if not tasks.all(task => task.is_in(event)) { fail Breach.unknown_reference }
   if not tasks.all(task => task.is_on_time(event)) { fail Breach.too_late }
-  if not tasks.all(task => task.has_permission(event)) { fail Breach.not_allowed }
-  if not tasks.all(task => task.has_supervisor(event)) { fail Breach.unsupervised }
   if not tasks.all(task => task.follows_recipe(event)) { fail Breach.not_as_written }
   if not tasks.all(task => task.fits_its_trays(event)) { fail Breach.wrong_portions }
   if not fills_the_order(event, tasks) { fail Breach.wrong_portions }
@@ -33,11 +32,16 @@ pub fn Schedule.checked(take event: Event, take tasks: List<Task>) -> Schedule {
   if not tasks.all(task => task.uses_every_tray(event)) { fail Breach.wrong_trays }
   if not takes_the_fewest_trays(event, tasks) { fail Breach.wrong_trays }
   if not fills_trays_in_turn(event, tasks) { fail Breach.wrong_trays }
-  if not fits_the_stations(event, tasks) { fail Breach.overfull }
-  if not tasks.all(a => tasks.all(b => a.may_share_with(b, event))) { fail Breach.bad_sharing }
-  if not tasks.all(a => tasks.all(b => a.may_precede(b, event))) { fail Breach.bad_changeover }
-  if tasks.any(a => tasks.any(b => a.is_across_from(b, event))) { fail Breach.both_sides }
-  Schedule { event, tasks }
+  if not holds_what_waits(event, tasks) { fail Breach.wrong_hold }
+
+  stays = tasks.map(task => task.cooking()) + tasks.filter_map(task => task.holding())
+  if not stays.all(stay => stay.has_permission(event)) { fail Breach.not_allowed }
+  if not stays.all(stay => stay.has_supervisor(event)) { fail Breach.unsupervised }
+  if not fits_the_stations(event, stays) { fail Breach.overfull }
+  if not stays.all(a => stays.all(b => a.may_share_with(b, event))) { fail Breach.bad_sharing }
+  if not stays.all(a => stays.all(b => a.may_precede(b, event))) { fail Breach.bad_changeover }
+  if stays.any(a => stays.any(b => a.is_across_from(b, event))) { fail Breach.both_sides }
+  Schedule { event, tasks, stays }
 }
 
 fn Task.is_in(self, event: Event) -> Bool {
@@ -51,12 +55,12 @@ fn Task.is_on_time(self, event: Event) -> Bool {
   @start < @end <= event.serve
 }
 
-fn Task.has_permission(self, event: Event) -> Bool {
+fn Stay.has_permission(self, event: Event) -> Bool {
   event.rules.on_contact(event.contact(@dish, @station)) == :allowed
 }
 
-fn Task.has_supervisor(self, event: Event) -> Bool {
-  needed = event.supervised_minutes(@dish, @step, @station)
+fn Stay.has_supervisor(self, event: Event) -> Bool {
+  needed = @supervised_minutes(event)
   needed == 0 or holds(event.attendance, @start, @start + needed)
 }
 
@@ -190,71 +194,96 @@ pub fn tray_numbers(tasks: [Task]) -> List<Span> {
   numbers
 }
 
-fn fits_the_stations(event: Event, tasks: [Task]) -> Bool {
+fn holds_what_waits(event: Event, tasks: [Task]) -> Bool {
+  claim if result {
+    every at in 0..tasks.size {
+      if exists_in(event, tasks[at]) { is_held_as_written(event, tasks, at) }
+    }
+  }
+
+  every at, task in tasks { task.is_held_until(tasks.get(at + 1), event) }
+}
+
+fn Task.is_held_until(self, next: Task?, event: Event) -> Bool {
+  step = @recipe_step(event)
+  if step.hold is none { return @held is none }
+  var needed_at = event.serve
+  if @step < event.dishes[@dish].steps.size - 1 {
+    following = next else return false
+    if following.step != @step + 1 { return false }
+    needed_at = following.start
+  }
+
+  Holding { station, until } = @held else return @end == needed_at
+  equipment = event.stations.get(station) else return false
+  @end < until and until == needed_at and equipment.can_hold_after(step)
+}
+
+fn fits_the_stations(event: Event, stays: [Stay]) -> Bool {
   claim if result {
     every station in 0..event.stations.size {
       every minute: Int {
-        trays_at(tasks, station, minute) <= event.stations[station].trays
+        trays_at(stays, station, minute) <= event.stations[station].trays
       }
     }
   }
 
   for station, equipment in event.stations {
-    if not fits_in(tasks, station, equipment.trays) { return false }
+    if not fits_in(stays, station, equipment.trays) { return false }
   }
 
   true
 }
 
-fn fits_in(tasks: [Task], station: Int, room: Count) -> Bool {
-  claim result == every minute: Int { trays_at(tasks, station, minute) <= room }
+fn fits_in(stays: [Stay], station: Int, room: Count) -> Bool {
+  claim result == every minute: Int { trays_at(stays, station, minute) <= room }
 
-  for task in tasks {
-    if task.station == station and count_trays(tasks, station, task.start) > room { return false }
+  for stay in stays {
+    if stay.station == station and count_trays(stays, station, stay.start) > room { return false }
   }
 
-  prove every minute: Int { trays_at(tasks, station, minute) <= room } by {
-    fullest_at_a_start(tasks, station, room, minute)
+  prove every minute: Int { trays_at(stays, station, minute) <= room } by {
+    fullest_at_a_start(stays, station, room, minute)
   }
 
   true
 }
 
-// Trays only come in when a task starts, so a station is at its fullest at one of those minutes.
-proof fn fullest_at_a_start(tasks: [Task], station: Int, room: Int, minute: Int) {
+// Trays only come in when a stay starts, so a station is at its fullest at one of those minutes.
+proof fn fullest_at_a_start(stays: [Stay], station: Int, room: Int, minute: Int) {
   require room >= 0
-  require every task in tasks {
-    if task.station == station { trays_at(tasks, station, task.start) <= room }
+  require every stay in stays {
+    if stay.station == station { trays_at(stays, station, stay.start) <= room }
   }
 
-  claim trays_at(tasks, station, minute) <= room
+  claim trays_at(stays, station, minute) <= room
 
-  present = tasks.filter(task => task.station == station and task.start <= minute < task.end)
-  if present.max_by(task => task.start) is some(newest) {
-    prove trays_at(tasks, station, minute) <= trays_at(tasks, station, newest.start)
+  present = stays.filter(stay => stay.station == station and stay.start <= minute < stay.end)
+  if present.max_by(stay => stay.start) is some(newest) {
+    prove trays_at(stays, station, minute) <= trays_at(stays, station, newest.start)
   }
 }
 
-pub fn count_trays(tasks: [Task], station: Int, minute: Minute) -> Int {
-  claim result == trays_at(tasks, station, minute)
+pub fn count_trays(stays: [Stay], station: Int, minute: Minute) -> Int {
+  claim result == trays_at(stays, station, minute)
 
-  tasks.sum(task => {
-    if task.station == station and task.start <= minute < task.end { task.trays } else { 0 }
+  stays.sum(stay => {
+    if stay.station == station and stay.start <= minute < stay.end { stay.trays } else { 0 }
   })
 }
 
-fn Task.may_share_with(self, other: Task, event: Event) -> Bool {
+fn Stay.may_share_with(self, other: Stay, event: Event) -> Bool {
   if @station != other.station or @end <= other.start or other.end <= @start { return true }
   is_one_load = (@dish, @step, @start) == (other.dish, other.step, other.start)
   (is_one_load or event.stations[@station].is_shared)
     and event.dishes[@dish].food == event.dishes[other.dish].food
-    and @recipe_step(event).heat == other.recipe_step(event).heat
+    and @heat(event) == other.heat(event)
 }
 
-fn Task.may_precede(self, later: Task, event: Event) -> Bool {
+fn Stay.may_precede(self, later: Stay, event: Event) -> Bool {
   if @station != later.station or later.start < @end { return true }
   pause = later.start - @end
-  changes_heat = @recipe_step(event).heat != later.recipe_step(event).heat
+  changes_heat = @heat(event) != later.heat(event)
   if changes_heat and pause < event.stations[@station].heat_change { return false }
 
   food = event.dishes[@dish].food
@@ -264,7 +293,7 @@ fn Task.may_precede(self, later: Task, event: Event) -> Bool {
     and pause >= event.rules.changeover_wait(contact, food)
 }
 
-fn Task.is_across_from(self, other: Task, event: Event) -> Bool {
+fn Stay.is_across_from(self, other: Stay, event: Event) -> Bool {
   @dish == other.dish
     and event.dishes[@dish].food == :neutral
     and event.stations[@station].designation == :meat
