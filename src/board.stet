@@ -1,8 +1,8 @@
 // Places the trays of one dish, as late as they can go, among what's already booked.
-part board_groups
+part board_groups, board_holds
 
-import ./event { Event }
-import ./schedule { Task }
+import ./event { Event, Heat }
+import ./schedule { Holding, Task }
 import ./spans { Minute, Span, Times }
 import ./timeline { Load, Timeline, forever }
 
@@ -22,12 +22,18 @@ pub data Placement { tasks: List<Task>, trays: Int }
 
 // How to go about one dish. After each step its trays wait for at least that step's pause, which
 // leaves a gap that another dish can use. `groups` has the sizes of group that are worth trying.
-pub data Approach { stations: List<Size>, pauses: List<Int>, groups: List<Int> }
+// `stations` are for its steps, and `holders` for its holds.
+pub data Approach {
+  stations: List<Size>,
+  holders: List<Size>,
+  pauses: List<Int>,
+  groups: List<Int>,
+}
 
 // When a step could start at one station.
 data Opening { station: Size, starts: Times }
 
-data Slot { station: Size, span: Span }
+data Slot { station: Size, span: Span, held: Holding? = none }
 
 // Trays that go through the whole recipe together, with a slot for each step.
 data Batch { trays: Int, slots: List<Slot> }
@@ -46,10 +52,16 @@ pub fn Board.remove_dish(edit self, dish: Size) {
 
 // Books a placement again, after its dish was removed.
 pub fn Board.restore(edit self, placement: Placement) {
-  for task in placement.tasks {
-    Task { dish, step, station, start, end, trays, .. } = task
-    @timelines[station].book(Load { dish, step, span: Span { start, end }, trays })
-  }
+  for task in placement.tasks { @book(task.dish, task.step, slot_of(task), task.trays) }
+}
+
+fn slot_of(task: Task) -> Slot {
+  Slot { station: task.station, span: Span { start: task.start, end: task.end }, held: task.held }
+}
+
+fn Board.book(edit self, dish: Size, step: Size, slot: Slot, trays: Int) {
+  @timelines[slot.station].book(Load { dish, step, span: slot.span, trays })
+  @book_hold(dish, step, slot, trays)
 }
 
 // Books trays until the order is filled, or the next one doesn't fit. It tries to take up to
@@ -190,23 +202,32 @@ fn leading_to(
 // Returns when the step before the chosen ones could start at a station, for a tray to reach them.
 fn window(event: Event, dish: Size, approach: Approach, station: Size, chosen: [Slot]) -> Times {
   recipe = event.dishes[dish]
-  last = recipe.steps.size - 1
-  step = last - chosen.size
-  (needed_at, may_wait) = if chosen.last() is some(next) {
-    (next.span.start, recipe.steps[step + 1].within)
-  } else {
-    (event.serve, recipe.keeps)
-  }
-
-  var last_end = needed_at - approach.pauses[step]
-  for back, slot in chosen {
-    if slot.station == station and recipe.steps[last - back].heat != recipe.steps[step].heat {
-      last_end = min(last_end, slot.span.start - event.stations[station].heat_change)
-    }
-  }
-
+  step = recipe.steps.size - 1 - chosen.size
+  until = needed_at(event, chosen)
+  may_wait = if chosen.is_empty() { recipe.keeps } else { recipe.steps[step + 1].within }
+  last_end = min(
+    until - approach.pauses[step],
+    leave_by(event, dish, station, recipe.steps[step].heat, chosen),
+  )
   length = recipe.steps[step].length
-  Times.between(needed_at - (may_wait else forever) - length, last_end - length + 1)
+  Times.between(until - (may_wait else forever) - length, last_end - length + 1)
+}
+
+// Returns when a tray at this heat has to be out of a station, so that the heat can change in time
+// for the chosen slots, which may not be booked yet.
+fn leave_by(event: Event, dish: Size, station: Size, heat: Heat?, chosen: [Slot]) -> Minute {
+  steps = event.dishes[dish].steps
+  var changes_at = forever
+  for back, slot in chosen {
+    later = steps[steps.size - 1 - back]
+    if slot.held?.station == station and later.heat_while(:held) != heat {
+      changes_at = slot.span.end
+    }
+
+    if slot.station == station and later.heat != heat { changes_at = slot.span.start }
+  }
+
+  changes_at - event.stations[station].heat_change
 }
 
 // Removes the latest start from the openings. In a tie it takes the fullest station, so that loads
@@ -238,6 +259,7 @@ fn tasks_of(event: Event, dish: Size, batches: [Batch]) -> List<Task> {
         end,
         trays: batch.trays,
         portions,
+        held: slot.held,
       })
     }
   }

@@ -7,7 +7,13 @@ fn placed(event: Event, pause: Int = 0, group: Int = 1) -> List<(Int, Minute, In
   var board = Board.new(event), tasks = List<Task>()
   stations = List<Size>.filled_by(event.stations.size, at => at)
   for at, recipe in event.dishes {
-    approach = Approach { stations, pauses: List.filled(recipe.steps.size, pause), groups: [group] }
+    approach = Approach {
+      stations,
+      holders: stations,
+      pauses: List.filled(recipe.steps.size, pause),
+      groups: [group],
+    }
+
     tasks += board.place_dish(event, at, approach, group).tasks
   }
 

@@ -120,6 +120,18 @@ pub fn Event.ordering_only(take self, kept: [Size]) -> Event {
   self
 }
 
+pub fn Dish.has_holds(self) -> Bool { @steps.any(step => step.hold is not none) }
+
+pub fn Event.has_holds(self) -> Bool { @dishes.any(dish => dish.portions > 0 and dish.has_holds()) }
+
+pub fn Event.without_holds(take self) -> Event {
+  for edit dish in @dishes {
+    dish.steps = dish.steps.map(step => Step { ..step, hold: none })
+  }
+
+  self
+}
+
 // Returns the stations of the kinds that a dish's steps call for, whatever the rules say of them.
 pub fn Event.stations_for(self, dish: Size) -> List<Size> {
   claim every station: Size {
@@ -141,6 +153,23 @@ pub fn Event.allowed_stations(self, dish: Size) -> List<Size> {
 pub fn Event.allowed_for_step(self, dish: Size, step: Size) -> List<Size> {
   kind = @dishes[dish].steps[step].kind
   @allowed_stations(dish).filter(station => @stations[station].kind == kind)
+}
+
+// Returns the stations that a dish's holds can use, whatever the rules say of them.
+pub fn Event.holders_for(self, dish: Size) -> List<Size> {
+  claim every station: Size {
+    result.has(station)
+      == (station < @stations.size
+        and any step in @dishes[dish].steps { @stations[station].can_hold_after(step) })
+  }
+
+  List<Size>.filled_by(@stations.size, at => at).filter(station => {
+    @dishes[dish].steps.any(step => @stations[station].can_hold_after(step))
+  })
+}
+
+pub fn Event.allowed_holders(self, dish: Size) -> List<Size> {
+  @holders_for(dish).filter(station => @rules.on_contact(@contact(dish, station)) == :allowed)
 }
 
 pub fn Event.contact(self, dish: Size, station: Size) -> Contact {

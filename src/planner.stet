@@ -1,6 +1,6 @@
 // Searches for a schedule. It places one dish at a time, and starts again in another order when a
 // dish doesn't fit. That can miss a schedule that exists, but it can't return a wrong one.
-part planner_apart
+part planner_apart, planner_holds
 
 import parallel
 import random
@@ -26,7 +26,7 @@ pub fn search(event: Event) -> Search {
   claim if result is :found(found) { identical(found.event, event) }
 
   // Groups are only searched apart if the search of the whole menu fails.
-  claim if try_orders(event, max_effort).proposal is :tasks(tasks) {
+  claim if try_together(event).proposal is :tasks(tasks) {
     result is :found(found) and found.tasks == tasks
   }
 
@@ -59,7 +59,7 @@ type Proposal = tasks(List<Task>) | stuck(dishes: List<Size>)
 data Trial { proposal: Proposal, most_trays: Int, effort: Int }
 
 fn propose(event: Event) -> Trial {
-  together = try_orders(event, max_effort)
+  together = try_together(event)
   :stuck(dishes) = together.proposal else return together
   Trial { ..together, proposal: propose_apart(event, dishes) }
 }
@@ -167,6 +167,8 @@ fn usual_approaches(event: Event, dish: Size) -> List<Approach> {
       event.allowed_stations(dish).filter(station => side.has(event.stations[station].designation))
     approaches.push_unique(Approach {
       stations,
+      holders: event.allowed_holders(dish)
+        .filter(station => side.has(event.stations[station].designation)),
       pauses: List.filled(event.dishes[dish].steps.size, 0),
       groups: group_sizes(event, dish, stations),
     })

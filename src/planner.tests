@@ -2,7 +2,9 @@ import random
 import ./event { Station, Step }
 import ./forward_cook { cooked_forward }
 import ./rulings { ChangeoverRule, Scope }
-import ./samples { allow, any_event, bake, dish, event_with, mix, mixer, oven, tight_brisket }
+import ./samples {
+  allow, any_event, bake, dish, event_with, fridge, mix, mixer, oven, then_fridge, tight_brisket,
+}
 import ./spans { Span, Times }
 
 // Returns the dish, station and start of each task.
@@ -266,4 +268,35 @@ test "room isn't said to run out for a dish whose group gets a schedule" {
   event.dishes += List.filled(2, dish(:dairy, 10, [mix(2000)]))
   :stuck(dishes) = search(event) else panic("there's time to mix only one")
   expect dishes.sorted() == [1, 2]
+}
+
+// Returns the dish, station, start, end and trays of each hold.
+fn holds(event: Event) -> List<(Int, Int, Int, Int, Int)>? {
+  :found(found) = search(event) else return none
+  found.stays
+    .filter(stay => stay.phase == :held)
+    .map(stay => (Int(stay.dish), Int(stay.station), stay.start, stay.end, Int(stay.trays)))
+    .sorted()
+}
+
+test "only the trays that wait are held, and a load is spread over fridges, its own side's first" {
+  stations = [oven(:meat, 3), fridge(:neutral, 9), fridge(:meat, 2)]
+  var event = event_with(stations, [dish(:meat, 60, [then_fridge(bake(60))])])
+  expect holds(event) is none
+  event.rules.contacts.push(allow(:meat, :neutral))
+  expect holds(event) == [(0, 1, 540, 600, 1), (0, 2, 540, 600, 2)]
+}
+
+test "a neutral dish is held on the side where it was cooked" {
+  stations = [oven(:dairy, 1), fridge(:meat, 1), fridge(:dairy, 1)]
+  var event = event_with(stations, [dish(:neutral, 20, [then_fridge(bake(60))])])
+  event.rules.contacts = [allow(:neutral, :meat), allow(:neutral, :dairy)]
+  expect holds(event) == [(0, 2, 540, 600, 1)]
+}
+
+test "dishes that may share a fridge are in one group" {
+  dishes = [dish(:meat, 10, [then_fridge(bake(9))]), dish(:meat, 10, [then_fridge(mix(9))])]
+  event = event_with([oven(:meat, 1), mixer(:meat, 1), fridge(:meat, 1)], dishes)
+  expect separate_groups(event) == [[0, 1]]
+  expect search(Event { ..event, cutoff: 500 }) is :stuck(_)
 }

@@ -40,12 +40,15 @@ fn propose_apart(event: Event, take stuck: List<Size>) -> Proposal {
 }
 
 fn propose_only(event: Event, dishes: [Size]) -> Proposal {
-  try_orders(event.ordering_only(dishes), max_effort).proposal
+  try_together(event.ordering_only(dishes)).proposal
 }
 
 // Splits the ordered dishes into as many groups as it can, with no allowed equipment in common.
 fn separate_groups(event: Event) -> List<List<Size>> {
-  allowed = List.filled_by(event.dishes.size, dish => Set.of(event.allowed_stations(dish)))
+  allowed = List.filled_by(
+    event.dishes.size,
+    dish => Set.of(event.allowed_stations(dish) + event.allowed_holders(dish)),
+  )
   var groups = List<List<Size>>()
   for dish in event.ordered_dishes() {
     joined = groups.filter(group => group.any(other => allowed[other].has_any(allowed[dish])))

@@ -55,6 +55,12 @@ pub fn Times.is_empty(self) -> Bool { @spans.is_empty() }
 
 pub fn Times.has(self, minute: Minute) -> Bool { @spans.any(span => span.has(minute)) }
 
+// Returns the unbroken stretch that a minute is in.
+pub fn Times.span_at(self, minute: Minute) -> Span? {
+  span = try @spans.get(@spans.partition_point(earlier => earlier.end <= minute))
+  if span.has(minute) { span } else { none }
+}
+
 pub fn Times.last(self) -> Minute? { (try @spans.last()).end - 1 }
 
 pub fn Times.union(take self, other: Times) -> Times { Times.of(@spans + other.spans) }

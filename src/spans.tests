@@ -15,6 +15,7 @@ test "spans that touch become one, and empty ones are dropped" {
 test "sets combine minute by minute" (a: List<(Small, Small)>, b: List<(Small, Small)>) {
   for minute in -1..22 {
     expect times(a).has(minute) == is_in(a, minute)
+    expect times(a).span_at(minute) == times(a).spans.first_where(span => span.has(minute))
     expect times(a).union(times(b)).has(minute) == (is_in(a, minute) or is_in(b, minute))
     expect times(a).intersection(times(b)).has(minute) == (is_in(a, minute) and is_in(b, minute))
     expect times(a).without(times(b)).has(minute) == (is_in(a, minute) and not is_in(b, minute))

@@ -1,5 +1,5 @@
 // What's booked on one station while a schedule is being planned, and when there's room for more.
-import ./event { Event }
+import ./event { Event, Phase }
 import ./rulings { Designation }
 import ./spans { Minute, Span, Times }
 
@@ -7,7 +7,11 @@ import ./spans { Minute, Span, Times }
 pub const forever = 1 << 40
 
 // Trays of one dish that go in and come out together.
-pub data Load { dish: Size, step: Size, span: Span, trays: Int }
+pub data Load { dish: Size, step: Size, phase: Phase = :cooking, span: Span, trays: Int }
+
+fn Load.joins(self, other: Load) -> Bool {
+  (@dish, @step, @phase, @span) == (other.dish, other.step, other.phase, other.span)
+}
 
 pub type Timeline {
   station: Size,
@@ -32,8 +36,7 @@ pub fn Timeline.new(event: Event, station: Size) -> Timeline {
 }
 
 pub fn Timeline.book(edit self, load: Load) {
-  same = (load.dish, load.step, load.span)
-  if edit @loads.last_where(other => (other.dish, other.step, other.span) == same) is some(joined) {
+  if edit @loads.last_where(other => load.joins(other)) is some(joined) {
     joined.trays += load.trays
   } else {
     @loads.push(load)
@@ -42,9 +45,7 @@ pub fn Timeline.book(edit self, load: Load) {
 
 // Takes back a load that was booked, which may have joined another.
 pub fn Timeline.cancel(edit self, load: Load) {
-  same = (load.dish, load.step, load.span)
-  at = @loads.find_last_where(other => (other.dish, other.step, other.span) == same)
-    else panic("that load was booked")
+  at = @loads.find_last_where(other => load.joins(other)) else panic("that load was booked")
   @loads[at].trays -= load.trays
   if @loads[at].trays == 0 { _ = @loads.remove(at) }
 }
@@ -55,13 +56,29 @@ pub fn Timeline.clear(edit self) { @loads.clear() }
 
 // Returns the minutes at which a tray can't start this step, because of what's booked.
 pub fn Timeline.blocked_starts(self, event: Event, dish: Size, step: Size) -> Times {
+  @blocked(event, dish, step, :cooking, event.dishes[dish].steps[step].length)
+}
+
+// Returns the minutes for which a tray can't be held here after this step.
+pub fn Timeline.blocked_for_hold(self, event: Event, dish: Size, step: Size) -> Times {
+  @blocked(event, dish, step, :held, 1)
+}
+
+fn Timeline.blocked(
+  self,
+  event: Event,
+  dish: Size,
+  step: Size,
+  phase: Phase,
+  length: Int,
+) -> Times {
   station = event.stations[@station]
   food = event.dishes[dish].food
-  wanted = event.dishes[dish].steps[step]
+  heat = event.dishes[dish].steps[step].heat_while(phase)
   var taken = List<Span>(), sharers = List<Load>(), joinable = List<Span>()
   for load in @loads {
     other_food = event.dishes[load.dish].food
-    is_same_heat = event.dishes[load.dish].steps[load.step].heat == wanted.heat
+    is_same_heat = event.dishes[load.dish].steps[load.step].heat_while(load.phase) == heat
     if station.is_shared and other_food == food and is_same_heat {
       sharers.push(load)
       continue
@@ -73,7 +90,10 @@ pub fn Timeline.blocked_starts(self, event: Event, dish: Size, step: Size) -> Ti
       end: load.span.end + max(heat_change, @waits[dish][Int(other_food)]),
     })
 
-    if load.dish == dish and load.step == step and load.trays < station.trays {
+    if load.dish == dish
+        and load.step == step
+        and load.phase == phase
+        and load.trays < station.trays {
       joinable.push(Span { start: load.span.start, end: load.span.start + 1 })
     }
   }
@@ -82,7 +102,7 @@ pub fn Timeline.blocked_starts(self, event: Event, dish: Size, step: Size) -> Ti
     if trays >= station.trays { taken.push(span) }
   }
 
-  Times.of(taken).later_by(1 - wanted.length, 0).without(Times.of(joinable))
+  Times.of(taken).later_by(1 - length, 0).without(Times.of(joinable))
 }
 
 // Returns the most trays that are in the station at any minute of the span.

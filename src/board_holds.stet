@@ -1,0 +1,139 @@
+// Finds places for trays that wait after a step with a hold.
+part of board
+
+// When a station could hold one more tray. It may go in at any of `entries`, and stay for the rest
+// of that stretch of `free`.
+data Vacancy { station: Size, free: Times, entries: Times }
+
+// Books the holds for a dish whose cooking is booked, and moves none of that. Returns its tasks
+// with their holds, or none if they don't all fit, and then it books nothing.
+pub fn Board.add_holds(
+  edit self,
+  event: Event,
+  dish: Size,
+  holders: [Size],
+  cooking: Placement,
+) -> List<Task>? {
+  var batches = List<Batch>()
+  for tasks in cooking.tasks.chunks(event.dishes[dish].steps.size) {
+    var left = Int(tasks[0].trays)
+    while left > 0 {
+      slots = @held_route(event, holders, tasks) else {
+        @remove_dish(dish)
+        @restore(cooking)
+        return none
+      }
+
+      var trays = left
+      for slot in slots { trays = @most_held(event, slot, trays) }
+      for step, slot in slots { @book_hold(dish, step, slot, trays) }
+      batches.push(Batch { trays, slots })
+      left -= trays
+    }
+  }
+
+  tasks_of(event, dish, batches)
+}
+
+// Returns the slots of one batch's tasks, with holds that have room for at least one of its trays.
+fn Board.held_route(edit self, event: Event, holders: [Size], tasks: [Task]) -> List<Slot>? {
+  var chosen = List<Slot>()
+  for task in reverse tasks {
+    vacancies = @vacancies(event, task.dish, task.step, holders)
+    chosen.push(try @with_hold(event, task.dish, vacancies, slot_of(task), chosen))
+  }
+
+  chosen.reversed()
+}
+
+fn Board.vacancies(
+  edit self,
+  event: Event,
+  dish: Size,
+  step: Size,
+  holders: [Size],
+) -> List<Vacancy> {
+  var found = List<Vacancy>()
+  for station in holders {
+    if not event.stations[station].can_hold_after(event.dishes[dish].steps[step]) { continue }
+    line = @timelines[station]
+    free = Times.between(-forever, event.serve).without(line.blocked_for_hold(event, dish, step))
+    @effort += 10 + line.loads.size
+    needed = event.rules.supervised_minutes(event.contact(dish, station), forever)
+    if needed == 0 {
+      found.push(Vacancy { station, free, entries: free })
+      continue
+    }
+
+    // He's either there for as long as the rules ask, or for all of a shorter hold.
+    entries = free.intersection(event.attendance.starts_for(needed))
+    watched = free.intersection(event.attendance)
+    found.push(Vacancy { station, free, entries })
+    found.push(Vacancy { station, free: watched, entries: watched })
+  }
+
+  found
+}
+
+// Returns when a tray could come here from `source`, after the step before the chosen ones, and
+// stay until it's needed.
+fn Vacancy.entries_from(self, event: Event, dish: Size, source: Size, chosen: [Slot]) -> Times {
+  steps = event.dishes[dish].steps
+  step = steps[steps.size - 1 - chosen.size]
+  heat = step.heat_while(:held)
+  until = needed_at(event, chosen)
+  must_stand_empty =
+    @station == source and heat != step.heat and event.stations[source].heat_change > 0
+  if must_stand_empty or until > leave_by(event, dish, @station, heat, chosen) {
+    return Times.of([])
+  }
+
+  stretch = @free.span_at(until - 1) else return Times.of([])
+  @entries.intersection(Times.between(stretch.start, until))
+}
+
+// Gives a hold to a slot for the step before the chosen ones, if it needs one. It prefers the
+// dish's own designation, and then the fullest station, so that the others stay free.
+fn Board.with_hold(
+  self,
+  event: Event,
+  dish: Size,
+  vacancies: [Vacancy],
+  slot: Slot,
+  chosen: [Slot],
+) -> Slot? {
+  recipe = event.dishes[dish]
+  wait = Span { start: slot.span.end, end: needed_at(event, chosen) }
+  if wait.start == wait.end or recipe.steps[recipe.steps.size - 1 - chosen.size].hold is none {
+    return slot
+  }
+
+  stations = vacancies.filter_map(vacancy => {
+    entries = vacancy.entries_from(event, dish, slot.station, chosen)
+    if entries.has(wait.start) { some(vacancy.station) } else { none }
+  })
+
+  station = try stations.min_by(holder => {
+    (event.stations[holder].designation != recipe.food, -@timelines[holder].fullest(wait))
+  })
+
+  Slot { ..slot, held: Holding { station, until: wait.end } }
+}
+
+// Returns when a tray stops waiting, after the step before the chosen ones.
+fn needed_at(event: Event, chosen: [Slot]) -> Minute { chosen.last()?.span.start else event.serve }
+
+// Returns how many of these trays the slot's hold has room for, which is all if it has no hold.
+fn Board.most_held(self, event: Event, slot: Slot, trays: Int) -> Int {
+  min(trays, @room_in(event, slot.hold() else return trays))
+}
+
+fn Board.book_hold(edit self, dish: Size, step: Size, slot: Slot, trays: Int) {
+  hold = slot.hold() else return
+  @timelines[hold.station].book(Load { dish, step, phase: :held, span: hold.span, trays })
+}
+
+fn Slot.hold(self) -> Slot? {
+  Holding { station, until } = try @held
+  Slot { station, span: Span { start: @span.end, end: until } }
+}
