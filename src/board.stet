@@ -33,6 +33,9 @@ pub data Approach {
 // When a step could start at one station.
 data Opening { station: Size, starts: Times }
 
+// Where and when a step could start, and where its trays could wait afterward.
+data Choices { openings: List<Opening>, vacancies: List<Vacancy> }
+
 data Slot { station: Size, span: Span, held: Holding? = none }
 
 // Trays that go through the whole recipe together, with a slot for each step.
@@ -64,6 +67,12 @@ fn Board.book(edit self, dish: Size, step: Size, slot: Slot, trays: Int) {
   @book_hold(dish, step, slot, trays)
 }
 
+fn Board.cancel(edit self, dish: Size, step: Size, slot: Slot, trays: Int) {
+  @timelines[slot.station].cancel(Load { dish, step, span: slot.span, trays })
+  hold = slot.hold() else return
+  @timelines[hold.station].cancel(Load { dish, step, phase: :held, span: hold.span, trays })
+}
+
 // Books trays until the order is filled, or the next one doesn't fit. It tries to take up to
 // `group` of them through the recipe together.
 pub fn Board.place_dish(
@@ -83,21 +92,21 @@ pub fn Board.place_dish(
   var batches = List<Batch>(), placed = 0
   while placed < event.dishes[dish].trays() {
     left = event.dishes[dish].trays() - placed
-    openings = @reachable(event, dish, approach, by_hours)
-    if @book_group(event, dish, approach, openings, min(group, left)) is some(booked) {
+    choices = @reachable(event, dish, approach, by_hours)
+    if @book_group(event, dish, approach, choices, min(group, left)) is some(booked) {
       placed += booked.sum(batch => batch.trays)
       batches += booked
       continue
     }
 
-    slots = @latest_route(event, dish, approach, openings) else break
+    slots = @latest_route(event, dish, approach, choices) else break
     var trays = left
-    for slot in slots { trays = min(trays, @room_in(event, slot)) }
-    if trays < 1 { panic("a route is only found where there's room") }
-    for step, slot in slots {
-      @timelines[slot.station].book(Load { dish, step, span: slot.span, trays })
+    for slot in slots {
+      trays = min(@most_held(event, slot, trays), @room_in(event, slot))
     }
 
+    if trays < 1 { panic("a route is only found where there's room") }
+    for step, slot in slots { @book(dish, step, slot, trays) }
     batches.push(Batch { trays, slots })
     placed += trays
   }
@@ -133,12 +142,18 @@ fn Board.reachable(
   dish: Size,
   approach: Approach,
   by_hours: [List<Opening>],
-) -> List<List<Opening>> {
+) -> List<Choices> {
   steps = event.dishes[dish].steps
-  var reached = List<List<Opening>>(), ends = Times.between(-forever, forever)
+  var reached = List<Choices>(), ends = Times.between(-forever, forever)
   for step, wanted in steps {
     pause = if step > 0 { approach.pauses[step - 1] } else { 0 }
-    ready = ends.later_by(pause, wanted.within else forever)
+    var ready = ends.later_by(pause, wanted.within else forever)
+    if step > 0 and steps[step - 1].hold is not none {
+      ready = ready.intersection(
+        held_until(reached[step - 1].vacancies, ends, wanted.within else forever)
+      )
+    }
+
     var openings = List<Opening>()
     ends = Times.of([])
     for opening in by_hours[step] {
@@ -149,7 +164,7 @@ fn Board.reachable(
       openings.push(Opening { station: opening.station, starts })
     }
 
-    reached.push(openings)
+    reached.push(Choices { openings, vacancies: @vacancies(event, dish, step, approach.holders) })
   }
 
   reached
@@ -162,20 +177,21 @@ fn Board.latest_route(
   event: Event,
   dish: Size,
   approach: Approach,
-  openings: [List<Opening>],
+  choices: [Choices],
 ) -> List<Slot>? {
   steps = event.dishes[dish].steps
 
   // Both are stacks, which begin with the recipe's last step.
   var chosen = List<Slot>()
-  var untried: List<List<Opening>> = [leading_to(event, dish, approach, openings, chosen)]
+  var untried: List<List<Opening>> = [leading_to(event, dish, approach, choices, chosen)]
   for _ in 0..steps.size + max_tries {
     @effort += 10
-    length = steps[steps.size - untried.size].length
-    if @take_latest(edit untried[untried.size - 1], length) is some(slot) {
-      chosen.push(slot)
+    step = steps.size - untried.size
+    if @take_latest(edit untried[untried.size - 1], steps[step].length) is some(slot) {
+      held = @with_hold(event, dish, choices[step].vacancies, slot, chosen)
+      chosen.push(held else panic("a start is only offered if the tray has somewhere to wait"))
       if chosen.size == steps.size { return chosen.reversed() }
-      untried.push(leading_to(event, dish, approach, openings, chosen))
+      untried.push(leading_to(event, dish, approach, choices, chosen))
     } else {
       _ = try chosen.pop()
       _ = untried.pop()
@@ -190,17 +206,25 @@ fn leading_to(
   event: Event,
   dish: Size,
   approach: Approach,
-  openings: [List<Opening>],
+  choices: [Choices],
   chosen: [Slot],
 ) -> List<Opening> {
-  openings[openings.size - 1 - chosen.size].map(opening => {
-    suits = window(event, dish, approach, opening.station, chosen)
+  step = choices.size - 1 - chosen.size
+  choices[step].openings.map(opening => {
+    suits = window(event, dish, approach, choices[step].vacancies, opening.station, chosen)
     Opening { station: opening.station, starts: opening.starts.intersection(suits) }
   })
 }
 
 // Returns when the step before the chosen ones could start at a station, for a tray to reach them.
-fn window(event: Event, dish: Size, approach: Approach, station: Size, chosen: [Slot]) -> Times {
+fn window(
+  event: Event,
+  dish: Size,
+  approach: Approach,
+  vacancies: [Vacancy],
+  station: Size,
+  chosen: [Slot],
+) -> Times {
   recipe = event.dishes[dish]
   step = recipe.steps.size - 1 - chosen.size
   until = needed_at(event, chosen)
@@ -210,7 +234,16 @@ fn window(event: Event, dish: Size, approach: Approach, station: Size, chosen: [
     leave_by(event, dish, station, recipe.steps[step].heat, chosen),
   )
   length = recipe.steps[step].length
-  Times.between(until - (may_wait else forever) - length, last_end - length + 1)
+  starts = Times.between(until - (may_wait else forever) - length, last_end - length + 1)
+  if recipe.steps[step].hold is none { return starts }
+
+  // A tray that doesn't wait needs no place.
+  var ends = Times.between(until, until + 1)
+  for vacancy in vacancies {
+    ends = ends.union(vacancy.entries_from(event, dish, station, chosen))
+  }
+
+  starts.intersection(ends.later_by(-length, -length))
 }
 
 // Returns when a tray at this heat has to be out of a station, so that the heat can change in time

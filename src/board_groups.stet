@@ -13,12 +13,12 @@ fn Board.book_group(
   event: Event,
   dish: Size,
   approach: Approach,
-  openings: [List<Opening>],
+  choices: [Choices],
   most: Int,
 ) -> List<Batch>? {
   var size = most
   while size > 1 {
-    match @book_exactly(event, dish, approach, openings, size) {
+    match @book_exactly(event, dish, approach, choices, size) {
       :booked(batches) => return batches
       :short(trays) => size = trays
     }
@@ -33,24 +33,37 @@ fn Board.book_exactly(
   event: Event,
   dish: Size,
   approach: Approach,
-  openings: [List<Opening>],
+  choices: [Choices],
   size: Int,
 ) -> Grouping {
   // Until it's finished, a batch has its slots in reverse order.
-  var batches: List<Batch> = [Batch { trays: size, slots: [] }], loads = List<(Size, Load)>()
-  for step in reverse 0..openings.size {
+  var batches: List<Batch> = [Batch { trays: size, slots: [] }], booked = List<(Size, Slot, Int)>()
+  for step in reverse 0..choices.size {
+    openings = choices[step].openings
     var waiting = replace(edit batches, [])
     while not waiting.is_empty() {
-      (slot, trays) = @next_load(event, dish, step, approach, openings, waiting) else {
-        for (station, load) in loads { @timelines[station].cancel(load) }
+      vacancies = @vacancies(event, dish, step, approach.holders)
+      (load, most) = @next_load(event, dish, step, approach, openings, vacancies, waiting) else {
+        for (done, slot, trays) in booked { @cancel(dish, done, slot, trays) }
         return :short(batches.sum(batch => batch.trays))
       }
 
-      load = Load { dish, step, span: slot.span, trays }
-      @timelines[slot.station].book(load)
-      loads.push((slot.station, load))
-      batches += take_trays(edit waiting, trays)
-        .map(batch => { Batch { ..batch, slots: batch.slots + [slot] } })
+      // Each batch waits for its own length of time, and is split if its hold has too little room.
+      var left = most
+      while left > 0 {
+        slot = @with_hold(event, dish, vacancies, load, waiting[0].slots) else break
+        trays = @most_held(event, slot, min(left, waiting[0].trays))
+        @book(dish, step, slot, trays)
+        booked.push((step, slot, trays))
+        batches.push(Batch { trays, slots: waiting[0].slots + [slot] })
+        left -= trays
+        waiting[0].trays -= trays
+        if waiting[0].trays == 0 { _ = waiting.remove(0) }
+      }
+
+      if left == most {
+        panic("a load is only offered if its first tray has somewhere to wait")
+      }
     }
 
     batches.sort_by_int(batch => -batch.slots[batch.slots.size - 1].span.start)
@@ -67,11 +80,12 @@ fn Board.next_load(
   dish: Size,
   step: Size,
   approach: Approach,
-  openings: [List<Opening>],
+  openings: [Opening],
+  vacancies: [Vacancy],
   waiting: [Batch],
 ) -> (Slot, Int)? {
   var candidates = List<Opening>(), suited = Map<Size, Int>()
-  for opening in openings[step] {
+  for opening in openings {
     line = @timelines[opening.station]
     var starts = opening.starts.without(line.blocked_starts(event, dish, step)), trays = 0
     @effort += 10 + line.loads.size
@@ -79,7 +93,8 @@ fn Board.next_load(
     // The load takes in batches until the station is full, or no start would suit them all.
     for batch in waiting {
       if trays >= event.stations[opening.station].trays { break }
-      common = starts.intersection(window(event, dish, approach, opening.station, batch.slots))
+      common =
+        starts.intersection(window(event, dish, approach, vacancies, opening.station, batch.slots))
       if common.is_empty() { break }
       starts = common
       trays += batch.trays
@@ -92,18 +107,4 @@ fn Board.next_load(
 
   slot = try @take_latest(edit candidates, event.dishes[dish].steps[step].length)
   (slot, min(suited[slot.station], @room_in(event, slot)))
-}
-
-// Removes this many trays from the front of the batches, splitting one if it has to.
-fn take_trays(edit batches: List<Batch>, trays: Int) -> List<Batch> {
-  var taken = List<Batch>(), left = trays
-  while left > 0 {
-    some_trays = min(left, batches[0].trays)
-    taken.push(Batch { ..batches[0], trays: some_trays })
-    left -= some_trays
-    batches[0].trays -= some_trays
-    if batches[0].trays == 0 { _ = batches.remove(0) }
-  }
-
-  taken
 }

@@ -75,6 +75,21 @@ fn Board.vacancies(
   found
 }
 
+// Returns when the next step could start, for a tray that's done at one of `ends` and needs a place
+// if it waits.
+fn held_until(vacancies: [Vacancy], ends: Times, may_wait: Int) -> Times {
+  var spans = copy ends.spans
+  for vacancy in vacancies {
+    for entry in ends.intersection(vacancy.entries).spans {
+      stretch =
+        vacancy.free.span_at(entry.start) else panic("a tray only goes in while there's room")
+      spans.push(Span { start: entry.start, end: min(entry.end + may_wait, stretch.end + 1) })
+    }
+  }
+
+  Times.of(spans)
+}
+
 // Returns when a tray could come here from `source`, after the step before the chosen ones, and
 // stay until it's needed.
 fn Vacancy.entries_from(self, event: Event, dish: Size, source: Size, chosen: [Slot]) -> Times {
@@ -95,7 +110,7 @@ fn Vacancy.entries_from(self, event: Event, dish: Size, source: Size, chosen: [S
 // Gives a hold to a slot for the step before the chosen ones, if it needs one. It prefers the
 // dish's own designation, and then the fullest station, so that the others stay free.
 fn Board.with_hold(
-  self,
+  edit self,
   event: Event,
   dish: Size,
   vacancies: [Vacancy],
@@ -108,13 +123,18 @@ fn Board.with_hold(
     return slot
   }
 
-  stations = vacancies.filter_map(vacancy => {
-    entries = vacancy.entries_from(event, dish, slot.station, chosen)
-    if entries.has(wait.start) { some(vacancy.station) } else { none }
-  })
+  var usable = List<(Size, Int)>()
+  for vacancy in vacancies {
+    if not vacancy.entries_from(event, dish, slot.station, chosen).has(wait.start) { continue }
 
-  station = try stations.min_by(holder => {
-    (event.stations[holder].designation != recipe.food, -@timelines[holder].fullest(wait))
+    // Other trays of the same load may have filled it since the vacancy was found.
+    trays = @timelines[vacancy.station].fullest(wait)
+    @effort += 10 + @timelines[vacancy.station].loads.size
+    if trays < event.stations[vacancy.station].trays { usable.push((vacancy.station, trays)) }
+  }
+
+  (station, _) = try usable.min_by(((holder, trays)) => {
+    (event.stations[holder].designation != recipe.food, -trays)
   })
 
   Slot { ..slot, held: Holding { station, until: wait.end } }

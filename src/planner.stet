@@ -105,8 +105,8 @@ fn try_orders(event: Event, effort: Int) -> Trial {
 }
 
 // Dishes with the least freedom get first pick of the late hours.
-fn freedom(dish: Dish) -> (Int, Int) {
-  (dish.keeps else Int.max_value(), -dish.steps.sum(step => step.length))
+fn freedom(dish: Dish) -> (Int, Bool, Int) {
+  (dish.keeps else Int.max_value(), not dish.has_holds(), -dish.steps.sum(step => step.length))
 }
 
 // Tries each approach until one takes the whole order, and books it in its best size of group. If
@@ -193,6 +193,12 @@ fn varied_approaches(event: Event, dish: Size, edit rng: random.Rng) -> List<App
     room = event.dishes[other].steps.sum(step => step.length)
     step = rng.below(generous.pauses.size)
     generous.pauses[step] = 1 + rng.below(room + 1)
+  }
+
+  // A dish with no holds draws nothing here, since that would change what's tried after it.
+  if event.dishes[dish].has_holds() {
+    rng.shuffle(edit generous.holders)
+    if rng.chance(0.3) { generous.holders.retain(_ => rng.chance(0.7)) }
   }
 
   approaches.insert(0, generous)

@@ -1,9 +1,10 @@
 import random
 import ./event { Station, Step }
 import ./forward_cook { cooked_forward }
-import ./rulings { ChangeoverRule, Scope }
+import ./rulings { ChangeoverRule, Scope, SupervisionRule }
 import ./samples {
-  allow, any_event, bake, dish, event_with, fridge, mix, mixer, oven, then_fridge, tight_brisket,
+  allow, any_event, any_held_event, bake, dish, event_with, fridge, mix, mixer, oven, then_fridge,
+  then_oven, tight_brisket,
 }
 import ./spans { Span, Times }
 
@@ -299,4 +300,36 @@ test "dishes that may share a fridge are in one group" {
   event = event_with([oven(:meat, 1), mixer(:meat, 1), fridge(:meat, 1)], dishes)
   expect separate_groups(event) == [[0, 1]]
   expect search(Event { ..event, cutoff: 500 }) is :stuck(_)
+}
+
+test "cooking moves so that the supervisor sees the trays go in" {
+  var event =
+    event_with([mixer(:meat, 1), fridge(:meat, 1)], [dish(:meat, 10, [then_fridge(mix(20))])])
+  event.rules.supervision = [SupervisionRule { scope: Scope { kind: "fridge" }, first: 5 }]
+  event.attendance = Times.between(0, 300)
+  expect holds(event) == []
+  expect holds(Event { ..event, cutoff: 500 }) == [(0, 1, 295, 600, 1)]
+}
+
+test "a tray that has nowhere to wait goes straight to its next step" {
+  steps = [then_fridge(Step { ..bake(60), supervised: 60 }), mix(10)]
+  var event =
+    event_with([oven(:meat, 2), mixer(:meat, 2), fridge(:meat, 1)], [dish(:meat, 20, steps)])
+  event.attendance = Times.between(0, 60)
+  expect planned(event) == [(0, 0, 0), (0, 0, 0), (0, 1, 60), (0, 1, 590)]
+  expect holds(event) == [(0, 2, 60, 590, 1)]
+}
+
+test "a tray can't stay in an oven that has to stand empty while it cools" {
+  var event = event_with([oven(:meat, 1)], [dish(:meat, 10, [then_oven(bake(60))])])
+  event.cutoff = 501
+  expect holds(event) == [(0, 0, 500, 600, 1)]
+  event.stations[0].heat_change = 1
+  expect holds(event) is none
+}
+
+test "whatever the holds, what's proposed keeps the rules" {
+  set_time_limit(240s)
+  found = List.filled_by(300, seed => holds(any_held_event(seed)) is some([_, ..]))
+  expect found.count(is_found => is_found) >= 20
 }

@@ -1,7 +1,7 @@
 // Searches a menu that has holds.
 part of planner
 
-// Adds the holds to the schedule that the menu gets without them.
+// Adds the holds to the schedule that the menu gets without them. Cooking only moves if that fails.
 fn try_together(event: Event) -> Trial {
   if not event.has_holds() { return try_orders(event, max_effort) }
 
@@ -10,7 +10,8 @@ fn try_together(event: Event) -> Trial {
     return Trial { ..unheld, proposal: :tasks(tasks) }
   }
 
-  Trial { ..unheld, proposal: :stuck(event.ordered_dishes()) }
+  moved = try_orders(event, max_effort)
+  Trial { ..moved, effort: unheld.effort + moved.effort }
 }
 
 // If each hold has one allowed station there's nothing to choose, so this can't miss.

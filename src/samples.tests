@@ -145,3 +145,26 @@ pub fn any_event(seed: Int) -> Event {
 
   event
 }
+
+// The same with two fridges, and holds after about half of the steps.
+pub fn any_held_event(seed: Int) -> Event {
+  var event = any_event(seed), rng = random.new(-seed)
+  for _ in 0..2 {
+    event.stations.push(fridge(any_designation(edit rng), 1 + rng.below(8)))
+  }
+
+  for edit recipe in event.dishes {
+    recipe.steps = recipe.steps.map(step => match rng.below(8) {
+      0..=2 => then_fridge(step)
+      3 => then_oven(step, 90 + 90 * rng.below(2))
+      else => step
+    })
+  }
+
+  if rng.chance(0.3) {
+    first: Int? = if rng.chance(0.7) { 1 + rng.below(30) } else { none }
+    event.rules.supervision.push(SupervisionRule { scope: Scope { kind: "fridge" }, first })
+  }
+
+  event
+}
