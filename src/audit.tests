@@ -2,7 +2,7 @@
 import ./event { Event }
 import ./printout { Duty, Entry, Printout, job, read_day_and_hour }
 import ./rulings { Designation }
-import ./schedule { Schedule, Task }
+import ./schedule { Holding, Schedule, Task }
 import ./spans { Span }
 
 pub fn audit(event: Event, printed: Printout) {
@@ -15,9 +15,10 @@ pub fn audit(event: Event, printed: Printout) {
 }
 
 // Returns a task for each tray on each line, with the portions that the list of dishes gives it.
+// A hold's line has to begin where just one of those ends.
 fn tray_by_tray(event: Event, printed: Printout) -> List<Task> {
   var tasks = List<((Int, Int, Int), Task)>()
-  for entry in printed.entries {
+  for entry in steps_in(printed.entries) {
     Entry { dish, step, station, span, .. } = entry
     recipe = event.dishes[dish]
     line = printed.dishes.first_where(line => line[0] == recipe.name) else panic("it isn't listed")
@@ -39,8 +40,19 @@ fn tray_by_tray(event: Event, printed: Printout) -> List<Task> {
   }
 
   expect tasks.map(((key, _)) => key) == expected
+  for entry in printed.entries.filter(entry => entry.phase == :held) {
+    for tray in entry.trays {
+      at = expected.find((entry.dish, tray, entry.step)) else panic("there's no such tray")
+      edit task = tasks[at].1
+      expect task.held is none and task.end == entry.span.start
+      task.held = Holding { station: entry.station, until: entry.span.end }
+    }
+  }
+
   tasks.map(((_, task)) => task)
 }
+
+fn steps_in(entries: [Entry]) -> List<Entry> { entries.filter(entry => entry.phase == :cooking) }
 
 fn audit_overview(event: Event, printed: Printout) {
   expect printed.overview.map(line => line[0]) == ["Work starts", "Work ends", "Cutoff", "Serving"]
@@ -48,8 +60,8 @@ fn audit_overview(event: Event, printed: Printout) {
     if line[1] == "none" { none } else { some(read_day_and_hour(event, line[1])) }
   })
 
-  expect times[0] == printed.entries.map(entry => entry.span.start).min()
-  expect times[1] == printed.entries.map(entry => entry.span.end).max()
+  expect times[0] == steps_in(printed.entries).map(entry => entry.span.start).min()
+  expect times[1] == steps_in(printed.entries).map(entry => entry.span.end).max()
   expect times[2] == event.cutoff and times[3] == event.serve
 }
 
@@ -66,7 +78,7 @@ fn audit_dishes(event: Event, printed: Printout) {
       dish.trays().with_noun("tray"),
     ]
     expect read_day_and_hour(event, line[4].trim_prefix("ready "))
-      == entries.map(entry => entry.span.end).max()
+      == steps_in(entries).map(entry => entry.span.end).max()
     for side in Designation.all {
       is_used = entries.any(entry => event.stations[entry.station].designation == side)
       expect line[line.size - 1].contains("uses {side} equipment")
@@ -81,9 +93,12 @@ fn audit_timelines(event: Event, printed: Printout) {
     expect printed.titles[at]
       == "{station.name} ({station.designation} {station.kind}, holds {holds})"
     entries = printed.entries.filter(entry => entry.station == at)
-    expect entries.map(entry => entry.span.start).is_sorted()
+    expect entries.map(entry => (entry.span.start, entry.span.end)).is_sorted()
+    rows = entries.map(entry => (entry.dish, entry.step, entry.phase, entry.span))
+    expect Set.of(rows).size == rows.size
     for line, entry in entries {
-      heat = event.dishes[entry.dish].steps[entry.step].heat
+      step = event.dishes[entry.dish].steps[entry.step]
+      heat = if entry.phase == :held and step.hold is some(hold) { hold.heat } else { step.heat }
       expect entry.heat
         == (heat.map(set => "{set.degrees}{set.scale.name[..1].upper_ascii()}") else "")
       present = entries.filter(other => other.span.has(entry.span.start))
@@ -119,7 +134,12 @@ fn wait_after(event: Event, entry: Entry, earlier: Designation) -> Int {
 }
 
 fn needs_supervisor(event: Event, entry: Entry) -> Span? {
-  needed = event.supervised_minutes(entry.dish, entry.step, entry.station)
+  contact = event.contact(entry.dish, entry.station)
+  needed: Int = match entry.phase {
+    :cooking => event.supervised_minutes(entry.dish, entry.step, entry.station)
+    :held => event.rules.supervised_minutes(contact, entry.span.end - entry.span.start)
+  }
+
   if needed > 0 { Span { ..entry.span, end: entry.span.start + needed } } else { none }
 }
 
@@ -127,7 +147,7 @@ fn audit_visits(event: Event, printed: Printout) {
   duties = printed.entries.filter_map(entry => Duty {
     span: try needs_supervisor(event, entry),
     station: event.stations[entry.station].name,
-    job: job(event, entry.dish, entry.step),
+    job: job(event, entry.dish, entry.step, entry.phase),
     trays: entry.trays,
   })
 

@@ -1,7 +1,7 @@
 // Draws events as a caterer could enter them: with real dates, distinct names and every feature.
 import random { Rng }
 import zone { Zone }
-import ./event { Dish, Event, Heat, Station, Step }
+import ./event { Dish, Event, Heat, Hold, Station, Step }
 import ./rulings { ChangeoverRule, ContactRule, Designation, Rules, Scope, SupervisionRule }
 import ./samples { any_designation }
 import ./spans { Minute, Span, Times }
@@ -58,6 +58,30 @@ pub fn catering_event(seed: Int) -> Event {
     stations,
     dishes,
   }
+}
+
+// The same with more equipment, and holds after about half of the steps.
+pub fn held_catering_event(seed: Int) -> Event {
+  var event = catering_event(seed), rng = random.new(-seed)
+  for at, kind in ["warmer", "warmer", "warmer", "fridge", "oven", "oven"] {
+    event.stations.push(Station { ..any_station(edit rng, kind, 3 + at), trays: 2 + rng.below(8) })
+  }
+
+  holders = event.stations.filter(station => station.is_shared)
+  for edit dish in event.dishes {
+    for edit step in dish.steps {
+      if rng.chance(0.5) {
+        step.hold = any_hold(edit rng, holders[rng.below(holders.size)].kind)
+      }
+    }
+  }
+
+  event
+}
+
+fn any_hold(edit rng: Rng, kind: Str) -> Hold {
+  if kind != "oven" and rng.chance(0.7) { return Hold { kind } }
+  Hold { kind, heat: Heat { degrees: if rng.chance(0.5) { 70 } else { 180 }, scale: :celsius } }
 }
 
 fn any_evening(edit rng: Rng) -> Minute {

@@ -2,7 +2,7 @@
 import time
 import zone
 import ./catering { new_york }
-import ./event { Event }
+import ./event { Event, Phase }
 import ./spans { Minute, Span }
 
 // One line of a station's timeline.
@@ -10,6 +10,7 @@ pub data Entry {
   station: Size,
   dish: Size,
   step: Size,
+  phase: Phase,
   span: Span,
   trays: List<Int>,
   heat: Text,
@@ -53,8 +54,9 @@ pub fn read_printout(event: Event, text: Str) -> Printout {
   }
 }
 
-pub fn job(event: Event, dish: Size, step: Size) -> Text {
-  "{event.dishes[dish].name}: {event.dishes[dish].steps[step].name}"
+pub fn job(event: Event, dish: Size, step: Size, phase: Phase) -> Text {
+  hold = if phase == :held { "hold after " } else { "" }
+  "{event.dishes[dish].name}: {hold}{event.dishes[dish].steps[step].name}"
 }
 
 fn cells(line: Str) -> List<Text> {
@@ -64,8 +66,9 @@ fn cells(line: Str) -> List<Text> {
 fn read_entry(event: Event, station: Size, line: [Text]) -> Entry {
   [day, hours, name, trays, ..] = line else panic("a line is too short")
   dish = event.dishes.find_where(dish => name.starts_with("{dish.name}: ")) else panic("no dish")
-  step = event.dishes[dish].steps.find_where(step => name.ends_with(": {step.name}"))
-    else panic("no step")
+  step = event.dishes[dish].steps.find_where(
+    step => name.replace(": hold after ", ": ").ends_with(": {step.name}")
+  ) else panic("no step")
   full_at = line.find_where(cell => cell.ends_with(" full")) else panic("no count of trays")
   notes = line[full_at + 1..].flat_map(cell => cell.split_text("; ").map(note => copy note))
   calls = notes.filter_map(note => read_span(event, day, try note.strip_prefix("SUPERVISOR ")))
@@ -74,6 +77,7 @@ fn read_entry(event: Event, station: Size, line: [Text]) -> Entry {
     station,
     dish,
     step,
+    phase: if name.contains(": hold after ") { :held } else { :cooking },
     span: read_span(event, day, hours),
     trays: read_trays(trays),
     heat: line[4..full_at].join(""),

@@ -3,20 +3,20 @@ import printf
 import unicode
 import zone { Zone }
 import ./clock
-import ./event { Event, Heat }
+import ./event { Event, Heat, Phase }
 import ./rulings { Designation }
-import ./schedule { Schedule, Task }
+import ./schedule { Schedule, Stay }
 import ./spans { Span, Times, is_in_any }
 
-// The tasks that start one step of one dish together at a station. `task` is the first of them, and
-// `trays` has the numbers of all their trays.
-data Row { task: Task, trays: List<Span> }
+// The stays of one step or hold of one dish that begin and end together at a station. `stay` is the
+// first of them, and `trays` has the numbers of all their trays.
+data Row { stay: Stay, trays: List<Span> }
 
 pub fn report(local: Zone, plan: Schedule) -> Text {
   rows = rows_of(plan)
   var sections: List<Text> = [overview(local, plan), dishes(local, plan)]
   for station in 0..plan.event.stations.size {
-    sections.push(timeline(local, plan, station, rows.filter(row => row.task.station == station)))
+    sections.push(timeline(local, plan, station, rows.filter(row => row.stay.station == station)))
   }
 
   sections.push(supervision(local, plan, rows))
@@ -25,30 +25,33 @@ pub fn report(local: Zone, plan: Schedule) -> Text {
 
 // Returns the rows in order of time. A tray has the same number at each step of its dish.
 fn rows_of(plan: Schedule) -> List<Row> {
-  // No task is left out, and no row is made up.
-  claim every task in plan.tasks {
-    any row in result { key_of(row.task) == key_of(task) }
+  // No stay is left out, and no row is made up.
+  claim every stay in plan.stays {
+    any row in result { key_of(row.stay) == key_of(stay) }
   }
 
-  claim every row in result { plan.tasks.has(row.task) }
-  claim every at in 1..result.size { result[at - 1].task.start <= result[at].task.start }
-
-  var rows = Map<(Size, Size, Size, Int), Row>()
-  for at, trays in schedule.tray_numbers(plan.tasks) {
-    invariant every key, row in rows { key == key_of(row.task) and plan.tasks.has(row.task) }
-    invariant every done in plan.tasks[..at] { rows.has(key_of(done)) }
-
-    task = plan.tasks[at]
-    rows.get_or_insert(key_of(task), Row { task, trays: [] }).trays.push(trays)
+  claim every row in result { plan.stays.has(row.stay) }
+  claim every at in 1..result.size {
+    (result[at - 1].stay.start, result[at - 1].stay.end)
+      <= (result[at].stay.start, result[at].stay.end)
   }
 
-  rows.values().sorted_by(row => (row.task.start, row.task.end))
+  var rows = Map<(Size, Size, Size, Phase, Int, Int), Row>()
+  numbers = plan.trays_of_stays()
+  for at, stay in plan.stays {
+    invariant every key, row in rows { key == key_of(row.stay) and plan.stays.has(row.stay) }
+    invariant every done in plan.stays[..at] { rows.has(key_of(done)) }
+
+    rows.get_or_insert(key_of(stay), Row { stay, trays: [] }).trays.push(numbers[at])
+  }
+
+  rows.values().sorted_by(row => (row.stay.start, row.stay.end))
 }
 
-fn key_of(task: Task) -> (Size, Size, Size, Int) {
-  claim result == (task.station, task.dish, task.step, task.start)
+fn key_of(stay: Stay) -> (Size, Size, Size, Phase, Int, Int) {
+  claim result == (stay.station, stay.dish, stay.step, stay.phase, stay.start, stay.end)
 
-  (task.station, task.dish, task.step, task.start)
+  (stay.station, stay.dish, stay.step, stay.phase, stay.start, stay.end)
 }
 
 fn overview(local: Zone, plan: Schedule) -> Text {
@@ -78,9 +81,10 @@ fn dishes(local: Zone, plan: Schedule) -> Text {
       notes.push("tray {dish.trays()} has {on_last_tray.with_noun("portion")}")
     }
 
+    stays = plan.stays.filter(stay => stay.dish == at)
     for side in Designation.all {
       if side != dish.food
-          and tasks.any(task => plan.event.stations[task.station].designation == side) {
+          and stays.any(stay => plan.event.stations[stay.station].designation == side) {
         notes.push("uses {side} equipment")
       }
     }
@@ -104,16 +108,16 @@ fn timeline(local: Zone, plan: Schedule, station: Size, rows: [Row]) -> Text {
 
   var lines = List<List<Text>>(), history = History {}
   for row in rows {
-    task = row.task
-    var notes = history.changeovers(event, task)
-    if supervised(event, task) is some(span) { notes.push("SUPERVISOR {clock.hours(local, span)}") }
+    stay = row.stay
+    var notes = history.changeovers(event, stay)
+    if supervised(event, stay) is some(span) { notes.push("SUPERVISOR {clock.hours(local, span)}") }
     lines.push([
-      clock.day(local, task.start),
-      clock.hours(local, Span { start: task.start, end: task.end }),
-      job(event, task),
+      clock.day(local, stay.start),
+      clock.hours(local, Span { start: stay.start, end: stay.end }),
+      job(event, stay),
       tray_numbers(row),
-      task.recipe_step(event).heat.map(heat => heat_text(heat)) else "",
-      "{schedule.count_trays(plan.stays, station, task.start)}/{equipment.trays} full",
+      stay.heat(event).map(heat => heat_text(heat)) else "",
+      "{schedule.count_trays(plan.stays, station, stay.start)}/{equipment.trays} full",
       notes.join("; "),
     ])
   }
@@ -125,10 +129,10 @@ fn timeline(local: Zone, plan: Schedule, station: Size, rows: [Row]) -> Text {
 // there, and the longest wait that the cook was told of for each.
 data History { followers: Map<Designation, Map<Designation, Int>> = Map() }
 
-// Returns the warnings that a station's next task needs. The rules cover all that it has held, so
+// Returns the warnings that a station's next stay needs. The rules cover all that it has held, so
 // dairy that follows meat gets one even if neutral food came between.
-fn History.changeovers(edit self, event: Event, task: Task) -> List<Text> {
-  contact = event.contact(task.dish, task.station)
+fn History.changeovers(edit self, event: Event, stay: Stay) -> List<Text> {
+  contact = event.contact(stay.dish, stay.station)
   var warnings = List<Text>()
   for earlier in Designation.all {
     if earlier == contact.food { continue }
@@ -144,10 +148,10 @@ fn History.changeovers(edit self, event: Event, task: Task) -> List<Text> {
   warnings
 }
 
-// Lists each stretch for which the supervisor has to stay, and below it the steps that need him.
+// Lists each stretch for which the supervisor has to stay, and below it the rows that need him.
 fn supervision(local: Zone, plan: Schedule, rows: [Row]) -> Text {
   event = plan.event
-  duties = rows.filter_map(row => (try supervised(event, row.task), row))
+  duties = rows.filter_map(row => (try supervised(event, row.stay), row))
   if duties.is_empty() { return section("SUPERVISOR", [["no step needs him"]]) }
 
   var sections = List<Text>()
@@ -157,8 +161,8 @@ fn supervision(local: Zone, plan: Schedule, rows: [Row]) -> Text {
       line: List<Text> = [
         if is_one_day { "" } else { clock.day(local, span.start) },
         clock.hours(local, span),
-        event.stations[row.task.station].name,
-        job(event, row.task),
+        event.stations[row.stay.station].name,
+        job(event, row.stay),
         tray_numbers(row),
       ]
 
@@ -173,10 +177,10 @@ fn supervision(local: Zone, plan: Schedule, rows: [Row]) -> Text {
 }
 
 fn visits(plan: Schedule) -> Times {
-  // He's called for exactly the minutes that some step needs him.
+  // He's called for exactly the minutes that some step or hold needs him.
   claim every minute: Int {
     is_in_any(result.spans, minute)
-      == any task in plan.tasks { needs_him(plan.event, task, minute) }
+      == any stay in plan.stays { needs_him(plan.event, stay, minute) }
   }
 
   // He's never called when he said that he'd be away.
@@ -184,20 +188,24 @@ fn visits(plan: Schedule) -> Times {
     if is_in_any(result.spans, minute) { is_in_any(plan.event.attendance.spans, minute) }
   }
 
-  Times.of(plan.tasks.filter_map(task => supervised(plan.event, task)))
+  Times.of(plan.stays.filter_map(stay => supervised(plan.event, stay)))
 }
 
-spec fn needs_him(event: Event, task: Task, minute: Int) -> Bool {
-  task.start <= minute < task.start + event.supervised_minutes(task.dish, task.step, task.station)
+spec fn needs_him(event: Event, stay: Stay, minute: Int) -> Bool {
+  stay.start <= minute < stay.start + stay.supervised_minutes(event)
 }
 
-fn supervised(event: Event, task: Task) -> Span? {
-  needed = event.supervised_minutes(task.dish, task.step, task.station)
-  if needed == 0 { none } else { Span { start: task.start, end: task.start + needed } }
+fn supervised(event: Event, stay: Stay) -> Span? {
+  needed = stay.supervised_minutes(event)
+  if needed == 0 { none } else { Span { start: stay.start, end: stay.start + needed } }
 }
 
-fn job(event: Event, task: Task) -> Text {
-  "{event.dishes[task.dish].name}: {task.recipe_step(event).name}"
+fn job(event: Event, stay: Stay) -> Text {
+  dish = event.dishes[stay.dish]
+  match stay.phase {
+    :cooking => "{dish.name}: {dish.steps[stay.step].name}"
+    :held => "{dish.name}: hold after {dish.steps[stay.step].name}"
+  }
 }
 
 // As in "tray 3" or "trays 1-4, 7".

@@ -1,9 +1,10 @@
 import ./audit { audit }
-import ./catering { catering_event, new_york }
+import ./catering { catering_event, held_catering_event, new_york }
 import ./planner
 import ./printout { Printout, day_of, read_printout }
 import ./rulings { ChangeoverRule, Scope }
 import ./samples { allow, any_event, bake, dish, event_with, oven }
+import ./schedule { Task }
 
 test "a changeover's wait, an idle station and a day without the supervisor" {
   dishes = [dish(:meat, 10, [bake(60)]), dish(:dairy, 10, [bake(30)])]
@@ -79,10 +80,10 @@ test "a cook can follow each tray through its steps by its number" (seed: u16) {
   rows = rows_of(plan)
   for at, recipe in plan.event.dishes {
     for tray in 1..=recipe.trays() {
-      visits = rows.filter(row => row.task.dish == at and row.trays.any(run => run.has(tray)))
-      expect visits.map(row => Int(row.task.step))
+      visits = rows.filter(row => row.stay.dish == at and row.trays.any(run => run.has(tray)))
+      expect visits.map(row => Int(row.stay.step))
         == List.filled_by(recipe.steps.size, step => step)
-      expect every next in 1..visits.size { visits[next - 1].task.end <= visits[next].task.start }
+      expect every next in 1..visits.size { visits[next - 1].stay.end <= visits[next].stay.start }
     }
   }
 
@@ -138,4 +139,37 @@ test "what's printed keeps every rule, and says all that the cook and the superv
 
   // Each of the features has to come up, or the audit could pass without meeting it.
   expect seen.size == 13 and seen.all((_, printouts) => printouts >= 4)
+}
+
+fn hold_features(event: Event, printed: Printout) -> Set<Text> {
+  var found = Set<Text>()
+  holds = printed.entries.filter(entry => entry.phase == :held)
+  for hold in holds {
+    if hold.span.end < event.serve { _ = found.add("between steps") }
+    if hold.span.end > (event.cutoff else event.serve) { _ = found.add("past the cutoff") }
+    if not Times.of([hold.span]).without(event.open).is_empty() { _ = found.add("overnight") }
+    if hold.supervised is not none { _ = found.add("supervised") }
+    if not hold.notes.is_empty() { _ = found.add("after another food") }
+    if event.stations[hold.station].kind == "oven" { _ = found.add("in an oven") }
+    elsewhere = holds.filter(other => other.station != hold.station)
+    if elsewhere.any(other => (other.dish, other.step) == (hold.dish, hold.step)) {
+      _ = found.add("spread")
+    }
+  }
+
+  found
+}
+
+test "what's printed gives every waiting tray its place" {
+  set_time_limit(240s)
+  var seen = Map<Text, Int>()
+  for seed in 0..200 {
+    event = held_catering_event(seed)
+    :found(plan) = planner.search(event) else continue
+    printed = read_printout(event, report(new_york(), plan))
+    audit(event, printed)
+    for feature in hold_features(event, printed) { seen.increment(feature) }
+  }
+
+  expect seen.size == 7 and seen.all((_, printouts) => printouts >= 4)
 }

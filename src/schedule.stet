@@ -136,6 +136,16 @@ pub type Schedule {
     every b in @stays { not crosses_sides(@event, a, b) }
   }
 
+// Returns the numbers of the trays in each of `stays`.
+pub fn Schedule.trays_of_stays(self) -> List<Span> {
+  var numbers = tray_numbers(@tasks)
+  for at, task in @tasks {
+    if task.held is not none { numbers.push(numbers[at]) }
+  }
+
+  numbers
+}
+
 spec fn exists_in(event: Event, task: Task) -> Bool {
   task.station < event.stations.size
     and task.dish < event.dishes.size
