@@ -1,5 +1,5 @@
 // Reads what follows the word `equipment`, `recipe` or `step` on a line.
-import ./event { Count, Dish, Station, Step }
+import ./event { Count, Dish, Hold, Station, Step }
 import ./rulings { Designation, Minutes }
 import ./values { Described, Mistake, expected, note_once }
 
@@ -83,6 +83,9 @@ pub fn step(text: Str) -> Step {
     } else if detail.strip_prefix("within ") is some(wait) {
       note_once(edit seen, "within")
       found.within = values.minutes(wait)
+    } else if detail.words().has("hold") {
+      note_once(edit seen, "the hold")
+      found.hold = hold(detail)
     } else {
       found.heat = values.heat(detail) else fail expected(step_details, detail)
       note_once(edit seen, "the temperature")
@@ -94,6 +97,22 @@ pub fn step(text: Str) -> Step {
   }
 
   found
+}
+
+// Reads "then hold in fridge" or "then hold in warmer at 70c".
+fn hold(detail: Str) -> Hold {
+  wrong = expected(`a hold such as "then hold in fridge" or "then hold in warmer at 70C"`, detail)
+  (kind, temperature) = (detail.strip_prefix("then hold in ") else fail wrong).cut_text(" at ")
+  if kind.words().count() != 1 { fail wrong }
+  if temperature is some(text) {
+    return Hold { kind, heat: values.heat(text) else fail wrong }
+  }
+
+  if kind == "oven" {
+    fail Mistake { message: `an oven hold needs a temperature, as in "then hold in oven at 90C"` }
+  }
+
+  Hold { kind }
 }
 
 const step_details =

@@ -54,3 +54,28 @@ test "a step that's incomplete or misspelled is refused, and not taken to be uns
   expect step("A: bench, 1h, {each("supervized", "supervised 5m", "supervised first 0m")}") fails _
   expect step("A: oven, 1h, 180C, 200C") fails Mistake { message: "the temperature is given twice" }
 }
+
+test "a hold has its own temperature, or none" {
+  expect step("Chill: fridge, 6h, 4C, then hold in fridge").hold == Hold { kind: "fridge" }
+  roast = step("Roast: oven, 1h, Then hold in Warmer at 70 C, 190C")
+  expect roast.hold == Hold { kind: "warmer", heat: Heat { degrees: 70, scale: :celsius } }
+  expect roast.heat == Heat { degrees: 190, scale: :celsius }
+}
+
+test "a hold that's incomplete or repeated is refused" {
+  wrong = each(
+    "then hold",
+    "then hold in",
+    "hold in fridge",
+    "then hold in meat fridge",
+    "then hold in warmer at",
+    "then hold in warmer at 70",
+    "then hold in warmer 70C",
+    "then hold in at 70C",
+    "then hold in oven",
+    "then hold in oven, 90C",
+    "then hold in fridge, then hold in fridge",
+  )
+  expect step("A: bench, 1h, {wrong}") fails _
+  expect step("A: oven, 1h, then hold in oven at 90C") fails _
+}

@@ -182,6 +182,12 @@ fn Draft.read_order_or_rule(edit self, line: Line) {
           message: "no equipment is of the kind \"{step.kind}\", which {dish.name} needs for {step.name}",
         }
       }
+
+      if step.hold is some(hold) and not @stations.any(station => station.can_hold_after(step)) {
+        fail Mistake {
+          message: "no shared equipment is of the kind \"{hold.kind}\", which {dish.name} needs for its hold after {step.name}",
+        }
+      }
     }
   }
 }

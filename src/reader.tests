@@ -1,4 +1,4 @@
-import ./catering { catering_event, new_york }
+import ./catering { catering_event, held_catering_event, new_york }
 import ./typist { typed }
 
 const whole = """
@@ -39,7 +39,7 @@ test "a whole event" {
 
 test "an event is read as it was typed, in any order and spelling" {
   seed = each(0..300)
-  event = catering_event(seed)
+  event = if each(false, true) { held_catering_event(seed) } else { catering_event(seed) }
   expect read(typed(new_york(), event, seed).map(text => text[..]), new_york()) == event
 }
 
@@ -121,6 +121,17 @@ test "only an ordered recipe needs its equipment" {
     `file1:3: no equipment is of the kind "pot", which Soup needs for Boil`,
     `file1:4: there's no recipe named "Stew"`,
   ]
+}
+
+test "an ordered hold needs an oven or shared equipment" {
+  soup = "recipe Soup: meat, 9 portions per tray\nstep Heat: oven, 1h, 99C, then hold in warmer\n"
+  order = "order Soup: 1 portion"
+  expect mistakes([whole, soup]) == []
+  expect mistakes([whole, soup, order, each("", "equipment Box: meat warmer")]) == [
+    `file2:1: no shared equipment is of the kind "warmer", which Soup needs for its hold after Heat`,
+  ]
+  expect mistakes([whole, soup, order, "equipment Box: meat warmer, shared"]) == []
+  expect mistakes([whole, soup.replace("warmer", "oven at 70C"), order]) == []
 }
 
 test "damaged input is read or refused, without a panic" (position: u16, patch: Text, removed: u8) {

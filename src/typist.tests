@@ -2,7 +2,7 @@
 import random { Rng }
 import unicode
 import zone { Zone }
-import ./event { Dish, Event, Station, Step }
+import ./event { Dish, Event, Heat, Station, Step }
 import ./rulings { Designation, Scope }
 import ./spans { Minute, Span, Times }
 
@@ -84,9 +84,10 @@ fn Typist.recipe(edit self, dish: Dish) -> Text {
 
 fn Typist.step(edit self, step: Step) -> Text {
   var details = List<Text>()
-  if step.heat is some(heat) {
-    sign = if @rng.chance(0.3) { "°" } else { "" }
-    details.push("{heat.degrees}{sign}{if heat.scale == :celsius { "C" } else { "F" }}")
+  if step.heat is some(heat) { details.push(@heat(heat)) }
+  if step.hold is some(hold) {
+    temperature = hold.heat.map(heat => " at {@heat(heat)}") else ""
+    details.push("then hold in {hold.kind}{temperature}")
   }
 
   if step.supervised == step.length {
@@ -98,6 +99,11 @@ fn Typist.step(edit self, step: Step) -> Text {
   if step.within is some(within) { details.push("within {@length(within)}") }
   if step.is_unattended { details.push("unattended") }
   @line("step", @described(step.name, "{step.kind}, {@length(step.length)}", details))
+}
+
+fn Typist.heat(edit self, heat: Heat) -> Text {
+  sign = if @rng.chance(0.3) { "°" } else { "" }
+  "{heat.degrees}{sign}{if heat.scale == :celsius { "C" } else { "F" }}"
 }
 
 fn Typist.rules(edit self, event: Event) -> List<List<Text>> {
