@@ -571,3 +571,33 @@ test "a warmer that isn't shared can't hold" with scenarios {
     expect done.exit_code == 2 and done.stdout == "" and done.stderr.contains("shared")
   })
 }
+
+test "a hold that the rules don't cover goes to the supervisor" with scenarios {
+  event = """
+    serve 2027-01-08 19:00
+    cutoff 2027-01-08 16:11
+    open 2027-01-08 08:00 to 16:00
+    equipment Oven: neutral oven, 4 trays
+    equipment Warmer: meat warmer, 4 trays, shared
+    allow meat on meat
+    allow neutral on neutral
+    recipe Kugel: neutral, 24 portions per tray
+    step Bake: oven, 1h30m, 190C, then hold in warmer at 70C
+    order Kugel: 48 portions
+    """
+
+  stdout = """
+    NO SCHEDULE UNTIL THE SUPERVISOR RULES
+    The rules don't cover the cases below. The cooking fits if he allows them all.
+
+    1. May neutral food use a meat warmer?
+       It concerns Kugel.
+       If so, add this line:   allow neutral on meat warmer
+       If not, add this line:  forbid neutral on meat warmer
+
+    """
+
+  with_tool(() => {
+    expect run_on(event) == CommandResult { exit_code: 3, stdout }
+  })
+}

@@ -1,10 +1,10 @@
 // Finds what to ask the supervisor when the rules don't cover a case that the cooking needs.
 //
 // To see which cases matter, this plans as if he had said yes. Those plans never leave this module.
-import ./event { Event }
+import ./event { Dish, Event, Station }
 import ./planner
 import ./rulings { ChangeoverRule, Contact, ContactRule, Designation, Ruling, Scope }
-import ./schedule { Task }
+import ./schedule { Stay }
 
 // May this food go on this equipment? With `after`, may it follow that food there?
 pub data Question { food: Designation, after: Designation?, equipment: Designation, kind: Text }
@@ -16,7 +16,7 @@ pub spec fn is_open(event: Event, question: Question) -> Bool {
   }
 }
 
-// Whether the question is open, and about a step that has no allowed equipment at all.
+// Whether the question is open, and about a step or a hold that has no allowed equipment at all.
 pub spec fn is_unavoidable(event: Event, question: Question) -> Bool {
   any dish in 0..event.dishes.size {
     event.dishes[dish].portions > 0 and hangs_on(event, dish, question)
@@ -26,7 +26,8 @@ pub spec fn is_unavoidable(event: Event, question: Question) -> Bool {
 spec fn raises(event: Event, dish: Size, question: Question) -> Bool {
   opaque
   dish < event.dishes.size and any station in 0..event.stations.size {
-    (any step in event.dishes[dish].steps { step.kind == event.stations[station].kind })
+    (cooks_in(event.dishes[dish], event.stations[station])
+        or waits_in(event.dishes[dish], event.stations[station]))
       and is_open_for(event, event.contact(dish, station), question)
   }
 }
@@ -34,7 +35,19 @@ spec fn raises(event: Event, dish: Size, question: Question) -> Bool {
 spec fn hangs_on(event: Event, dish: Size, question: Question) -> Bool {
   question.after is none
     and raises(event, dish, question)
-    and has_nowhere(event, dish, question.kind)
+    and any station in 0..event.stations.size {
+      is_last_resort(event, dish, station)
+        and event.stations[station].kind == question.kind
+        and event.stations[station].designation == question.equipment
+    }
+}
+
+spec fn cooks_in(dish: Dish, station: Station) -> Bool {
+  any step in dish.steps { step.kind == station.kind }
+}
+
+spec fn waits_in(dish: Dish, station: Station) -> Bool {
+  any step in dish.steps { station.can_hold_after(step) }
 }
 
 // Whether the question is about this contact, and no rule answers it or forbids the contact.
@@ -49,10 +62,20 @@ spec fn is_open_for(event: Event, contact: Contact, question: Question) -> Bool 
     and event.rules.on_changeover(contact, earlier) == :uncovered
 }
 
-spec fn has_nowhere(event: Event, dish: Size, kind: Text) -> Bool {
+// Whether the station could serve a step or a hold for which the rules allow nothing.
+spec fn is_last_resort(event: Event, dish: Size, station: Size) -> Bool {
+  opaque
+  if dish >= event.dishes.size or station >= event.stations.size { return false }
+  equipment = event.stations[station]
+  (cooks_in(event.dishes[dish], equipment) and has_nowhere(event, dish, equipment.kind, false))
+    or (waits_in(event.dishes[dish], equipment) and has_nowhere(event, dish, equipment.kind, true))
+}
+
+spec fn has_nowhere(event: Event, dish: Size, kind: Text, must_be_shared: Bool) -> Bool {
   opaque
   dish < event.dishes.size and every station in 0..event.stations.size {
-    if event.stations[station].kind == kind {
+    if event.stations[station].kind == kind
+        and (event.stations[station].is_shared or not must_be_shared) {
       event.rules.on_contact(event.contact(dish, station)) != :allowed
     }
   }
@@ -100,7 +123,7 @@ pub fn would_fit(event: Event, questions: [Question]) -> Bool {
   planner.search(assuming(event, questions)) is :found(_)
 }
 
-// Returns the questions about steps that have no allowed equipment at all.
+// Returns the questions about steps and holds that have no allowed equipment at all.
 pub fn unavoidable(event: Event) -> List<Question> {
   claim every question: Question { result.has(question) == is_unavoidable(event, question) }
 
@@ -123,7 +146,7 @@ fn unavoidable_for(event: Event, dish: Size) -> List<Question> {
       questions.has(other) == (raised[..at].has(other) and hangs_on(event, dish, other))
     }
 
-    if question.after is none and not has_allowed(event, dish, question.kind) {
+    if question.after is none and is_about_last_resort(event, dish, question) {
       questions.push(question)
     }
   }
@@ -131,12 +154,35 @@ fn unavoidable_for(event: Event, dish: Size) -> List<Question> {
   questions
 }
 
-fn has_allowed(event: Event, dish: Size, kind: Text) -> Bool {
+fn is_about_last_resort(event: Event, dish: Size, question: Question) -> Bool {
   proved require dish < event.dishes.size
-  claim result == not has_nowhere(event, dish, kind)
 
   any station, equipment in event.stations {
-    equipment.kind == kind and event.rules.on_contact(event.contact(dish, station)) == :allowed
+    equipment.kind == question.kind
+      and equipment.designation == question.equipment
+      and has_no_other(event, dish, station)
+  }
+}
+
+fn has_no_other(event: Event, dish: Size, station: Size) -> Bool {
+  proved require dish < event.dishes.size and station < event.stations.size
+  claim result == is_last_resort(event, dish, station)
+
+  kind = event.stations[station].kind
+  (event.stations_for(dish).has(station)
+      and not has_allowed(event, dish, kind, must_be_shared: false))
+    or (event.holders_for(dish).has(station)
+      and not has_allowed(event, dish, kind, must_be_shared: true))
+}
+
+fn has_allowed(event: Event, dish: Size, kind: Text, must_be_shared: Bool) -> Bool {
+  proved require dish < event.dishes.size
+  claim result == not has_nowhere(event, dish, kind, must_be_shared)
+
+  any station, equipment in event.stations {
+    equipment.kind == kind
+      and (equipment.is_shared or not must_be_shared)
+      and event.rules.on_contact(event.contact(dish, station)) == :allowed
   }
 }
 
@@ -262,7 +308,8 @@ fn uncovered_for(event: Event, dish: Size) -> List<Question> {
   proved require dish < event.dishes.size
   claim every question: Question { result.has(question) == raises(event, dish, question) }
 
-  event.stations_for(dish).flat_map(station => uncovered_at(event, event.contact(dish, station)))
+  stations = event.stations_for(dish) + event.holders_for(dish)
+  stations.flat_map(station => uncovered_at(event, event.contact(dish, station)))
 }
 
 fn uncovered_at(event: Event, contact: Contact) -> List<Question> {
@@ -286,19 +333,19 @@ fn add_new(edit questions: List<Question>, more: [Question]) {
 // Plans as if the questions were allowed, and returns the ones that the plan relies on.
 fn needed_with(event: Event, questions: [Question]) -> List<Question>? {
   :found(plan) = planner.search(assuming(event, questions)) else return none
-  raised_by(event, plan.tasks)
+  raised_by(event, plan.stays)
 }
 
-fn raised_by(event: Event, tasks: [Task]) -> List<Question> {
+fn raised_by(event: Event, stays: [Stay]) -> List<Question> {
   var questions = List<Question>(), held = List.filled(event.stations.size, List<Designation>())
-  for task in tasks.sorted_by(task => task.start) {
-    contact = event.contact(task.dish, task.station)
+  for stay in stays.sorted_by(stay => stay.start) {
+    contact = event.contact(stay.dish, stay.station)
     if ask(event, contact, none) is some(question) { questions.push_unique(question) }
-    for earlier in held[task.station] {
+    for earlier in held[stay.station] {
       if ask(event, contact, earlier) is some(question) { questions.push_unique(question) }
     }
 
-    held[task.station].push_unique(contact.food)
+    held[stay.station].push_unique(contact.food)
   }
 
   questions

@@ -1,6 +1,8 @@
 import ./rule_lines
 import ./event { Station, Step }
-import ./samples { allow, any_event, bake, dish, event_with, mix, mixer, oven }
+import ./samples {
+  allow, any_event, bake, dish, event_with, fridge, mix, mixer, oven, then_fridge, then_oven,
+}
 import ./spans { Times }
 
 fn asked(event: Event) -> List<Text>? {
@@ -117,4 +119,27 @@ test "a yes to each question gives a schedule, and a no settles it" {
   }
 
   expect answered >= 15
+}
+
+test "a hold only raises questions about equipment that can hold" {
+  var stations: List<Station> = [
+    mixer(:meat, 1),
+    fridge(:neutral, 1),
+    fridge(:meat, 1),
+    fridge(:dairy, 1),
+  ]
+  for edit station in stations[2..] { station.is_shared = false }
+  chill = Step { name: "Chill", kind: "fridge", length: 30 }
+  var event = event_with(stations, [dish(:meat, 10, [then_fridge(each(mix(5), chill))])])
+  event.cutoff = 500
+  expect asked(event) == ["meat on neutral fridge"]
+  expect unavoidable(event) == worth_asking(event)
+}
+
+test "a hold that follows another food is a changeover" {
+  dishes = [dish(:meat, 10, [then_oven(mix(60))]), dish(:neutral, 10, [bake(60)])]
+  var event = Event { ..event_with([oven(:meat, 1), mixer(:meat, 1)], dishes), cutoff: 500 }
+  event.rules.contacts.push(allow(:neutral, :meat))
+  expect asked(event) == ["meat after neutral on meat oven"]
+  expect worth_asking(event)?.map(question => question.dishes(event)) == [[0]]
 }

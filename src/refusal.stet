@@ -23,7 +23,8 @@ fn refer(event: Event, stuck: [Size]) -> Referral {
     not result.asked.is_empty()
   }
 
-  // If something else is in the way too, he's still asked about each step that has no equipment.
+  // If something else is in the way too, he's still asked about each step or hold that has no
+  // equipment.
   claim if result.stuck is not none {
     every question: Question {
       result.asked.has(question) == questions.is_unavoidable(event, question)

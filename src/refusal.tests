@@ -1,5 +1,5 @@
 import ./audit { audit }
-import ./catering { catering_event, new_york }
+import ./catering { catering_event, held_catering_event, new_york }
 import ./event { Dish, Station, Step }
 import ./printout { read_printout }
 import ./reader { Source }
@@ -47,8 +47,7 @@ fn permissions(event: Event) -> List<(Int, Int, Designation?)> {
 
 // Leaves out one of the rules that allow everything, or both. Most events get the whole night too,
 // so that the rules are all that's in the way.
-fn with_gaps_in_the_rules(seed: Int) -> Event {
-  var event = catering_event(seed)
+fn with_gaps_in_the_rules(take event: Event, seed: Int) -> Event {
   if seed % 3 != 0 { event.rules.contacts.retain(rule => rule.scope != Scope {}) }
   if seed % 3 != 1 {
     event.rules.changeovers.retain(rule => rule.scope != Scope {})
@@ -79,11 +78,12 @@ fn asks_how_soon(event: Event, text: Str) -> Bool {
   paragraphs[0].ends_with(", with no wait.") == has_changeover
 }
 
-test "the printed lines for a yes give a schedule, and those for a no settle the questions" {
-  set_time_limit(240s)
+// Types in a yes and a no to each event's questions. Returns how many of the events await a ruling,
+// and how many ask how soon.
+fn try_answers(events: [Event]) -> (Int, Int) {
   var events_asked_about = 0, asked_how_soon = 0
-  for seed in 0..160 {
-    event = with_gaps_in_the_rules(seed)
+  for seed, drawn in events {
+    event = with_gaps_in_the_rules(drawn, seed)
     why = refusal(event) else continue
     expect asks_how_soon(event, why.text)
     if why.text.contains("how soon") { asked_how_soon += 1 }
@@ -111,7 +111,21 @@ test "the printed lines for a yes give a schedule, and those for a no settle the
     expect not why.text.contains("It concerns .")
   }
 
+  (events_asked_about, asked_how_soon)
+}
+
+test "the printed lines for a yes give a schedule, and those for a no settle the questions" {
+  set_time_limit(240s)
+  (events_asked_about, asked_how_soon) =
+    try_answers(List.filled_by(160, seed => catering_event(seed)))
   expect events_asked_about >= 60 and asked_how_soon >= 15
+}
+
+test "so do the lines for an event with holds" {
+  set_time_limit(240s)
+  (events_asked_about, asked_how_soon) =
+    try_answers(List.filled_by(40, seed => held_catering_event(seed)))
+  expect events_asked_about >= 10 and asked_how_soon >= 3
 }
 
 test "a question about a changeover names both foods, and only the dishes that it's open for" {
