@@ -601,3 +601,54 @@ test "a hold that the rules don't cover goes to the supervisor" with scenarios {
     expect run_on(event) == CommandResult { exit_code: 3, stdout }
   })
 }
+
+test "a warmer that's too small limits the order" with scenarios {
+  event = """
+    serve 2027-01-08 19:00
+    cutoff 2027-01-08 16:11
+    open 2027-01-08 08:00 to 16:00
+    equipment Oven: meat oven, 6 trays
+    equipment Warmer: meat warmer, 4 trays, shared
+    allow meat on meat
+    recipe Chicken: meat, 20 portions per tray
+    step Roast: oven, 1h, 190C, then hold in warmer at 70C
+    order Chicken: 120 portions
+    """
+
+  stdout = """
+    NO SCHEDULE FOUND
+    - Chicken: only 4 of its 6 trays could be placed, even with the kitchen to itself.
+    - It would fit if no food had to be held.
+
+    """
+
+  with_tool(() => {
+    expect run_on(event) == CommandResult { exit_code: 1, stdout }
+  })
+}
+
+test "a hold that the rules forbid is named" with scenarios {
+  event = """
+    serve 2027-01-08 19:00
+    cutoff 2027-01-08 16:11
+    open 2027-01-08 08:00 to 16:00
+    equipment Oven: dairy oven, 4 trays
+    equipment Warmer: meat warmer, 4 trays, shared
+    allow dairy on dairy
+    forbid dairy on meat
+    recipe Blintzes: dairy, 20 portions per tray
+    step Bake: oven, 30m, 180C, then hold in warmer at 70C
+    order Blintzes: 40 portions
+    """
+
+  stdout = """
+    NO SCHEDULE FOUND
+    - Blintzes: hold after Bake: the rules forbid every warmer.
+    - It would fit if no food had to be held.
+
+    """
+
+  with_tool(() => {
+    expect run_on(event) == CommandResult { exit_code: 1, stdout }
+  })
+}

@@ -13,6 +13,7 @@ const enough_to_name = 3
 
 pub type Obstacle =
   | forbidden(dish: Size, step: Size)        // The rules allow no equipment for the step.
+  | no_holder(dish: Size, step: Size)        // They forbid all equipment for the step's hold.
   | kitchen_closed(dish: Size, step: Size)   // The step fits in none of the kitchen's hours.
   | supervisor_away(dish: Size, step: Size)  // It fits in those, but not while he's there.
   | both_sides(dish: Size)                   // A neutral dish needs both meat and dairy equipment.
@@ -46,6 +47,13 @@ fn check(event: Event, hoped: Event, dish: Size) -> Check {
     blamed == dish and planner.search(event.ordering_only([dish])) is :stuck(_)
   }
 
+  // The same goes for a hold, which is only named if it's the first that has nowhere to go.
+  claim if result.obstacle is some(:no_holder(blamed, step)) {
+    blamed == dish
+      and planner.search(event.ordering_only([dish])) is :stuck(_)
+      and first_forbidden_hold(event, dish) == step
+  }
+
   if obstacle_in_steps(hoped, dish) is some(obstacle) { return Check { obstacle, effort: 0 } }
 
   // A yes changes what the search tries, so it can miss a schedule that it finds without one.
@@ -55,14 +63,67 @@ fn check(event: Event, hoped: Event, dish: Size) -> Check {
     effort += alone.effort
   }
 
-  Check { obstacle: if alone.fits { none } else { :too_much(dish, alone.most_trays) }, effort }
+  if alone.fits { return Check { obstacle: none, effort } }
+
+  // A tray that doesn't wait isn't held, so a hold can't be blamed until the search has failed.
+  if first_forbidden_hold(event, dish) is some(step) {
+    return Check { obstacle: :no_holder(dish, step), effort }
+  }
+
+  if alone.most_trays == 0 and is_held_across_sides(hoped, dish) {
+    return Check { obstacle: :both_sides(dish), effort }
+  }
+
+  Check { obstacle: :too_much(dish, alone.most_trays), effort }
 }
 
-// The event has no schedule. If his hours hold back no step, the search would only fail again.
+fn first_forbidden_hold(event: Event, dish: Size) -> Size? {
+  claim if result is some(step) { is_forbidden_hold(event, dish, step) }
+  claim every step in 0..(result else event.dishes[dish].steps.size) {
+    not is_forbidden_hold(event, dish, step)
+  }
+
+  event.dishes[dish].steps.find_where(step => {
+    step.hold is not none and every station, equipment in event.stations {
+      not equipment.can_hold_after(step)
+        or event.rules.on_contact(event.contact(dish, station)) == :forbidden
+    }
+  })
+}
+
+spec fn is_forbidden_hold(event: Event, dish: Size, step: Int) -> Bool {
+  if dish >= event.dishes.size or not 0 <= step < event.dishes[dish].steps.size { return false }
+  hold = event.dishes[dish].steps[step].hold else return false
+  every station, equipment in event.stations {
+    if equipment.is_shared and equipment.kind == hold.kind {
+      event.rules.on_contact(event.contact(dish, station)) == :forbidden
+    }
+  }
+}
+
+// Whether a neutral dish can be cooked, but its holds would take it to both sides.
+fn is_held_across_sides(event: Event, dish: Size) -> Bool {
+  var needs = List<List<Size>>()
+  for step, wanted in event.dishes[dish].steps {
+    needs.push(event.allowed_for_step(dish, step))
+    needs.push(event.allowed_holders(dish).filter(at => event.stations[at].can_hold_after(wanted)))
+  }
+
+  needs_both_sides(event, dish, needs) and planner.try_alone(event.without_holds(), dish).fits
+}
+
+// The event has no schedule, and nor has `hoped`.
+pub fn would_fit_without_holds(event: Event, hoped: Event) -> Bool {
+  if not event.has_holds() { return false }
+  planner.search(hoped.without_holds()) is :found(_)
+    or (hoped.rules != event.rules and planner.search(event.without_holds()) is :found(_))
+}
+
+// The event has no schedule. If his hours hold nothing back, the search would only fail again.
 pub fn would_fit_with_supervisor(event: Event) -> Bool {
   always = always_supervised(event)
   holds_back = event.ordered_dishes().any(dish => {
-    any step in 0..event.dishes[dish].steps.size {
+    may_miss_a_hold(event, dish) or any step in 0..event.dishes[dish].steps.size {
       event.allowed_for_step(dish, step).any(station => {
         board.starts_by_hours(event, dish, step, station)
           != board.starts_by_hours(always, dish, step, station)
@@ -73,6 +134,14 @@ pub fn would_fit_with_supervisor(event: Event) -> Bool {
   holds_back and planner.search(always) is :found(_)
 }
 
+fn may_miss_a_hold(event: Event, dish: Size) -> Bool {
+  opening = event.open.spans.first() else return false
+  away = Times.between(opening.start, event.serve).without(event.attendance)
+  not away.is_empty() and event.allowed_holders(dish).any(station => {
+    event.rules.supervised_minutes(event.contact(dish, station), forever) > 0
+  })
+}
+
 fn always_supervised(take event: Event) -> Event {
   event.attendance = Times.between(-forever, forever)
   event
@@ -80,10 +149,8 @@ fn always_supervised(take event: Event) -> Event {
 
 // Returns what would stop even one tray of a dish, and can be seen without a search.
 fn obstacle_in_steps(event: Event, dish: Size) -> Obstacle? {
-  recipe = event.dishes[dish]
-  var only_sides = List<Designation>()
-  for step in 0..recipe.steps.size {
-    allowed = event.allowed_for_step(dish, step)
+  needs = List.filled_by(event.dishes[dish].steps.size, step => event.allowed_for_step(dish, step))
+  for step, allowed in needs {
     if allowed.is_empty() { return :forbidden(dish, step) }
     if not has_hours(event, dish, step, allowed) {
       if has_hours(always_supervised(event), dish, step, allowed) {
@@ -92,16 +159,18 @@ fn obstacle_in_steps(event: Event, dish: Size) -> Obstacle? {
 
       return :kitchen_closed(dish, step)
     }
-
-    side = event.stations[allowed[0]].designation
-    if allowed.all(station => event.stations[station].designation == side) { only_sides.push(side) }
   }
 
-  if recipe.food == :neutral and only_sides.has(:meat) and only_sides.has(:dairy) {
-    return :both_sides(dish)
-  }
+  if needs_both_sides(event, dish, needs) { :both_sides(dish) } else { none }
+}
 
-  none
+// Each of `needs` lists stations, one of which the dish has to use.
+fn needs_both_sides(event: Event, dish: Size, needs: [List<Size>]) -> Bool {
+  event.dishes[dish].food == :neutral and [Designation.meat, Designation.dairy].all(side => {
+    needs.any(stations => {
+      not stations.is_empty() and stations.all(at => event.stations[at].designation == side)
+    })
+  })
 }
 
 fn has_hours(event: Event, dish: Size, step: Size, stations: [Size]) -> Bool {

@@ -1,6 +1,7 @@
 import ./event { Dish, Station, Step }
 import ./forward_cook { cooked_forward }
-import ./samples { allow, bake, dish, event_with, mix, mixer, oven }
+import ./rulings { ContactRule, Scope, SupervisionRule }
+import ./samples { allow, bake, dish, event_with, fridge, mix, mixer, oven, then_fridge, then_oven }
 
 fn obstacles(event: Event) -> List<Obstacle> {
   :stuck(dishes) = planner.search(event) else return []
@@ -73,4 +74,36 @@ test "a dish is blamed exactly when ordering nothing else would give no schedule
 test "every dish that doesn't fit is named when that's quick" {
   event = event_with([oven(:meat, 2)], List.filled(12, dish(:meat, 70, [bake(200)])))
   expect obstacles(event) == List<Obstacle>.filled_by(12, at => :too_much(at, 6))
+}
+
+test "the first forbidden hold is named, but only if the dish doesn't fit" {
+  steps = [then_oven(mix(5)), then_fridge(mix(5)), then_fridge(mix(5))]
+  var event =
+    event_with([mixer(:meat, 1), oven(:meat, 1), fridge(:dairy, 1)], [dish(:meat, 10, steps)])
+  event.rules.contacts.push(ContactRule { allows: false, scope: Scope { equipment: :dairy } })
+  expect obstacles(Event { ..event, cutoff: 500 }) == [:no_holder(0, 1)]
+  expect obstacles(Event { ..event, cutoff: 5 }) == [:kitchen_closed(0, 0)]
+  event.dishes.push(dish(:meat, 10, [bake(601)]))
+  expect obstacles(event) == [:kitchen_closed(1, 0)] and not would_fit_without_holds(event, event)
+}
+
+test "a hold that needs the supervisor after he has left" {
+  var event =
+    event_with([mixer(:meat, 1), fridge(:meat, 1)], [dish(:meat, 10, [then_fridge(mix(5))])])
+  event.cutoff = 500
+  event.attendance = Times.between(0, 599)
+  event.rules.supervision = [SupervisionRule { scope: Scope { kind: "fridge" }, first: none }]
+  expect obstacles(event) == [:too_much(0, 0)]
+  expect would_fit_with_supervisor(event) and would_fit_without_holds(event, event)
+}
+
+test "a neutral dish that could only be held on the other side" {
+  var event =
+    event_with([oven(:meat, 1), fridge(:dairy, 1)], [dish(:neutral, 10, [then_fridge(bake(60))])])
+  event.rules.contacts = [allow(:neutral, :meat), allow(:neutral, :dairy)]
+  expect obstacles(event) == []
+  event.cutoff = 500
+  expect obstacles(event) == [:both_sides(0)]
+  event.dishes[0].keeps = 60
+  expect obstacles(event) == [:too_much(0, 0)]
 }

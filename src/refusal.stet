@@ -63,6 +63,10 @@ pub fn explain(event: Event, stuck: [Size]) -> Refusal {
     text += "- It would fit if the supervisor could be there at other hours too.\n"
   }
 
+  if obstacles.would_fit_without_holds(event, hoped) {
+    text += "- It would fit if no food had to be held.\n"
+  }
+
   if not asked.is_empty() {
     text += "\nThe supervisor also has to rule on these cases, which the rules don't cover.\n"
     text += question_list(event, asked)
@@ -83,6 +87,11 @@ fn describe(event: Event, obstacle: Obstacle) -> Text {
   match obstacle {
     :forbidden(dish, step) => {
       "{step_name(event, dish, step)}: the rules forbid every {event.dishes[dish].steps[step].kind}."
+    }
+    :no_holder(dish, step) => {
+      wanted = event.dishes[dish].steps[step]
+      hold = wanted.hold else panic("only a step with a hold is blamed for it")
+      "{event.dishes[dish].name}: hold after {wanted.name}: the rules forbid every {hold.kind}."
     }
     :kitchen_closed(dish, step) => {
       "{step_name(event, dish, step)} doesn't fit in the kitchen's hours before the cutoff and serving time."

@@ -5,7 +5,9 @@ import ./printout { read_printout }
 import ./reader { Source }
 import ./report
 import ./rulings { ChangeoverRule, ContactRule, Designation, Scope }
-import ./samples { allow, bake, dish, event_with, mix, mixer, oven, tight_brisket }
+import ./samples {
+  allow, bake, dish, event_with, fridge, mix, mixer, oven, then_fridge, tight_brisket,
+}
 import ./spans { Times }
 import ./typist { typed }
 
@@ -228,4 +230,20 @@ test "a yes that's assumed for another dish doesn't get one that fits blamed" {
   })
 
   expect wrong == []
+}
+
+test "that it would fit without holds is the last reason, and comes before any question" {
+  roast = dish(:meat, 20, [then_fridge(Step { ..bake(60), supervised: 60 })])
+  var event = event_with([oven(:meat, 1), fridge(:neutral, 1)], [roast])
+  event.attendance = Times.between(0, 300)
+  expect printed(event).starts_with("""
+    NO SCHEDULE FOUND
+    - meat dish: only 1 of its 2 trays could be placed, even with the kitchen to itself.
+    - It would fit if the supervisor could be there at other hours too.
+    - It would fit if no food had to be held.
+
+    The supervisor also has to rule on these cases, which the rules don't cover.
+
+    1. May meat food use a neutral fridge?
+    """)
 }
