@@ -1,7 +1,7 @@
 // Places the trays of one dish, as late as they can go, among what's already booked.
 part board_groups, board_holds
 
-import ./event { Event, Heat }
+import ./event { Event, Heat, Step }
 import ./schedule { Holding, Task }
 import ./spans { Minute, Span, Times }
 import ./timeline { Load, Timeline, forever }
@@ -28,6 +28,14 @@ pub data Approach {
   holders: List<Size>,
   pauses: List<Int>,
   groups: List<Int>,
+
+  // The longest that a tray is held between two steps.
+  max_hold: Int = forever,
+}
+
+fn Approach.wait_before(self, steps: [Step], step: Size) -> Int {
+  within = steps[step].within else forever
+  if step > 0 and steps[step - 1].hold is not none { min(within, @max_hold) } else { within }
 }
 
 // When a step could start at one station.
@@ -147,11 +155,10 @@ fn Board.reachable(
   var reached = List<Choices>(), ends = Times.between(-forever, forever)
   for step, wanted in steps {
     pause = if step > 0 { approach.pauses[step - 1] } else { 0 }
-    var ready = ends.later_by(pause, wanted.within else forever)
+    may_wait = approach.wait_before(steps, step)
+    var ready = ends.later_by(pause, may_wait)
     if step > 0 and steps[step - 1].hold is not none {
-      ready = ready.intersection(
-        held_until(reached[step - 1].vacancies, ends, wanted.within else forever)
-      )
+      ready = ready.intersection(held_until(reached[step - 1].vacancies, ends, may_wait))
     }
 
     var openings = List<Opening>()
@@ -228,13 +235,18 @@ fn window(
   recipe = event.dishes[dish]
   step = recipe.steps.size - 1 - chosen.size
   until = needed_at(event, chosen)
-  may_wait = if chosen.is_empty() { recipe.keeps } else { recipe.steps[step + 1].within }
+  may_wait = if chosen.is_empty() {
+    recipe.keeps else forever
+  } else {
+    approach.wait_before(recipe.steps, step + 1)
+  }
+
   last_end = min(
     until - approach.pauses[step],
     leave_by(event, dish, station, recipe.steps[step].heat, chosen),
   )
   length = recipe.steps[step].length
-  starts = Times.between(until - (may_wait else forever) - length, last_end - length + 1)
+  starts = Times.between(until - may_wait - length, last_end - length + 1)
   if recipe.steps[step].hold is none { return starts }
 
   // A tray that doesn't wait needs no place.

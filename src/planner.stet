@@ -8,6 +8,7 @@ import ./board { Approach, Board, Placement }
 import ./event { Dish, Event }
 import ./rulings { Designation }
 import ./schedule { Schedule, Task }
+import ./timeline { forever }
 
 // The search gives up after `max_attempts`. On a large event it stops sooner, once it has spent
 // `max_effort`, which is a second or two, and tried the dishes in up to `min_attempts` orders.
@@ -73,8 +74,9 @@ fn try_orders(event: Event, effort: Int) -> Trial {
     if attempt >= min(min_attempts, order.size) and kitchen.effort > effort { break }
     kitchen.clear()
     var tasks = List<Task>()
+    thrift = thrift_for(event, attempt, edit rng)
     stuck_at = order.find_where(dish => {
-      placement = place(edit kitchen, event, dish, approaches[dish], effort)
+      placement = place(edit kitchen, event, dish, with_thrift(approaches[dish], thrift), effort)
       tasks += placement.tasks
       is_stuck = placement.trays < event.dishes[dish].trays()
       if is_stuck { most_trays = max(most_trays, placement.trays) }
@@ -167,7 +169,7 @@ fn usual_approaches(event: Event, dish: Size) -> List<Approach> {
       event.allowed_stations(dish).filter(station => side.has(event.stations[station].designation))
     approaches.push_unique(Approach {
       stations,
-      holders: event.allowed_holders(dish)
+      holders: holders_by_fit(event, dish)
         .filter(station => side.has(event.stations[station].designation)),
       pauses: List.filled(event.dishes[dish].steps.size, 0),
       groups: group_sizes(event, dish, stations),

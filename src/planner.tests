@@ -333,3 +333,29 @@ test "whatever the holds, what's proposed keeps the rules" {
   found = List.filled_by(300, seed => holds(any_held_event(seed)) is some([_, ..]))
   expect found.count(is_found => is_found) >= 20
 }
+
+test "ovens are set aside for holding, though each dish would rather cook in them" {
+  stations = List.filled(4, Station { ..oven(:meat, 8), heat_change: 15 })
+  dishes = List.filled_by(12, at => dish(:meat, 20, [then_oven(bake(25, 150 + at))]))
+  expect holds(Event { ..event_with(stations, dishes), cutoff: 500 }) is not none
+}
+
+// Left to themselves, the roasts would wait in the fridge all day, to be sliced at the last moment.
+test "trays don't linger between steps in a fridge that others need" {
+  cook = then_fridge(Step { ..bake(60), supervised: 60 })
+  roast = dish(:meat, 10, [cook, mix(5)])
+  dishes = List.filled(8, roast) + List.filled(8, dish(:meat, 10, [cook]))
+  var event = event_with([oven(:meat, 16), mixer(:meat, 1), fridge(:meat, 8)], dishes)
+  event.attendance = Times.between(0, 120)
+
+  // A banquet only gets as many tries as this.
+  expect try_orders(event, 0).proposal is :tasks(_)
+}
+
+test "each temperature gets the oven that's the right size for it" {
+  warm = List.filled(6, dish(:meat, 10, [then_oven(mix(5), 70)]))
+  hot = List.filled(2, dish(:meat, 10, [then_oven(mix(5), 90)]))
+  stations = [mixer(:meat, 1), oven(:meat, 2), oven(:meat, 6)]
+  event = Event { ..event_with(stations, warm[..1] + hot + warm[1..]), cutoff: 500 }
+  expect try_orders(event, 0).proposal is :tasks(_)
+}
