@@ -47,21 +47,31 @@ pub fn try_alone(event: Event, dish: Size) -> Alone {
   claim if not result.fits { search(event.ordering_only([dish])) is :stuck(_) }
 
   // With no effort to spend, this only tries what the whole search is sure to try. Most dishes fit
-  // that way, which saves finding their best size of group.
+  // that way, which saves finding their best size of group. As there, the cooking has to fit first.
   alone = event.ordering_only([dish])
-  quick = try_orders(alone, 0)
-  trial = if quick.proposal is :tasks(_) { quick } else { propose(alone) }
+  var trial = try_orders(alone.without_holds(), 0)
+  if alone.has_holds() and trial.proposal is :tasks(_) { trial = try_orders(alone, 0) }
+  if trial.proposal is :stuck(_) { trial = propose(alone) }
+  if trial.is_stuck_without_holds { trial = counting_holds(alone, trial) }
   Alone { fits: trial.proposal is :tasks(_), most_trays: trial.most_trays, effort: trial.effort }
 }
 
 type Proposal = tasks(List<Task>) | stuck(dishes: List<Size>)
 
 // `most_trays` is the most that were placed of a dish that didn't fit.
-data Trial { proposal: Proposal, most_trays: Int, effort: Int }
+data Trial {
+  proposal: Proposal,
+  most_trays: Int,
+  effort: Int,
+
+  // Whether the menu has holds, which weren't tried because its cooking doesn't fit.
+  is_stuck_without_holds: Bool = false,
+}
 
 fn propose(event: Event) -> Trial {
   together = try_together(event)
   :stuck(dishes) = together.proposal else return together
+  if together.is_stuck_without_holds and not holds_add_splits(event) { return together }
   Trial { ..together, proposal: propose_apart(event, dishes) }
 }
 

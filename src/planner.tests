@@ -359,3 +359,48 @@ test "each temperature gets the oven that's the right size for it" {
   event = Event { ..event_with(stations, warm[..1] + hot + warm[1..]), cutoff: 500 }
   expect try_orders(event, 0).proposal is :tasks(_)
 }
+
+test "a dish that's too much to cook only counts the trays that can be held too" {
+  var event =
+    event_with([oven(:meat, 2), fridge(:meat, 3)], [dish(:meat, 90, [then_fridge(bake(200))])])
+  expect try_alone(event.without_holds(), 0) is Alone { fits: false, most_trays: 6, .. }
+
+  // Two more come out of the oven just as they're served.
+  expect try_alone(event, 0) is Alone { fits: false, most_trays: 5, .. }
+  event.stations[1].trays = 9
+  expect try_alone(event, 0) is Alone { fits: false, most_trays: 6, .. }
+}
+
+// Adds five salads with a bench each. All but the last wait in a fridge with the brisket.
+fn with_held_salads(take event: Event) -> Event {
+  event.dishes[0].steps[2] = then_fridge(event.dishes[0].steps[2])
+  event.stations.push(fridge(:meat, 20))
+  for salad in 0..5 {
+    toss = Step { name: "Toss", kind: "bench{salad}", length: 5 }
+    event.stations.push(Station { name: "Bench {salad}", kind: toss.kind, designation: :meat })
+    event.dishes.push(dish(:meat, 10, [if salad < 4 { then_fridge(toss) } else { toss }]))
+  }
+
+  event
+}
+
+test "holds only add ways to split a menu if they join groups, and there are more than four" {
+  event = with_held_salads(tight_brisket(0))
+  expect holds_add_splits(event) and holds_add_splits(event.ordering_only([0, 1, 2, 3, 5]))
+  expect not holds_add_splits(event.ordering_only([0, 1, 2, 5]))
+  expect not holds_add_splits(event.without_holds())
+}
+
+test "a group that a fridge joins keeps its schedule when another is added" {
+  set_time_limit(240s)
+  var scheduled = 0, lost = List<Int>()
+  for seed in List.filled_by(8, at => 140 + at) + [170, 175] {
+    event = with_held_salads(tight_brisket(seed))
+    if planned(event.ordering_only([0, 1, 2, 3, 4])) is none { continue }
+    scheduled += 1
+    if planned(event) is none { lost.push(seed) }
+  }
+
+  expect lost == []
+  expect scheduled >= 8
+}

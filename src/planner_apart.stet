@@ -43,6 +43,14 @@ fn propose_only(event: Event, dishes: [Size]) -> Proposal {
   try_together(event.ordering_only(dishes)).proposal
 }
 
+// A menu only gets a schedule with its holds if it gets one without them. So once that has failed,
+// searching apart again can only help if it tries other splits. That takes holds that join some of
+// the groups, when there were too many to try them in every way.
+fn holds_add_splits(event: Event) -> Bool {
+  unjoined = separate_groups(event.without_holds()).size
+  unjoined > max_companions + 1 and separate_groups(event).size < unjoined
+}
+
 // Splits the ordered dishes into as many groups as it can, with no allowed equipment in common.
 fn separate_groups(event: Event) -> List<List<Size>> {
   allowed = List.filled_by(

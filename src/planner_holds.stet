@@ -6,12 +6,19 @@ fn try_together(event: Event) -> Trial {
   if not event.has_holds() { return try_orders(event, max_effort) }
 
   unheld = propose(event.without_holds())
-  if unheld.proposal is :tasks(cooking) and add_holds(event, cooking) is some(tasks) {
-    return Trial { ..unheld, proposal: :tasks(tasks) }
-  }
+  :tasks(cooking) = unheld.proposal else return Trial { ..unheld, is_stuck_without_holds: true }
+  if add_holds(event, cooking) is some(tasks) { return Trial { ..unheld, proposal: :tasks(tasks) } }
 
   moved = try_orders(event, max_effort)
   Trial { ..moved, effort: unheld.effort + moved.effort }
+}
+
+// A dish that's too much to cook may have room to hold fewer trays still.
+fn counting_holds(alone: Event, take unheld: Trial) -> Trial {
+  held = try_orders(alone, max_effort)
+  if held.proposal is :stuck(_) { unheld.most_trays = held.most_trays }
+  unheld.effort += held.effort
+  unheld
 }
 
 // If each hold has one allowed station there's nothing to choose, so this can't miss.
