@@ -1,7 +1,8 @@
 import random
 import ./event { Station, Step }
 import ./forward_cook { cooked_forward }
-import ./rulings { ChangeoverRule, Scope, SupervisionRule }
+import ./rulings { ChangeoverRule, ContactRule, Scope, SupervisionRule }
+import ./schedule { Holding }
 import ./samples {
   allow, any_event, any_held_event, bake, dish, event_with, fridge, mix, mixer, oven, then_fridge,
   then_oven, tight_brisket,
@@ -403,4 +404,40 @@ test "a group that a fridge joins keeps its schedule when another is added" {
 
   expect lost == []
   expect scheduled >= 8
+}
+
+// One oven, one mixer and one fridge, which every food may use.
+fn with_one_of_each(take event: Event) -> Event {
+  event.stations = event.stations.first_items(2) + event.stations.last_items(1)
+  event.rules.contacts = [ContactRule { allows: true, scope: Scope {} }]
+  event
+}
+
+// Gives each tray that waits the first station of its hold's kind, whether or not it fits there.
+fn held_by_hand(event: Event, cooking: [Task]) -> List<Task> {
+  var tasks = copy cooking
+  for at, task in cooking {
+    steps = event.dishes[task.dish].steps
+    hold = steps[task.step].hold else continue
+    station = event.stations.find_where(each => each.kind == hold.kind) else panic("there's one")
+    until = if task.step == steps.size - 1 { event.serve } else { cooking[at + 1].start }
+    if task.end < until { tasks[at].held = Holding { station, until } }
+  }
+
+  tasks
+}
+
+test "holds that have one place each, and fit around the cooking, are always added to it" {
+  set_time_limit(240s)
+  var addable = 0
+  for seed in 0..700 {
+    event = with_one_of_each(any_held_event(seed))
+    if event.ordered_dishes().any(dish => is_hopeless(event, dish)) { continue }
+    :found(unheld) = search(event.without_holds()) else continue
+    by_hand = Schedule.checked(event, held_by_hand(event, unheld.tasks)) catch _ { continue }
+    expect search(event) is :found(found) and Set.of(found.stays) == Set.of(by_hand.stays)
+    if by_hand.stays.any(stay => stay.phase == :held) { addable += 1 }
+  }
+
+  expect addable >= 50
 }
