@@ -1,6 +1,7 @@
 #!/usr/bin/env python3
 """Schedules a banquet for 2,000 guests, and audits what's printed, without using the program's own
-check. Then orders more than the kitchen can cook, to see that the search gives up in time."""
+check. Then orders more than the kitchen can cook, to see that the search gives up in time. Then
+does both again with a hold after every step."""
 import collections
 import datetime
 import os
@@ -19,16 +20,17 @@ def minute(day, clock):
     return (int(day) * 24 + int(hours)) * 60 + int(minutes)
 
 
-CUTOFF = minute(8, "16:10")
+CUTOFF, SERVING = minute(8, "16:10"), minute(8, "18:00")
 OPEN = {m for day in DAYS for m in range(minute(day, "05:00"), minute(day, "23:00"))}
 ATTENDED = {m for day in DAYS for m in range(minute(day, "08:00"), minute(day, "18:00"))}
 Step = collections.namedtuple("Step", "kind length heat")
+HOLDS = dict(enumerate([("fridge", None)] * 3 + [("warmer", "70C")]))  # by step
 rng = random.Random(1)
 
 stations = {
     f"{food} {kind} {n}": (food, kind, trays)
     for food in FOODS
-    for kind, count, trays in [("oven", 3, 10), ("bench", 4, 1), ("fridge", 1, 200)]
+    for kind, count, trays in [("oven", 3, 10), ("bench", 4, 1), ("fridge", 1, 200), ("warmer", 6, 120)]
     for n in range(count)
 }
 recipes = {
@@ -45,56 +47,64 @@ recipes = {
 }
 
 
-def run(portions):
+def run(portions, holds={}):
     lines = ["serve 2027-01-08 18:00", "cutoff 2027-01-08 16:10"]
     for day in DAYS:
         date = datetime.date(2027, 1, day)
         lines += [f"open {date} 05:00 to 23:00", f"supervisor {date} 08:00 to 18:00"]
     lines += [f"allow {food} on {food}" for food in FOODS] + ["supervise any on any oven: first 5m"]
     for name, (food, kind, trays) in stations.items():
-        extra = {"oven": ", heat change 10m", "fridge": ", shared", "bench": ""}[kind]
+        extra = {"oven": ", heat change 10m", "bench": ""}.get(kind, ", shared")
         lines.append(f"equipment {name}: {food} {kind}, {trays} trays{extra}")
     for name, (food, steps) in recipes.items():
         lines += [f"order {name}: {portions} portions", f"recipe {name}: {food}, 40 portions per tray"]
         for at, step in enumerate(steps):
             heat = f", {step.heat}" if step.heat else ""
             lines.append(f"step {at}: {step.kind}, {step.length}m{heat}")
+            if at in holds:
+                kind, warmth = holds[at]
+                lines[-1] += f", then hold in {kind}" + (f" at {warmth}" if warmth else "")
     with open("event.txt", "w") as file:
         file.write("\n".join(lines))
 
     began = time.monotonic()
     done = subprocess.run(
         [os.environ["PROGRAM"], "event.txt"],
-        capture_output=True, text=True, env={**os.environ, "TZ": "UTC"}, timeout=120,
+        capture_output=True, text=True, env={**os.environ, "TZ": "UTC"}, timeout=60 if holds else 120,
     )
-    print(f"{portions} portions of each dish: exit {done.returncode} in {time.monotonic() - began:.1f} s")
+    took = time.monotonic() - began
+    print(f"{portions} portions of each dish, {len(holds)} holds: exit {done.returncode} in {took:.1f} s")
     return done
 
 
-def audit(printed, trays_per_dish):
+def audit(printed, trays_per_dish, holds={}):
     timelines, duties = printed.split("SUPERVISOR MUST BE PRESENT\n")
     contents = collections.defaultdict(list)  # by station and minute
     visits = collections.defaultdict(list)  # by dish and tray
+    waits = collections.defaultdict(list)  # the same
     needed = set()
     for section in timelines.split("\n\n")[2:-1]:
         title, *rows = section.split("\n")
         station = title.split(" (")[0]
         for row in rows if rows != ["  not used"] else []:
-            day, start, end, dish, at, numbers = re.match(
-                r"  \w+ (\d+) Jan  (\S+)-(\S+) +(Dish \d+): (\d) +trays? (\d+(?:(?:-|, )\d+)*)", row
+            day, start, last_day, end, dish, is_held, at, numbers = re.match(
+                r"  \w+ (\d+) Jan  (\S+)(?:-| to \w+ (\d+) Jan )(\S+) +"
+                r"(Dish \d+): (hold after )?(\d) +trays? (\d+(?:(?:-|, )\d+)*)", row
             ).groups()
-            start, end = minute(day, start), minute(day, end)
+            start, end = minute(day, start), minute(last_day or day, end)
             food, step = recipes[dish][0], recipes[dish][1][int(at)]
-            assert stations[station][:2] == (food, step.kind), row
-            assert end - start == step.length and end < CUTOFF and OPEN >= set(range(start, end)), row
-            if step.kind == "oven":
+            kind, heat = holds[int(at)] if is_held else (step.kind, step.heat)
+            assert stations[station][:2] == (food, kind), row
+            if not is_held:
+                assert end - start == step.length and end < CUTOFF and OPEN >= set(range(start, end)), row
+            if kind == "oven":
                 needed.update(range(start, start + 5))
             for run_of_trays in numbers.split(", "):
                 ends = [int(n) for n in run_of_trays.split("-")]
                 for tray in range(ends[0], ends[-1] + 1):
-                    visits[dish, tray].append((start, end, int(at)))
+                    (waits if is_held else visits)[dish, tray].append((start, end, int(at)))
                     for m in range(start, end):
-                        contents[station, m].append(step.heat)
+                        contents[station, m].append(heat)
 
     for (station, m), heats in contents.items():
         assert len(heats) <= stations[station][2] and len(set(heats)) == 1, (station, m)
@@ -103,6 +113,10 @@ def audit(printed, trays_per_dish):
         steps.sort()
         assert [at for _, _, at in steps] == [0, 1, 2, 3], tray
         assert all(a[1] <= b[0] for a, b in zip(steps, steps[1:])), tray
+        needed_at = [start for start, _, _ in steps[1:]] + [SERVING]
+        gaps = [(end, until, at) for (_, end, at), until in zip(steps, needed_at) if end < until]
+        assert sorted(waits.pop(tray, [])) == [gap for gap in gaps if gap[2] in holds], tray
+    assert not waits
 
     stays = re.findall(r"^  \w+ (\d+) Jan (\S+)-(\S+) ", duties, re.MULTILINE)
     called = {m for day, start, end in stays for m in range(minute(day, start), minute(day, end))}
@@ -116,3 +130,18 @@ audit(banquet.stdout, 50)
 too_much = run(10_000)
 assert too_much.returncode == 1 and too_much.stdout.startswith("NO SCHEDULE FOUND\n"), too_much
 assert "Each dish fits alone" in too_much.stdout, too_much
+
+held = run(2000, HOLDS)
+assert held.returncode == 0, held
+audit(held.stdout, 50, HOLDS)
+
+# The meat warmers take 720 trays, and this is 14 dishes of 52.
+too_much_to_hold = run(2080, HOLDS)
+assert too_much_to_hold.returncode == 1, too_much_to_hold
+assert "Each dish fits alone" in too_much_to_hold.stdout, too_much_to_hold
+assert too_much_to_hold.stdout.endswith("- It would fit if no food had to be held.\n"), too_much_to_hold
+
+too_much_to_cook = run(10_000, HOLDS)
+assert too_much_to_cook.returncode == 1, too_much_to_cook
+assert "Each dish fits alone" in too_much_to_cook.stdout, too_much_to_cook
+assert "had to be held" not in too_much_to_cook.stdout, too_much_to_cook
