@@ -26,8 +26,7 @@ pub spec fn is_unavoidable(event: Event, question: Question) -> Bool {
 spec fn raises(event: Event, dish: Size, question: Question) -> Bool {
   opaque
   dish < event.dishes.size and any station in 0..event.stations.size {
-    (cooks_in(event.dishes[dish], event.stations[station])
-        or waits_in(event.dishes[dish], event.stations[station]))
+    could_use(event.dishes[dish], event.stations[station])
       and is_open_for(event, event.contact(dish, station), question)
   }
 }
@@ -35,11 +34,21 @@ spec fn raises(event: Event, dish: Size, question: Question) -> Bool {
 spec fn hangs_on(event: Event, dish: Size, question: Question) -> Bool {
   question.after is none
     and raises(event, dish, question)
-    and any station in 0..event.stations.size {
-      is_last_resort(event, dish, station)
-        and event.stations[station].kind == question.kind
-        and event.stations[station].designation == question.equipment
-    }
+    and names_last_resort(event, dish, question)
+}
+
+spec fn names_last_resort(event: Event, dish: Size, question: Question) -> Bool {
+  opaque
+  any station in 0..event.stations.size {
+    is_last_resort(event, dish, station)
+      and event.stations[station].kind == question.kind
+      and event.stations[station].designation == question.equipment
+  }
+}
+
+spec fn could_use(dish: Dish, station: Station) -> Bool {
+  opaque
+  cooks_in(dish, station) or waits_in(dish, station)
 }
 
 spec fn cooks_in(dish: Dish, station: Station) -> Bool {
@@ -156,6 +165,7 @@ fn unavoidable_for(event: Event, dish: Size) -> List<Question> {
 
 fn is_about_last_resort(event: Event, dish: Size, question: Question) -> Bool {
   proved require dish < event.dishes.size
+  claim result == names_last_resort(event, dish, question)
 
   any station, equipment in event.stations {
     equipment.kind == question.kind
@@ -308,8 +318,17 @@ fn uncovered_for(event: Event, dish: Size) -> List<Question> {
   proved require dish < event.dishes.size
   claim every question: Question { result.has(question) == raises(event, dish, question) }
 
-  stations = event.stations_for(dish) + event.holders_for(dish)
-  stations.flat_map(station => uncovered_at(event, event.contact(dish, station)))
+  usable_by(event, dish).flat_map(station => uncovered_at(event, event.contact(dish, station)))
+}
+
+fn usable_by(event: Event, dish: Size) -> List<Size> {
+  proved require dish < event.dishes.size
+  claim every station: Size {
+    result.has(station)
+      == (station < event.stations.size and could_use(event.dishes[dish], event.stations[station]))
+  }
+
+  event.stations_for(dish) + event.holders_for(dish)
 }
 
 fn uncovered_at(event: Event, contact: Contact) -> List<Question> {

@@ -108,6 +108,12 @@ fn count_portions(tasks: [Task], dish: Int, step: Int) -> Int {
 }
 
 fn keeps_the_sequence(event: Event, tasks: [Task]) -> Bool {
+  claim if result {
+    every at in 0..tasks.size {
+      if exists_in(event, tasks[at]) { is_in_sequence(event, tasks, at) }
+    }
+  }
+
   every at, task in tasks {
     task.keeps_until_served(event)
       and (task.step == 0 or (at > 0 and task.follows(tasks[at - 1], event)))
