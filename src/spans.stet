@@ -81,6 +81,7 @@ pub fn Times.intersection(self, other: Times) -> Times {
 }
 
 pub fn Times.without(self, other: Times) -> Times {
+  if @is_empty() or other.is_empty() { return self }
   var gaps = List<Span>(), start = Int.min_value()
   for span in other.spans {
     gaps.push(Span { start, end: span.start })

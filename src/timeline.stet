@@ -75,16 +75,21 @@ fn Timeline.blocked(
   station = event.stations[@station]
   food = event.dishes[dish].food
   heat = event.dishes[dish].steps[step].heat_while(phase)
+
+  // The search spends most of its time in this loop, so heat is only looked up where it matters.
+  ignores_heat = not station.is_shared and station.heat_change == 0
   var taken = List<Span>(), sharers = List<Load>(), joinable = List<Span>()
+  taken.reserve(@loads.size)
   for load in @loads {
     other_food = event.dishes[load.dish].food
-    is_same_heat = event.dishes[load.dish].steps[load.step].heat_while(load.phase) == heat
-    if station.is_shared and other_food == food and is_same_heat {
+    heat_suits =
+      ignores_heat or event.dishes[load.dish].steps[load.step].heat_while(load.phase) == heat
+    if station.is_shared and other_food == food and heat_suits {
       sharers.push(load)
       continue
     }
 
-    heat_change = if is_same_heat { 0 } else { Int(station.heat_change) }
+    heat_change = if heat_suits { 0 } else { Int(station.heat_change) }
     taken.push(Span {
       start: load.span.start - max(heat_change, @waits[load.dish][Int(food)]),
       end: load.span.end + max(heat_change, @waits[dish][Int(other_food)]),
@@ -114,6 +119,7 @@ pub fn Timeline.fullest(self, during: Span) -> Int {
 // Returns each stretch in which no tray comes or goes, and how many are there.
 fn levels(loads: [Load]) -> List<(Span, Int)> {
   var changes = List<(Minute, Int)>()
+  changes.reserve(2 * loads.size)
   for load in loads {
     changes.push((load.span.start, load.trays))
     changes.push((load.span.end, -load.trays))
