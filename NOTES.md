@@ -37,6 +37,7 @@
 - Every dish that doesn't fit alone is named, unless checking them all would take more than a few seconds. Then the first three are, followed by "Other dishes may not fit either."
 - Giving up on 40 dishes should take under half a minute, or with holds, under a minute on four cores.
 - A hold is only named as forbidden if its dish gets no schedule alone, since a tray that doesn't wait needs no place. The first such hold is named.
+- A neutral dish that can be cooked, but whose holds would take it to both meat and dairy equipment, is refused in the same words as one whose steps would.
 - Equipment is taken to be clean, and ready at its first temperature, when the schedule starts. Preheating and cleaning up aren't scheduled, and food that waits after a step with no hold takes up no equipment.
 - A dish's trays share a load, and wait their turn for a smaller station after it, when that lets the dish start later.
 - Trays may go into an oven, and come out, while others are cooking.

@@ -55,8 +55,36 @@ A step has a kind of equipment and a length, which is the same for one tray as f
 | `supervised`, `supervised first 5m` | The supervisor is there for the whole step, or for its start. |
 | `within 1h` | The step starts at most this long after the one before ends. |
 | `unattended` | It can go on while the kitchen is closed, though it starts and ends while it's open. |
+| `then hold in fridge`, `then hold in warmer at 70C` | Where its trays wait afterward. |
 
 **Without `within` and `keeps`, food may be left waiting for any length of time.**
+
+### Holds
+Waiting food only has a place if its step has a hold. This is from [examples/holds/dinner.txt](examples/holds/dinner.txt), which is a whole event:
+
+    equipment Walk-in: meat fridge, 8 trays, shared
+    equipment Warmer: meat warmer, 8 trays, shared
+
+    recipe Brisket: meat, 25 portions per tray
+      step Braise: oven, 4h, 150C, then hold in fridge
+      step Slice: bench, 20m, then hold in warmer at 70C
+
+Part of [what it prints](test/dinner.out):
+
+    Walk-in (meat fridge, holds 8 trays)
+      Thu 7 Jan  20:00 to Fri 8 Jan 15:20  Brisket: hold after Braise  trays 1-2  4/8 full
+      Thu 7 Jan  20:00 to Fri 8 Jan 15:40  Brisket: hold after Braise  trays 3-4  4/8 full
+
+    Warmer (meat warmer, holds 8 trays)
+      Fri 8 Jan  15:40-19:00  Brisket: hold after Slice  trays 1-2  70C  2/8 full
+      Fri 8 Jan  16:00-19:00  Chicken: hold after Roast  trays 1-4  70C  8/8 full
+      Fri 8 Jan  16:00-19:00  Brisket: hold after Slice  trays 3-4  70C  8/8 full
+
+- A step has at most one hold. Only an oven or `shared` equipment can hold, and a hold in an oven needs a temperature.
+- A tray goes in the minute that its step ends, and stays in that one piece of equipment until its next step starts, or until serving. A tray that doesn't wait isn't held. A dish's trays may be spread over several pieces of equipment.
+- Holding isn't work. It goes on while the kitchen is closed and past the cutoff, and "Work ends" and "ready" don't count it. `within` and `keeps` still limit the wait.
+- Every rule about equipment covers held trays, together with those that are cooking. A `supervise` rule covers a hold for no longer than it lasts, and a step's own `supervised` doesn't extend to it.
+- Holds are added to the schedule that the menu gets without them. If that fails, cooking moves to make room.
 
 ### The authority's rules
     allow meat on meat

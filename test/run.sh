@@ -24,6 +24,9 @@ cp "$project"/examples/*.txt .
 expect_exit 0 "$PROGRAM" kitchen.txt rules.txt friday.txt
 diff "$project/test/friday.out" out
 
+expect_exit 0 "$PROGRAM" "$project/examples/holds/dinner.txt"
+diff "$project/test/dinner.out" out
+
 expect_exit 2 "$PROGRAM" missing
 expect_text err 'no such file or folder'
 
