@@ -108,9 +108,10 @@ When he's asked whether one food may follow another, he's also asked how soon. O
 - All work ends before the cutoff, and by serving time.
 - Every ordered portion goes through every step, in order, for its full time, and within the kitchen's hours and the recipe's waits.
 - A dish takes the fewest trays that hold its order. Each is full but the last, and keeps its number from step to step.
+- After a step with a hold, each tray that waits is in one piece of shared equipment of the hold's kind, for all of its wait. None goes in or comes out between the cutoff and serving.
 - No equipment holds more trays than it fits, at any minute.
 
-That's about the event as it was read, and the schedule before it's put into words. That the check accepts a good schedule is only tested.
+For equipment and the supervisor, held trays count together with those that are cooking. All that is about the event as it was read, and the schedule before it's put into words. That the check accepts a good schedule is only tested.
 
 **Proved.**
 
@@ -120,19 +121,24 @@ That's about the event as it was read, and the schedule before it's put into wor
 | A rule's line adds one rule, which allows, forbids or supervises as its verb says, or else it's refused. It changes no earlier rule. | Finding the lines, and reading what each rule is about, are only tested. |
 | Merging hours that touch or overlap loses no minute, and adds none. | Converting them from the wall clock is only tested. |
 | The schedule that's printed is for the event that was read, and never for one in which an answer of the supervisor's was assumed. | |
-| Every task has a row, and every row is a task's. The supervisor's visits are exactly the minutes that some step needs him, and all are within his attendance. | Putting the rows and visits into words, with their trays and warnings, is only tested. |
-| He's asked only about an ordered dish on a kind of equipment that its recipe uses, and only where no rule answers. A question concerns exactly the ordered dishes that it's open for. | That he's asked few questions, and the mildest, and none about following a food that isn't on the menu, is only tested. |
+| Every step and hold in the schedule has a row, no row is made up, and rows are in order of start, then end. The supervisor's visits are exactly the minutes that some step or hold needs him, and all are within his attendance. | Putting the rows and visits into words, with their trays and warnings, is only tested. |
+| He's asked only about an ordered dish on a kind of equipment that its steps or holds use, and only where no rule answers. A question concerns exactly the ordered dishes that it's open for. | That he's asked few questions, and the mildest, and none about following a food that isn't on the menu, is only tested. |
 | If the search fails, but would succeed with a yes to every such case, the schedule waits for his ruling. There's then at least one question, and the search succeeds with a yes to all that are asked. A yes allows the uncovered case that was asked about, and no other. | That the printed lines mean that yes, and the exit code, are only tested. |
-| If something else is in the way too, he's still asked about all the uncovered equipment for each step that has no allowed equipment. | Naming what's in the way is only tested, apart from the next row. |
+| If something else is in the way too, he's still asked about all the uncovered equipment for each step or hold that has no allowed equipment. | Naming what's in the way is only tested, apart from the next two rows. |
 | The check of a dish only finds that its trays can't all be placed if ordering it alone gives no schedule, however long the menu. | The other reasons for blaming a dish, "Each dish fits alone", and listing them are only tested. |
+| That check only names a hold if its dish gets no schedule alone, and it's the dish's first hold for which the rules forbid all equipment. | That such a hold does get named, and "It would fit if no food had to be held", are only tested. |
 
 The proofs are about runs that end without a panic.
 
 **Only tested.**
-- *Reading.* 300 drawn events are typed out in varied order and spelling, and have to read back the same.
-- *Printing.* The schedules of about 180 drawn events are read back from their text, tray by tray, and given to the proved check. Their temperatures, warnings and supervisor's times are compared with the event. They include changeovers, overnight steps, partly filled trays, `within`, `keeps`, supervised steps and both changes of the clocks. A script audits a banquet without any of the program's code.
-- *Answering.* For over 60 drawn events that wait for a ruling, the printed lines for a yes are typed in and give a schedule, and those for a no settle the questions and take back nothing that was allowed. Every yes that lets one food follow another has to come with a line for a wait.
+- *Reading.* 600 drawn events, half of them with holds, are typed out in varied order and spelling, and have to read back the same.
+- *Printing.* The schedules of about 180 drawn events are read back from their text, tray by tray, and given to the proved check. Their temperatures, warnings and supervisor's times are compared with the event. They include changeovers, overnight steps, partly filled trays, `within`, `keeps`, supervised steps and both changes of the clocks. Another 200 are drawn with holds, and those that get a schedule are read back too. A script audits a banquet, with and without holds, using none of the program's code.
+- *Answering.* For over 60 drawn events that wait for a ruling, and at least 10 more with holds, the printed lines for a yes are typed in and give a schedule, and those for a no settle the questions and take back nothing that was allowed. Every yes that lets one food follow another has to come with a line for a wait.
 - *The search,* which can miss a schedule that exists, mostly when the hours, or a recipe's `within` and `keeps`, leave little to spare. It may then ask a question that a better search wouldn't need. In tests it agrees with trying everything on 500 tiny events. Of events that are known to have a schedule, it solves 400 tight ones with one load to a dish, and 800 looser ones with many trays on stations of unlike sizes.
-- *Separate groups.* If the whole menu gets no schedule, each group of dishes that shares no allowed equipment with the rest gets the search that it would get alone. If they all succeed, so does the menu. That's tested on tight briskets, in pairs and with every choice of three side dishes. Within a group, adding even a small dish can still make the search miss. And a group that only gets a schedule by chance, beside some of the others, can lose it on a menu of more than four groups.
-- *Time.* A banquet of 40 dishes for 2,000 guests takes about a second. On four cores, giving up on 40 dishes took from 2 to about 20 seconds, with up to 1,000 trays of each. On one core it can take over half a minute.
+- *The search with holds.* If each hold has just one allowed piece of equipment, and the holds can be added to the schedule that the menu gets without them, the menu gets that schedule. That's tested on at least 50 drawn events. Otherwise the search can miss:
+  - when cooking has to move, and the room for holding or the hours leave little to spare, since dishes are placed one at a time, each as late as it can go;
+  - when holds have a choice of equipment, and only a few ways of sharing it out among designations and temperatures work;
+  - when it misses the menu's schedule without holds, since it then gives up on the menu with them.
+- *Separate groups.* If the whole menu gets no schedule, each group of dishes that shares no allowed equipment with the rest gets the search that it would get alone. Dishes that may be held in the same equipment are in one group. If the groups all succeed, so does the menu. That's tested on tight briskets, in pairs and with every choice of three side dishes. Within a group, adding even a small dish can still make the search miss. And a group that only gets a schedule by chance, beside some of the others, can lose it on a menu of more than four groups.
+- *Time.* A banquet of 40 dishes for 2,000 guests takes about a second. On four cores, giving up on 40 dishes took from 2 to about 20 seconds, with up to 1,000 trays of each. On one core it can take over half a minute. With a hold after every step, the banquet took about 2 seconds, and on four cores, giving up or finding the questions for the supervisor took up to about 20.
 - *Repeated files.* One file is named in every pair of eight ways, which include links, and has to be refused. Copies and separate pipes have to add up.
