@@ -1,8 +1,8 @@
 # Notes
 
 ## Open questions about the spec
-- **Does "It would fit if no food had to be held" assume a ruling?** When questions are listed below it, it's said if the menu without its holds fits either as the rules stand or with a yes to those questions, as for "fits alone".
-- **Is the supervisor asked about a hold that might never be used?** Not if there's a schedule without it. But when something else is in the way too, he's asked about every hold that has no allowed equipment, as he is for a step.
+- **Should trays stay in an oven that's turned down, when they could move to another?** The ticket says that they may. If there's a `heat change` to save, it's only done when the holds can't otherwise be added, or when cooking has to move and the search finds no other way. So a menu that had a schedule before doesn't lose it.
+- **May a step start at the lower temperature as soon as the equipment is turned down?** No. Even for the trays that stayed in, it waits until the `heat change` has gone by, so that it gets its full time at its own temperature.
 - **Which groups count, when a menu can be split in several ways?** The smallest groups always do. But a tight dish that gets no schedule alone can get one, by chance, beside a salad that shares nothing with it. If the menu has up to four smallest groups, every such combination is tried, so any way of splitting it counts. With more, only those with three of the others are, since each further group would double the time to give up.
 - **Does a dish "fit alone" if it's waiting for a ruling?** When questions are listed below what's in the way, a dish counts as fitting if it fits either as the rules stand or with a yes to those questions.
 - **Is "the closing time" the cutoff, or the end of the kitchen's day?** Both can be entered: `open` lines give the kitchen's hours, and `cutoff` gives the start of the Sabbath or holiday.
@@ -27,6 +27,9 @@
 11. After a step with a hold, every tray is in exactly one allowed place for every minute that it waits, and none is moved between the cutoff and serving.
 12. If each hold has just one allowed piece of equipment, and the holds can be added to the schedule that the menu gets without them, the menu gets a schedule.
 13. An event with no holds is answered as if holds didn't exist, and as quickly.
+14. Every change of temperature takes the equipment's `heat change`, except for trays that stay where they've just cooked, held at a lower temperature in the same scale. Other trays join them only once the `heat change` has gone by since it was turned down.
+15. A row says "turn down" exactly when some of its trays stay in at a lower temperature in the same scale.
+16. An event in which no step has a cooler hold in its own kind of equipment is answered as if nothing could be turned down.
 
 ## Other rules that a user would notice
 - Work ends at least a minute before the cutoff, and that includes unattended steps.
@@ -37,6 +40,9 @@
 - Every dish that doesn't fit alone is named, unless checking them all would take more than a few seconds. Then the first three are, followed by "Other dishes may not fit either."
 - Giving up on 40 dishes should take under half a minute, or with holds, under a minute on four cores.
 - A hold is only named as forbidden if its dish gets no schedule alone, since a tray that doesn't wait needs no place. The first such hold is named.
+- When questions are listed below it, "It would fit if no food had to be held" is said if the menu without its holds fits either as the rules stand or with a yes to those questions.
+- The supervisor isn't asked about a hold if there's a schedule without it. When something else is in the way too, he's asked about every hold that has no allowed equipment, as he is for a step.
+- Equipment can be turned down the minute that the last trays at the higher temperature come out, whichever dish they belong to. Several dishes can stay in, if their steps end together and their holds agree.
 - A neutral dish that can be cooked, but whose holds would take it to both meat and dairy equipment, is refused in the same words as one whose steps would.
 - Equipment is taken to be clean, and ready at its first temperature, when the schedule starts. Preheating and cleaning up aren't scheduled, and food that waits after a step with no hold takes up no equipment.
 - A dish's trays share a load, and wait their turn for a smaller station after it, when that lets the dish start later.
