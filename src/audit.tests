@@ -103,10 +103,27 @@ fn audit_timelines(event: Event, printed: Printout) {
         == (heat.map(set => "{set.degrees}{set.scale.name[..1].upper_ascii()}") else "")
       present = entries.filter(other => other.span.has(entry.span.start))
       expect entry.fullness == "{present.sum(other => other.trays.size)}/{station.trays} full"
-      expect entry.notes == warnings(event, entries[..line], entry)
+      expect entry.notes == turn_down(entries, entry) + warnings(event, entries[..line], entry)
       expect entry.supervised == needs_supervisor(event, entry)
     }
   }
+}
+
+// A hold's line says to turn down if one of its trays is on a hotter line for that step, in the
+// same timeline.
+fn turn_down(timeline: [Entry], hold: Entry) -> List<Text> {
+  cooked = steps_in(timeline).first_where(entry => {
+    (entry.dish, entry.step) == (hold.dish, hold.step)
+      and entry.trays.any(tray => hold.trays.has(tray))
+  }) else return []
+
+  is_lower = ["C", "F"].any(scale => {
+    hold.heat.strip_suffix(scale)?.to_int() is some(low)
+      and cooked.heat.strip_suffix(scale)?.to_int() is some(high)
+      and low < high
+  })
+
+  if is_lower { ["turn down from {cooked.heat}"] } else { [] }
 }
 
 // A line warns of each other designation that the station has held, unless a line since then has

@@ -13,6 +13,9 @@ const max_tries = 20_000
 pub type Board {
   timelines: List<Timeline>,
 
+  // Whether trays may stay in a station that has a heat change, for a cooler hold.
+  may_turn_down: Bool,
+
   // Roughly how much has been computed, so that a search can stop at the same point on any machine.
   pub readonly effort: Int = 0,
 }
@@ -49,8 +52,9 @@ data Slot { station: Size, span: Span, held: Holding? = none }
 // Trays that go through the whole recipe together, with a slot for each step.
 data Batch { trays: Int, slots: List<Slot> }
 
-pub fn Board.new(event: Event) -> Board {
-  Board { timelines: List.filled_by(event.stations.size, station => Timeline.new(event, station)) }
+pub fn Board.new(event: Event, may_turn_down: Bool = false) -> Board {
+  timelines = List.filled_by(event.stations.size, station => Timeline.new(event, station))
+  Board { timelines, may_turn_down }
 }
 
 pub fn Board.clear(edit self) {
@@ -265,7 +269,11 @@ fn leave_by(event: Event, dish: Size, station: Size, heat: Heat?, chosen: [Slot]
   var changes_at = forever
   for back, slot in chosen {
     later = steps[steps.size - 1 - back]
-    if slot.held?.station == station and later.heat_while(:held) != heat {
+
+    // A hold that stays in may follow whatever its own step may.
+    if slot.held?.station == station
+        and slot.station != station
+        and later.heat_while(:held) != heat {
       changes_at = slot.span.end
     }
 

@@ -2,8 +2,9 @@
 part of board
 
 // When a station could hold one more tray. It may go in at any of `entries`, and stay for the rest
-// of that stretch of `free`.
-data Vacancy { station: Size, free: Times, entries: Times }
+// of that stretch of `free`. One that `is_turned_down` is only for a tray that has just cooked
+// there.
+data Vacancy { station: Size, free: Times, entries: Times, is_turned_down: Bool }
 
 // Books the holds for a dish whose cooking is booked, and moves none of that. Returns its tasks
 // with their holds, or none if they don't all fit, and then it books nothing.
@@ -53,26 +54,43 @@ fn Board.vacancies(
   step: Size,
   holders: [Size],
 ) -> List<Vacancy> {
+  wanted = event.dishes[dish].steps[step]
   var found = List<Vacancy>()
   for station in holders {
-    if not event.stations[station].can_hold_after(event.dishes[dish].steps[step]) { continue }
-    line = @timelines[station]
-    free = Times.between(-forever, event.serve).without(line.blocked_for_hold(event, dish, step))
-    @effort += 10 + line.loads.size
-    needed = event.rules.supervised_minutes(event.contact(dish, station), forever)
-    if needed == 0 {
-      found.push(Vacancy { station, free, entries: free })
-      continue
+    if not event.stations[station].can_hold_after(wanted) { continue }
+    found += @vacancies_at(event, dish, step, station, is_turned_down: false)
+    if @may_turn_down and event.stations[station].gains_by_turning_down(wanted) {
+      found += @vacancies_at(event, dish, step, station, is_turned_down: true)
     }
-
-    // He's either there for as long as the rules ask, or for all of a shorter hold.
-    entries = free.intersection(event.attendance.starts_for(needed))
-    watched = free.intersection(event.attendance)
-    found.push(Vacancy { station, free, entries })
-    found.push(Vacancy { station, free: watched, entries: watched })
   }
 
   found
+}
+
+fn Board.vacancies_at(
+  edit self,
+  event: Event,
+  dish: Size,
+  step: Size,
+  station: Size,
+  is_turned_down: Bool,
+) -> List<Vacancy> {
+  line = @timelines[station]
+  blocked = line.blocked_for_hold(event, dish, step, is_turned_down)
+  free = Times.between(-forever, event.serve).without(blocked)
+  @effort += 10 + line.loads.size
+  needed = event.rules.supervised_minutes(event.contact(dish, station), forever)
+  if needed == 0 {
+    return [Vacancy { station, free, entries: free, is_turned_down }]
+  }
+
+  // He's either there for as long as the rules ask, or for all of a shorter hold.
+  entries = free.intersection(event.attendance.starts_for(needed))
+  watched = free.intersection(event.attendance)
+  [
+    Vacancy { station, free, entries, is_turned_down },
+    Vacancy { station, free: watched, entries: watched, is_turned_down },
+  ]
 }
 
 // Returns when the next step could start, for a tray that's done at one of `ends` and needs a place
@@ -97,9 +115,9 @@ fn Vacancy.entries_from(self, event: Event, dish: Size, source: Size, chosen: [S
   step = steps[steps.size - 1 - chosen.size]
   heat = step.heat_while(:held)
   until = needed_at(event, chosen)
-  must_stand_empty =
+  needs_turning =
     @station == source and heat != step.heat and event.stations[source].heat_change > 0
-  if must_stand_empty or until > leave_by(event, dish, @station, heat, chosen) {
+  if needs_turning != @is_turned_down or until > leave_by(event, dish, @station, heat, chosen) {
     return Times.of([])
   }
 
@@ -150,7 +168,8 @@ fn Board.most_held(self, event: Event, slot: Slot, trays: Int) -> Int {
 
 fn Board.book_hold(edit self, dish: Size, step: Size, slot: Slot, trays: Int) {
   hold = slot.hold() else return
-  @timelines[hold.station].book(Load { dish, step, phase: :held, span: hold.span, trays })
+  stays_in = hold.station == slot.station
+  @timelines[hold.station].book(Load { dish, step, phase: :held, span: hold.span, trays, stays_in })
 }
 
 fn Slot.hold(self) -> Slot? {

@@ -79,6 +79,30 @@ pub fn held_catering_event(seed: Int) -> Event {
   event
 }
 
+// The same as `catering_event`, but most dishes end by being baked and then held in an oven. That's
+// usually at a lower temperature.
+pub fn oven_held_catering_event(seed: Int) -> Event {
+  var event = catering_event(seed), rng = random.new(-seed)
+  event.stations.push(any_station(edit rng, "oven", 3))
+  for edit station in event.stations { station.trays += 3 }
+
+  heat = if rng.chance(0.5) {
+    Heat { degrees: 180, scale: :celsius }
+  } else {
+    Heat { degrees: 350, scale: :fahrenheit }
+  }
+
+  for edit dish in event.dishes {
+    if rng.chance(0.3) { continue }
+    edit last = dish.steps[dish.steps.size - 1]
+    hold = Hold { kind: "oven", heat: Heat { ..heat, degrees: 80 } }
+    last = Step { ..last, kind: "oven", heat, hold }
+    if rng.chance(0.2) { last.hold = any_hold(edit rng, "oven") }
+  }
+
+  event
+}
+
 fn any_hold(edit rng: Rng, kind: Str) -> Hold {
   if kind != "oven" and rng.chance(0.7) { return Hold { kind } }
   Hold { kind, heat: Heat { degrees: if rng.chance(0.5) { 70 } else { 180 }, scale: :celsius } }

@@ -19,7 +19,7 @@ pub data Station {
   // dish at a time, as a mixer does.
   is_shared: Bool = false,
 
-  // How long it has to stand empty between two temperatures.
+  // How long it has to stand empty between two temperatures, unless it's turned down with food in.
   heat_change: Minutes = 0,
 }
 
@@ -58,11 +58,23 @@ pub fn Step.heat_while(self, phase: Phase) -> Heat? {
   }
 }
 
+// Whether the hold is at a lower temperature than the step, in the same scale.
+pub fn Step.has_cooler_hold(self) -> Bool {
+  cooking = @heat else return false
+  held = @heat_while(:held) else return false
+  held.scale == cooking.scale and held.degrees < cooking.degrees
+}
+
 pub fn Station.can_hold_after(self, step: Step) -> Bool {
   claim result == (@is_shared and step.hold is some(hold) and hold.kind == @kind)
 
   hold = step.hold else return false
   @is_shared and @kind == hold.kind
+}
+
+// Whether trays that cook here could stay in, and so be spared a wait for the heat to change.
+pub fn Station.gains_by_turning_down(self, step: Step) -> Bool {
+  @heat_change > 0 and step.has_cooler_hold() and @kind == step.kind and @can_hold_after(step)
 }
 
 pub type Steps = List<Step> where it.size > 0

@@ -321,9 +321,14 @@ test "a tray that has nowhere to wait goes straight to its next step" {
   expect holds(event) == [(0, 2, 60, 590, 1)]
 }
 
-test "a tray can't stay in an oven that has to stand empty while it cools" {
+test "a tray can stay in an oven that's turned down, but not in one that has to stand empty" {
   var event = event_with([oven(:meat, 1)], [dish(:meat, 10, [then_oven(bake(60))])])
   event.cutoff = 501
+  event.stations[0].heat_change = each(0, 1)
+  expect holds(event) == [(0, 0, 500, 600, 1)]
+
+  event.dishes[0].steps[0] = then_oven(bake(60), 181)
+  event.stations[0].heat_change = 0
   expect holds(event) == [(0, 0, 500, 600, 1)]
   event.stations[0].heat_change = 1
   expect holds(event) is none

@@ -7,10 +7,26 @@ fn try_together(event: Event) -> Trial {
 
   unheld = propose(event.without_holds())
   :tasks(cooking) = unheld.proposal else return Trial { ..unheld, is_stuck_without_holds: true }
-  if add_holds(event, cooking) is some(tasks) { return Trial { ..unheld, proposal: :tasks(tasks) } }
+  for may_turn_down in ways_to_hold(event) {
+    if add_holds(event, cooking, may_turn_down) is some(tasks) {
+      return Trial { ..unheld, proposal: :tasks(tasks) }
+    }
+  }
 
   moved = try_orders(event, max_effort)
   Trial { ..moved, effort: unheld.effort + moved.effort }
+}
+
+// Returns whether to turn equipment down, for each try. Trays that stay in can take an oven that
+// others need, so that's left for a second try, where it can't cost the menu a schedule.
+fn ways_to_hold(event: Event) -> List<Bool> {
+  could_gain = event.ordered_dishes().any(dish => {
+    event.allowed_holders(dish).any(station => {
+      event.dishes[dish].steps.any(step => event.stations[station].gains_by_turning_down(step))
+    })
+  })
+
+  if could_gain { [false, true] } else { [false] }
 }
 
 // A dish that's too much to cook may have room to hold fewer trays still.
@@ -22,8 +38,8 @@ fn counting_holds(alone: Event, take unheld: Trial) -> Trial {
 }
 
 // If each hold has one allowed station there's nothing to choose, so this can't miss.
-fn add_holds(event: Event, cooking: [Task]) -> List<Task>? {
-  var kitchen = Board.new(event), tasks = List<Task>()
+fn add_holds(event: Event, cooking: [Task], may_turn_down: Bool) -> List<Task>? {
+  var kitchen = Board.new(event, may_turn_down), tasks = List<Task>()
   placements = List.filled_by(event.dishes.size, dish => {
     Placement {
       tasks: cooking.filter(task => task.dish == dish),

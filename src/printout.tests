@@ -72,7 +72,7 @@ fn read_entry(event: Event, station: Size, line: [Text]) -> Entry {
   full_at = line.find_where(cell => cell.ends_with(" full")) else panic("no count of trays")
   notes = line[full_at + 1..].flat_map(cell => cell.split_text("; ").map(note => copy note))
   calls = notes.filter_map(note => read_span(event, day, try note.strip_prefix("SUPERVISOR ")))
-  expect calls.size <= 1
+  expect calls.is_empty() or (calls.size == 1 and notes[notes.size - 1].starts_with("SUPERVISOR "))
   Entry {
     station,
     dish,

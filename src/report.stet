@@ -5,7 +5,7 @@ import zone { Zone }
 import ./clock
 import ./event { Event, Heat, Phase }
 import ./rulings { Designation }
-import ./schedule { Schedule, Stay }
+import ./schedule { Holding, Schedule, Stay, Task, is_cooler }
 import ./spans { Span, Times, is_in_any }
 
 // The stays of one step or hold of one dish that begin and end together at a station. `stay` is the
@@ -110,6 +110,10 @@ fn timeline(local: Zone, plan: Schedule, station: Size, rows: [Row]) -> Text {
   for row in rows {
     stay = row.stay
     var notes = history.changeovers(event, stay)
+    if turned_down_from(plan, stay) is some(heat) {
+      notes.insert(0, "turn down from {heat_text(heat)}")
+    }
+
     if supervised(event, stay) is some(span) { notes.push("SUPERVISOR {clock.hours(local, span)}") }
     lines.push([
       clock.day(local, stay.start),
@@ -123,6 +127,26 @@ fn timeline(local: Zone, plan: Schedule, station: Size, rows: [Row]) -> Text {
   }
 
   section(title, lines)
+}
+
+// Returns the step's temperature, if the dial is turned down from it for the row that has this
+// stay. The row may also have trays that come from other equipment.
+fn turned_down_from(plan: Schedule, stay: Stay) -> Heat? {
+  spec step = plan.event.dishes[stay.dish].steps[stay.step]
+  claim (result is not none)
+    == (is_cooler(step.hold?.heat, step.heat) and any task in plan.tasks { stays_for(task, stay) })
+  claim result is none or result == step.heat
+
+  stayer = try plan.stays.first_where(other => other.stays_in and key_of(other) == key_of(stay))
+  stayer.turned_down_from(plan.event)
+}
+
+// Whether the task's trays cook at the row's station, and are then held there as part of that row.
+spec fn stays_for(task: Task, row: Stay) -> Bool {
+  row.phase == :held
+    and (task.dish, task.step, task.station, task.end)
+      == (row.dish, row.step, row.station, row.start)
+    and task.held == Holding { station: row.station, until: row.end }
 }
 
 // For each food that a station has held, the other foods that have followed since it was last

@@ -1,10 +1,9 @@
 import ./audit { audit }
-import ./catering { catering_event, held_catering_event, new_york }
+import ./catering { catering_event, held_catering_event, new_york, oven_held_catering_event }
 import ./planner
 import ./printout { Printout, day_of, read_printout }
 import ./rulings { ChangeoverRule, Scope }
-import ./samples { allow, any_event, bake, dish, event_with, oven }
-import ./schedule { Task }
+import ./samples { allow, any_event, bake, dish, event_with, oven, then_oven }
 
 test "a changeover's wait, an idle station and a day without the supervisor" {
   dishes = [dish(:meat, 10, [bake(60)]), dish(:dairy, 10, [bake(30)])]
@@ -73,6 +72,24 @@ test "a warning isn't lost because other food came between" {
       Thu 1 Jan  02:10-02:20  dairy dish: Bake    tray 1  180C  1/1 full
       Thu 1 Jan  03:00-03:10  dairy dish: Bake    tray 1  180C  1/1 full  dairy 2h or more after meat
     """)
+}
+
+// Two trays bake side by side in two ovens, and are then held in these.
+fn printed_holds(first: Size, second: Size) -> List<Text> {
+  event = event_with([oven(:meat, 2), oven(:meat, 2)], [dish(:meat, 20, [then_oven(bake(60))])])
+  tasks = [(0, first), (1, second)].map(((station, holder)) => {
+    held = Holding { station: holder, until: 600 }
+    Task { dish: 0, step: 0, station, start: 0, end: 60, trays: 1, portions: 10, held }
+  })
+
+  text = report(Zone.new_utc(), Schedule.checked(event, tasks))
+  text.lines().filter_map(line => copy (try line.cut_text("hold after Bake  ").1))
+}
+
+test "a row says to turn down if any of its trays stay in, and not if they only change ovens" {
+  expect printed_holds(0, 0) == ["trays 1-2  90C   2/2 full  turn down from 180C"]
+  expect printed_holds(1, 1) == ["trays 1-2  90C   2/2 full  turn down from 180C"]
+  expect printed_holds(1, 0) == ["tray 2  90C   1/2 full", "tray 1  90C   1/2 full"]
 }
 
 test "a cook can follow each tray through its steps by its number" (seed: u16) {
@@ -149,7 +166,7 @@ fn hold_features(event: Event, printed: Printout) -> Set<Text> {
     if hold.span.end > (event.cutoff else event.serve) { _ = found.add("past the cutoff") }
     if not Times.of([hold.span]).without(event.open).is_empty() { _ = found.add("overnight") }
     if hold.supervised is not none { _ = found.add("supervised") }
-    if not hold.notes.is_empty() { _ = found.add("after another food") }
+    if hold.notes.any(note => note.contains(" after ")) { _ = found.add("after another food") }
     if event.stations[hold.station].kind == "oven" { _ = found.add("in an oven") }
     elsewhere = holds.filter(other => other.station != hold.station)
     if elsewhere.any(other => (other.dish, other.step) == (hold.dish, hold.step)) {
@@ -172,4 +189,23 @@ test "what's printed gives every waiting tray its place" {
   }
 
   expect seen.size == 7 and seen.all((_, printouts) => printouts >= 4)
+}
+
+test "what's printed says when to turn an oven down" {
+  set_time_limit(240s)
+  var seen = Map<Text, Int>()
+  for seed in 0..200 {
+    event = oven_held_catering_event(seed)
+    :found(plan) = planner.search(event) else continue
+    printed = read_printout(event, report(new_york(), plan))
+    audit(event, printed)
+    for hold in printed.entries.filter(entry => entry.phase == :held) {
+      oven = if event.stations[hold.station].heat_change > 0 { "slow" } else { "quick" }
+      note = hold.notes.first_where(note => note.starts_with("turn down"))
+      seen.increment("{oven}: {note else "as it is"}")
+    }
+  }
+
+  // Both kinds of oven are turned down in both scales, and both have holds that aren't.
+  expect seen.size == 6 and seen.all((_, rows) => rows >= 4)
 }

@@ -32,6 +32,9 @@ pub data Stay {
   start: Minute,
   end: Minute,
   trays: Count,
+
+  // Whether this is a hold in the very equipment where its trays have just cooked.
+  stays_in: Bool = false,
 }
 
 pub fn Task.recipe_step(self, event: Event) -> read Step { event.dishes[@dish].steps[@step] }
@@ -43,11 +46,24 @@ pub fn Task.cooking(self) -> Stay {
 
 pub fn Task.holding(self) -> Stay? {
   Holding { station, until } = try @held
-  Stay { ..@cooking(), phase: :held, station, start: @end, end: until }
+  Stay {
+    ..@cooking(),
+    phase: :held,
+    station,
+    start: @end,
+    end: until,
+    stays_in: station == @station,
+  }
 }
 
 pub fn Stay.heat(self, event: Event) -> Heat? {
   event.dishes[@dish].steps[@step].heat_while(@phase)
+}
+
+// Returns the step's temperature, if the equipment is turned down from it with these trays inside.
+pub fn Stay.turned_down_from(self, event: Event) -> Heat? {
+  step = event.dishes[@dish].steps[@step]
+  if @stays_in and step.has_cooler_hold() { step.heat } else { none }
 }
 
 // A step's own `supervised` doesn't extend to its hold.
@@ -126,9 +142,27 @@ pub type Schedule {
     every b in @stays { agree_if_together(@event, a, b) }
   }
 
-  // Another designation follows only by the rules, and another temperature only after a pause.
+  // Another designation follows only by the rules, and another temperature only after a pause,
+  // unless the equipment is turned down for trays that stay in.
   claim every a in @stays {
     every b in @stays { may_follow(@event, a, b) }
+  }
+
+  // No step starts, and no tray comes from other equipment, while the heat is still changing.
+  claim every task in @tasks {
+    every earlier in @stays {
+      not is_too_soon(@event, earlier, task.cooking())
+        and if task.holding() is some(hold) and hold.station != task.station {
+          not is_too_soon(@event, earlier, hold)
+        }
+    }
+  }
+
+  // No food is ever left waiting for its equipment to warm up, or to change in some unknown way.
+  claim every a in @stays {
+    every b in @stays {
+      if is_too_soon(@event, a, b) { is_cooler(b.heat(@event), a.heat(@event)) }
+    }
   }
 
   // No neutral dish touches both meat and dairy equipment.
@@ -291,13 +325,31 @@ spec fn agree_if_together(event: Event, a: Stay, b: Stay) -> Bool {
       or (a.dish == b.dish and a.step == b.step and a.start == b.start))
 }
 
+pub spec fn is_cooler(new_heat: Heat?, old_heat: Heat?) -> Bool {
+  new_heat is some(low)
+    and old_heat is some(high)
+    and low.scale == high.scale
+    and low.degrees < high.degrees
+}
+
+// Whether `later` begins at another temperature, before the equipment has had its time to change.
+spec fn is_too_soon(event: Event, earlier: Stay, later: Stay) -> Bool {
+  is_known(event, earlier)
+    and is_known(event, later)
+    and earlier.station == later.station
+    and earlier.heat(event) != later.heat(event)
+    and earlier.end <= later.start < earlier.end + event.stations[later.station].heat_change
+}
+
 spec fn may_follow(event: Event, earlier: Stay, later: Stay) -> Bool {
   if not is_known(event, earlier) or not is_known(event, later) { return false }
   if earlier.station != later.station or later.start < earlier.end { return true }
   pause = later.start - earlier.end
   old_heat = earlier.heat(event)
-  new_heat = later.heat(event)
-  if old_heat != new_heat and pause < event.stations[later.station].heat_change { return false }
+  is_turned_down = later.stays_in
+    and old_heat == event.dishes[later.dish].steps[later.step].heat
+    and is_cooler(later.heat(event), old_heat)
+  if is_too_soon(event, earlier, later) and not is_turned_down { return false }
 
   food = event.dishes[earlier.dish].food
   if food == event.dishes[later.dish].food { return true }

@@ -1,4 +1,5 @@
 // Each test gives the check some tasks that just keep a rule, and some that just break it.
+import ./event { Hold, Station }
 import ./rulings { ChangeoverRule, ContactRule, Scope, SupervisionRule }
 import ./samples { allow, bake, dish, event_with, fridge, mix, mixer, oven, then_fridge, then_oven }
 import ./spans { Span }
@@ -229,4 +230,66 @@ test "a neutral dish isn't cooked on one side and held on the other" {
   event.rules.contacts = [allow(:neutral, :meat), allow(:neutral, :dairy)]
   expect breach(event, [task(0).held_in(1)]) is none
   expect breach(event, [task(0).held_in(2)]) == :both_sides
+}
+
+// Two ovens that take 15 minutes to change, and a mixer.
+fn slow_ovens(dishes: [Dish]) -> Event {
+  slow = Station { ..oven(:meat, 4), heat_change: 15 }
+  event_with([slow, slow, mixer(:meat, 1)], dishes)
+}
+
+fn roast_to_keep_warm() -> Dish { dish(:meat, 10, [then_oven(bake(60))]) }
+
+test "trays only stay in without a pause at a lower temperature in the same scale" {
+  heats: List<Heat?> = [
+    none,
+    Heat { degrees: 179, scale: :celsius },
+    Heat { degrees: 180, scale: :celsius },
+    Heat { degrees: 170, scale: :fahrenheit },
+    Heat { degrees: 400, scale: :fahrenheit },
+  ]
+
+  from = each(0..5)
+  to = each(0..5)
+  step = Step { ..bake(60), heat: heats[from], hold: Hold { kind: "oven", heat: heats[to] } }
+  found = breach(slow_ovens([dish(:meat, 10, [step])]), [task(0).held_in(0)])
+  if from == to or (from, to) is (2, 1) | (4, 3) {
+    expect found is none
+  } else {
+    expect found == :bad_changeover
+  }
+}
+
+test "an oven is turned down once the other trays are out, and they may stay in too" {
+  var event = slow_ovens([roast_to_keep_warm(), dish(:meat, 10, [bake(60)])])
+  roast = task(100).held_in(0)
+  expect breach(event, [roast, task(each(99, 100), dish: 1)]) is none
+  expect breach(event, [roast, task(101, dish: 1)]) == :bad_sharing
+
+  event.dishes[1] = roast_to_keep_warm()
+  expect breach(event, [roast, task(100, dish: 1).held_in(0)]) is none
+  expect breach(event, [roast, task(99, dish: 1).held_in(0)]) == :bad_sharing
+}
+
+test "trays from other equipment join once the heat change has gone by, even the same dish's" {
+  var event = slow_ovens([roast_to_keep_warm(), dish(:meat, 10, [then_oven(mix(60))])])
+  roast = task(0).held_in(0)
+  expect breach(event, [roast, task(15, dish: 1, station: 2).held_in(0)]) is none
+  expect breach(event, [roast, task(each(0, 14), dish: 1, station: 2).held_in(0)])
+    == :bad_changeover
+
+  event.dishes = [Dish { ..roast_to_keep_warm(), portions: 20 }]
+  expect breach(event, [roast, task(15, station: 1).held_in(0)]) is none
+  expect breach(event, [roast, task(0, station: 1).held_in(0)]) == :bad_changeover
+  expect breach(event, [task(0).held_in(1), task(0, station: 1).held_in(0)]) == :bad_changeover
+}
+
+test "after it's turned down, a step waits for the heat change, and turning up needs it empty" {
+  var event = slow_ovens([dish(:meat, 10, [then_oven(bake(60)), bake(60, 90)])])
+  expect breach(event, [task(0).held_in(0, 75), task(75, step: 1)]) is none
+  expect breach(event, [task(0).held_in(0, 74), task(74, step: 1)]) == :bad_changeover
+
+  event.dishes[0].steps[1] = bake(60)
+  expect breach(event, [task(0).held_in(0, 200), task(200, step: 1)]) == :bad_changeover
+  expect breach(event, [task(0).held_in(0, 200), task(200, step: 1, station: 1)]) is none
 }

@@ -290,7 +290,10 @@ fn Stay.may_precede(self, later: Stay, event: Event) -> Bool {
   if @station != later.station or later.start < @end { return true }
   pause = later.start - @end
   changes_heat = @heat(event) != later.heat(event)
-  if changes_heat and pause < event.stations[@station].heat_change { return false }
+  if changes_heat and pause < event.stations[@station].heat_change {
+    higher = later.turned_down_from(event) else return false
+    if @heat(event) != higher { return false }
+  }
 
   food = event.dishes[@dish].food
   if food == event.dishes[later.dish].food { return true }

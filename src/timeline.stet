@@ -1,5 +1,5 @@
 // What's booked on one station while a schedule is being planned, and when there's room for more.
-import ./event { Event, Phase }
+import ./event { Event, Heat, Phase }
 import ./rulings { Designation }
 import ./spans { Minute, Span, Times }
 
@@ -7,7 +7,19 @@ import ./spans { Minute, Span, Times }
 pub const forever = 1 << 40
 
 // Trays of one dish that go in and come out together.
-pub data Load { dish: Size, step: Size, phase: Phase = :cooking, span: Span, trays: Int }
+pub data Load {
+  dish: Size,
+  step: Size,
+  phase: Phase = :cooking,
+  span: Span,
+  trays: Int,
+
+  // Whether it's a hold in the station where its trays have just cooked. If that's at another
+  // temperature, the station is turned down, or else it has no heat change.
+  stays_in: Bool = false,
+}
+
+fn Load.heat(self, event: Event) -> Heat? { event.dishes[@dish].steps[@step].heat_while(@phase) }
 
 fn Load.joins(self, other: Load) -> Bool {
   (@dish, @step, @phase, @span) == (other.dish, other.step, other.phase, other.span)
@@ -60,8 +72,14 @@ pub fn Timeline.blocked_starts(self, event: Event, dish: Size, step: Size) -> Ti
 }
 
 // Returns the minutes for which a tray can't be held here after this step.
-pub fn Timeline.blocked_for_hold(self, event: Event, dish: Size, step: Size) -> Times {
-  @blocked(event, dish, step, :held, 1)
+pub fn Timeline.blocked_for_hold(
+  self,
+  event: Event,
+  dish: Size,
+  step: Size,
+  is_turned_down: Bool,
+) -> Times {
+  @blocked(event, dish, step, :held, 1, is_turned_down)
 }
 
 fn Timeline.blocked(
@@ -71,6 +89,7 @@ fn Timeline.blocked(
   step: Size,
   phase: Phase,
   length: Int,
+  is_turned_down: Bool = false,
 ) -> Times {
   station = event.stations[@station]
   food = event.dishes[dish].food
@@ -82,17 +101,20 @@ fn Timeline.blocked(
   taken.reserve(@loads.size)
   for load in @loads {
     other_food = event.dishes[load.dish].food
-    heat_suits =
-      ignores_heat or event.dishes[load.dish].steps[load.step].heat_while(load.phase) == heat
+    heat_suits = ignores_heat or load.heat(event) == heat
     if station.is_shared and other_food == food and heat_suits {
       sharers.push(load)
       continue
     }
 
+    // A hold that's turned down needs no pause after anything that's at its own step's heat.
     heat_change = if heat_suits { 0 } else { Int(station.heat_change) }
+    var before = heat_change, after = heat_change
+    if load.stays_in and event.dishes[load.dish].steps[load.step].heat == heat { before = 0 }
+    if is_turned_down and load.heat(event) == event.dishes[dish].steps[step].heat { after = 0 }
     taken.push(Span {
-      start: load.span.start - max(heat_change, @waits[load.dish][Int(food)]),
-      end: load.span.end + max(heat_change, @waits[dish][Int(other_food)]),
+      start: load.span.start - max(before, @waits[load.dish][Int(food)]),
+      end: load.span.end + max(after, @waits[dish][Int(other_food)]),
     })
 
     if load.dish == dish
