@@ -125,8 +125,9 @@ fn Vacancy.entries_from(self, event: Event, dish: Size, source: Size, chosen: [S
   @entries.intersection(Times.between(stretch.start, until))
 }
 
-// Gives a hold to a slot for the step before the chosen ones, if it needs one. It prefers the
-// dish's own designation, and then the fullest station, so that the others stay free.
+// Gives a hold to a slot for the step before the chosen ones, if it needs one. It prefers to turn
+// the slot's station down, then the dish's own designation, and then the fullest station, so that
+// the others stay free.
 fn Board.with_hold(
   edit self,
   event: Event,
@@ -141,18 +142,20 @@ fn Board.with_hold(
     return slot
   }
 
-  var usable = List<(Size, Int)>()
+  var usable = List<(Size, Int, Bool)>()
   for vacancy in vacancies {
     if not vacancy.entries_from(event, dish, slot.station, chosen).has(wait.start) { continue }
 
     // Other trays of the same load may have filled it since the vacancy was found.
     trays = @timelines[vacancy.station].fullest(wait)
     @effort += 10 + @timelines[vacancy.station].loads.size
-    if trays < event.stations[vacancy.station].trays { usable.push((vacancy.station, trays)) }
+    if trays < event.stations[vacancy.station].trays {
+      usable.push((vacancy.station, trays, vacancy.is_turned_down))
+    }
   }
 
-  (station, _) = try usable.min_by(((holder, trays)) => {
-    (event.stations[holder].designation != recipe.food, -trays)
+  (station, _, _) = try usable.min_by(((holder, trays, is_turned_down)) => {
+    (not is_turned_down, event.stations[holder].designation != recipe.food, -trays)
   })
 
   Slot { ..slot, held: Holding { station, until: wait.end } }

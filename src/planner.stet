@@ -50,7 +50,7 @@ pub fn try_alone(event: Event, dish: Size) -> Alone {
   // that way, which saves finding their best size of group. As there, the cooking has to fit first.
   alone = event.ordering_only([dish])
   var trial = try_orders(alone.without_holds(), 0)
-  if alone.has_holds() and trial.proposal is :tasks(_) { trial = try_orders(alone, 0) }
+  if alone.has_holds() and trial.proposal is :tasks(_) { trial = move_cooking(alone, 0) }
   if trial.proposal is :stuck(_) { trial = propose(alone) }
   if trial.is_stuck_without_holds { trial = counting_holds(alone, trial) }
   Alone { fits: trial.proposal is :tasks(_), most_trays: trial.most_trays, effort: trial.effort }
@@ -75,10 +75,10 @@ fn propose(event: Event) -> Trial {
   Trial { ..together, proposal: propose_apart(event, dishes) }
 }
 
-fn try_orders(event: Event, effort: Int) -> Trial {
+fn try_orders(event: Event, effort: Int, may_turn_down: Bool = false) -> Trial {
   var order = event.ordered_dishes().sorted_by(dish => freedom(event.dishes[dish]))
   var approaches = List.filled_by(event.dishes.size, dish => usual_approaches(event, dish))
-  var kitchen = Board.new(event), failures = Map<Size, Int>(), most_trays = 0
+  var kitchen = Board.new(event, may_turn_down), failures = Map<Size, Int>(), most_trays = 0
   var rng = random.new(1)  // The seed is fixed, so the same event always gets the same schedule.
   for attempt in 0..max_attempts {
     if attempt >= min(min_attempts, order.size) and kitchen.effort > effort { break }

@@ -8,6 +8,7 @@ import ./samples {
   then_oven, tight_brisket,
 }
 import ./spans { Span, Times }
+import ./turning_cook { turned_down }
 
 // Returns the dish, station and start of each task.
 fn planned(event: Event) -> List<(Int, Int, Int)>? {
@@ -100,10 +101,7 @@ test "tight events that have a schedule get one" {
 
 // Tries every start at every station for each of the remaining steps.
 fn has_schedule(event: Event, remaining: [(Size, Size)], tasks: [Task]) -> Bool {
-  (at, step) = remaining.first() else {
-    _ = Schedule.checked(event, copy tasks) catch _ { return false }
-    return true
-  }
+  (at, step) = remaining.first() else return can_be_held(event, copy tasks, 0)
 
   wanted = event.dishes[at].steps[step]
   earliest = if step > 0 { tasks[tasks.size - 1].end } else { 0 }
@@ -125,6 +123,34 @@ fn has_schedule(event: Event, remaining: [(Size, Size)], tasks: [Task]) -> Bool 
   }
 
   false
+}
+
+// Tries every station for each tray that waits, from this task on.
+fn can_be_held(event: Event, take tasks: List<Task>, at: Int) -> Bool {
+  task = tasks.get(at) else {
+    _ = Schedule.checked(event, tasks) catch _ { return false }
+    return true
+  }
+
+  steps = event.dishes[task.dish].steps
+  until = if task.step == steps.size - 1 { event.serve } else { tasks[at + 1].start }
+  if steps[task.step].hold is none or task.end == until { return can_be_held(event, tasks, at + 1) }
+  for station, equipment in event.stations {
+    if not equipment.is_shared { continue }
+    tasks[at].held = Holding { station, until }
+    if can_be_held(event, tasks, at + 1) { return true }
+  }
+
+  false
+}
+
+fn every_step(event: Event) -> List<(Size, Size)> {
+  var steps = List<(Size, Size)>()
+  for at, recipe in event.dishes {
+    for step in 0..recipe.steps.size { steps.push((at, step)) }
+  }
+
+  steps
 }
 
 // Two dishes of one tray, with eight minutes to cook them in.
@@ -164,12 +190,7 @@ test "tiny events get a schedule whenever trying everything finds one" {
   set_time_limit(120s)
   missed = List.filled_by(500, seed => seed).filter(seed => {
     event = tiny_event(seed)
-    var steps = List<(Size, Size)>()
-    for at, recipe in event.dishes {
-      for step in 0..recipe.steps.size { steps.push((at, step)) }
-    }
-
-    has_schedule(event, steps, []) != (planned(event) is not none)
+    has_schedule(event, every_step(event), []) != (planned(event) is not none)
   })
 
   expect missed == []
@@ -445,4 +466,133 @@ test "holds that have one place each, and fit around the cooking, are always add
   }
 
   expect addable >= 50
+}
+
+// A tiny event in which the oven takes time to change, and most steps have a hold in it.
+fn tiny_oven_held_event(seed: Int) -> Event {
+  var event = tiny_event(seed), rng = random.new(-seed)
+  event.stations[0].trays = 2
+  event.stations[0].heat_change = 1 + rng.below(2)
+  event.cutoff = 7 + rng.below(2)
+  event.attendance = Times.between(0, 2 + rng.below(6))
+  for edit recipe in event.dishes {
+    recipe.food = :meat
+    recipe.keeps = none
+    recipe.steps = recipe.steps.map(step => match rng.below(8) {
+      0..=4 => then_oven(step)
+      5 => then_oven(step, 180)
+      else => step
+    })
+  }
+
+  event
+}
+
+test "tiny events that turn the oven down get a schedule whenever trying everything finds one" {
+  set_time_limit(240s)
+  var moved = 0
+  for seed in 0..300 {
+    event = tiny_oven_held_event(seed)
+    fits = has_schedule(event, every_step(event), [])
+    expect (planned(event) is not none) == fits
+    if fits and needs_turning_and_moving(event) { moved += 1 }
+  }
+
+  expect moved >= 20
+}
+
+fn needs_turning_and_moving(event: Event) -> Bool {
+  :found(unheld) = search(event.without_holds()) else return false
+  add_holds(event, unheld.tasks, may_turn_down: true) is none
+    and try_orders(event, 0).proposal is :stuck(_)
+}
+
+test "events that are built around ovens that are turned down get a schedule" {
+  set_time_limit(240s)
+  (ovens, slack) = each((1, 0), (1, 30), (2, 30))
+  seeds = List.filled_by(30, seed => seed)
+  expect seeds.filter(seed => planned(turned_down(seed, ovens, slack)) is none) == []
+}
+
+fn slow_oven(trays: Int) -> Station { Station { ..oven(:meat, trays), heat_change: 15 } }
+
+test "the roast moves earlier, so that the oven has cooled when the soup joins it" {
+  dishes = [dish(:meat, 20, [then_oven(bake(60))]), dish(:meat, 10, [then_oven(mix(30))])]
+  event = Event { ..event_with([slow_oven(3), mixer(:meat, 1)], dishes), cutoff: 501 }
+  expect holds(event) == [(0, 0, 485, 600, 2), (1, 0, 500, 600, 1)]
+}
+
+test "trays wait in the turned-down oven for their turn on a smaller station" {
+  roast = dish(:meat, 30, [then_oven(Step { ..bake(60), supervised: 5 }), mix(10)])
+  var event = event_with([slow_oven(3), mixer(:meat, 1)], [roast])
+  event.attendance = Times.between(510, 515)
+  expect holds(event) == [(0, 0, 570, 580, 1), (0, 0, 570, 590, 1)]
+}
+
+test "an oven that's turned down only takes the trays of its last load" {
+  event = Event {
+    ..event_with([slow_oven(6)], [dish(:meat, 80, [then_oven(bake(60))])]),
+    cutoff: 501,
+  }
+
+  expect try_alone(event, 0) is Alone { fits: false, most_trays: 6, .. }
+}
+
+test "trays that can move to another oven still do, and stay in if it's needed for something else" {
+  var event = event_with([slow_oven(1), slow_oven(1)], [dish(:meat, 10, [then_oven(bake(60))])])
+  event.cutoff = 501
+  event.open = Times.between(440, 500)
+  expect holds(event) == [(0, 1, 500, 600, 1)]
+  event.dishes.push(dish(:meat, 10, [bake(60, 220)]))
+  expect holds(event) == [(0, 0, 500, 600, 1)]
+}
+
+test "every oven is turned down at a banquet that fills them all" {
+  dishes = List.filled_by(12, at => dish(:meat, 20, [then_oven(bake(60, 150 + at / 2))]))
+  event = Event { ..event_with(List.filled(6, slow_oven(4)), dishes), cutoff: 501 }
+
+  // A banquet only gets as many tries as this.
+  expect move_cooking(event, 0).proposal is :tasks(_)
+}
+
+// Every oven takes time to change, and most steps in one have a cooler hold.
+fn any_oven_held_event(seed: Int) -> Event {
+  var event = any_event(seed), rng = random.new(-seed)
+  event.rules.contacts.push(ContactRule { allows: true, scope: Scope {} })
+  for edit station in event.stations { station.heat_change += 5 }
+  for edit recipe in event.dishes {
+    recipe.steps = recipe.steps.map(step => {
+      if rng.chance(0.6) { then_oven(step, 90 + 90 * rng.below(2)) } else { step }
+    })
+  }
+
+  event
+}
+
+test "whatever is turned down, what's proposed keeps the rules" {
+  set_time_limit(240s)
+  var turned = 0
+  for seed in 0..1000 {
+    event = any_oven_held_event(seed)
+    :tasks(tasks) = try_orders(event, 0, may_turn_down: true).proposal else continue
+    stays = Schedule.checked(event, tasks).stays
+    if stays.any(stay => stay.turned_down_from(event) is not none) { turned += 1 }
+  }
+
+  expect turned >= 50
+}
+
+test "with no cooler hold in a step's own kind of equipment, turning down changes nothing" {
+  set_time_limit(240s)
+  for seed in 0..300 {
+    var event = any_oven_held_event(seed)
+    for edit recipe in event.dishes {
+      recipe.steps = recipe.steps.map(step => {
+        if step.kind == "oven" and step.hold is not none { then_oven(step, 200) } else { step }
+      })
+    }
+
+    plain = try_orders(event, 0)
+    expect move_cooking(event, 0) == plain and try_orders(event, 0, may_turn_down: true) == plain
+  }
 }

@@ -7,31 +7,38 @@ fn try_together(event: Event) -> Trial {
 
   unheld = propose(event.without_holds())
   :tasks(cooking) = unheld.proposal else return Trial { ..unheld, is_stuck_without_holds: true }
-  for may_turn_down in ways_to_hold(event) {
+  for may_turn_down in [false, true] {
+    if may_turn_down and not gains_by_turning_down(event) { break }
     if add_holds(event, cooking, may_turn_down) is some(tasks) {
       return Trial { ..unheld, proposal: :tasks(tasks) }
     }
   }
 
-  moved = try_orders(event, max_effort)
+  moved = move_cooking(event, max_effort)
   Trial { ..moved, effort: unheld.effort + moved.effort }
 }
 
-// Returns whether to turn equipment down, for each try. Trays that stay in can take an oven that
-// others need, so that's left for a second try, where it can't cost the menu a schedule.
-fn ways_to_hold(event: Event) -> List<Bool> {
-  could_gain = event.ordered_dishes().any(dish => {
+// Places the cooking and its holds together. Trays that stay in can take an oven that others need,
+// so turning down is left for a second search, where it can't cost the menu a schedule.
+fn move_cooking(event: Event, effort: Int) -> Trial {
+  plain = try_orders(event, effort)
+  if plain.proposal is :tasks(_) or not gains_by_turning_down(event) { return plain }
+  turned = try_orders(event, effort, may_turn_down: true)
+  most_trays = max(plain.most_trays, turned.most_trays)
+  Trial { ..turned, most_trays, effort: plain.effort + turned.effort }
+}
+
+fn gains_by_turning_down(event: Event) -> Bool {
+  event.ordered_dishes().any(dish => {
     event.allowed_holders(dish).any(station => {
       event.dishes[dish].steps.any(step => event.stations[station].gains_by_turning_down(step))
     })
   })
-
-  if could_gain { [false, true] } else { [false] }
 }
 
 // A dish that's too much to cook may have room to hold fewer trays still.
 fn counting_holds(alone: Event, take unheld: Trial) -> Trial {
-  held = try_orders(alone, max_effort)
+  held = move_cooking(alone, max_effort)
   if held.proposal is :stuck(_) { unheld.most_trays = held.most_trays }
   unheld.effort += held.effort
   unheld
