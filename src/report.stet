@@ -132,6 +132,8 @@ fn timeline(local: Zone, plan: Schedule, station: Size, rows: [Row]) -> Text {
 // Returns the step's temperature, if the dial is turned down from it for the row that has this
 // stay. The row may also have trays that come from other equipment.
 fn turned_down_from(plan: Schedule, stay: Stay) -> Heat? {
+  require plan.stays.has(stay)
+
   spec step = plan.event.dishes[stay.dish].steps[stay.step]
   claim (result is not none)
     == (is_cooler(step.hold?.heat, step.heat) and any task in plan.tasks { stays_for(task, stay) })
