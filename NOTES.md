@@ -1,7 +1,7 @@
 # Notes
 
 ## Open questions about the spec
-- **Should trays stay in an oven that's turned down, when they could move to another?** The ticket says that they may. If there's a `heat change` to save, it's only done when the holds can't otherwise be added, or when cooking has to move and the search finds no other way. So a menu that had a schedule before doesn't lose it.
+- **Should trays stay in an oven that's turned down, when they could move to another?** The ticket only says that they may. Where that saves a `heat change`, it's tried first, so they don't move to equipment of another designation for nothing. If that fails, the search is run again without it, so no menu loses its schedule. With no `heat change` to save, staying in isn't preferred.
 - **May a step start at the lower temperature as soon as the equipment is turned down?** No. Even for the trays that stayed in, it waits until the `heat change` has gone by, so that it gets its full time at its own temperature.
 - **Which groups count, when a menu can be split in several ways?** The smallest groups always do. But a tight dish that gets no schedule alone can get one, by chance, beside a salad that shares nothing with it. If the menu has up to four smallest groups, every such combination is tried, so any way of splitting it counts. With more, only those with three of the others are, since each further group would double the time to give up.
 - **Does a dish "fit alone" if it's waiting for a ruling?** When questions are listed below what's in the way, a dish counts as fitting if it fits either as the rules stand or with a yes to those questions.

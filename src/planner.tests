@@ -538,13 +538,20 @@ test "an oven that's turned down only takes the trays of its last load" {
   expect try_alone(event, 0) is Alone { fits: false, most_trays: 6, .. }
 }
 
-test "trays that can move to another oven still do, and stay in if it's needed for something else" {
-  var event = event_with([slow_oven(1), slow_oven(1)], [dish(:meat, 10, [then_oven(bake(60))])])
-  event.cutoff = 501
-  event.open = Times.between(440, 500)
+test "a neutral dish stays in its own oven, though it may move to a meat one" {
+  stations = [slow_oven(1), Station { ..slow_oven(1), designation: :neutral }]
+  var event = Event {
+    ..event_with(stations, [dish(:neutral, 10, [then_oven(bake(60))])]),
+    cutoff: 501,
+  }
+
+  event.rules.contacts.push(allow(:neutral, :meat))
   expect holds(event) == [(0, 1, 500, 600, 1)]
-  event.dishes.push(dish(:meat, 10, [bake(60, 220)]))
-  expect holds(event) == [(0, 0, 500, 600, 1)]
+
+  // Here the cooking has to move too.
+  event.rules.supervision = [SupervisionRule { scope: Scope {}, first: 5 }]
+  event.attendance = Times.between(0, 450)
+  expect holds(event) == [(0, 1, 445, 600, 1)]
 }
 
 test "every oven is turned down at a banquet that fills them all" {
@@ -580,6 +587,19 @@ test "whatever is turned down, what's proposed keeps the rules" {
   }
 
   expect turned >= 50
+}
+
+test "turning down never costs a menu its schedule" {
+  set_time_limit(240s)
+  var rescued = 0
+  for seed in 0..1300 {
+    event = any_oven_held_event(seed)
+    if try_orders(event, 0).proposal is :stuck(_) { continue }
+    expect move_cooking(event, 0).proposal is :tasks(_)
+    if try_orders(event, 0, may_turn_down: true).proposal is :stuck(_) { rescued += 1 }
+  }
+
+  expect rescued >= 3
 }
 
 test "with no cooler hold in a step's own kind of equipment, turning down changes nothing" {

@@ -7,8 +7,8 @@ fn try_together(event: Event) -> Trial {
 
   unheld = propose(event.without_holds())
   :tasks(cooking) = unheld.proposal else return Trial { ..unheld, is_stuck_without_holds: true }
-  for may_turn_down in [false, true] {
-    if may_turn_down and not gains_by_turning_down(event) { break }
+  for may_turn_down in [true, false] {
+    if may_turn_down and not gains_by_turning_down(event) { continue }
     if add_holds(event, cooking, may_turn_down) is some(tasks) {
       return Trial { ..unheld, proposal: :tasks(tasks) }
     }
@@ -19,13 +19,18 @@ fn try_together(event: Event) -> Trial {
 }
 
 // Places the cooking and its holds together. Trays that stay in can take an oven that others need,
-// so turning down is left for a second search, where it can't cost the menu a schedule.
+// so if turning down fails, there's a second search without it.
 fn move_cooking(event: Event, effort: Int) -> Trial {
-  plain = try_orders(event, effort)
-  if plain.proposal is :tasks(_) or not gains_by_turning_down(event) { return plain }
+  if not gains_by_turning_down(event) { return try_orders(event, effort) }
   turned = try_orders(event, effort, may_turn_down: true)
-  most_trays = max(plain.most_trays, turned.most_trays)
-  Trial { ..turned, most_trays, effort: plain.effort + turned.effort }
+  if turned.proposal is :tasks(_) { return turned }
+
+  plain = try_orders(event, effort)
+  Trial {
+    proposal: if plain.proposal is :tasks(_) { plain.proposal } else { turned.proposal },
+    most_trays: max(turned.most_trays, plain.most_trays),
+    effort: turned.effort + plain.effort,
+  }
 }
 
 fn gains_by_turning_down(event: Event) -> Bool {
