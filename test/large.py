@@ -1,7 +1,7 @@
 #!/usr/bin/env python3
 """Schedules a banquet for 2,000 guests, and audits what's printed, without using the program's own
 check. Then orders more than the kitchen can cook, to see that the search gives up in time. Then
-does both again with a hold after every step."""
+does both again with a hold after every step, and with ovens that can be turned down."""
 import collections
 import datetime
 import os
@@ -25,6 +25,7 @@ OPEN = {m for day in DAYS for m in range(minute(day, "05:00"), minute(day, "23:0
 ATTENDED = {m for day in DAYS for m in range(minute(day, "08:00"), minute(day, "18:00"))}
 Step = collections.namedtuple("Step", "kind length heat")
 HOLDS = dict(enumerate([("fridge", None)] * 3 + [("warmer", "70C")]))  # by step
+OVEN_HOLDS = {**HOLDS, 1: ("oven", "80C")}
 rng = random.Random(1)
 
 stations = {
@@ -82,6 +83,8 @@ def audit(printed, trays_per_dish, holds={}):
     contents = collections.defaultdict(list)  # by station and minute
     visits = collections.defaultdict(list)  # by dish and tray
     waits = collections.defaultdict(list)  # the same
+    baked_in = {}  # the same
+    arrivals = []  # the station, minute and heat of each tray that's put into an oven
     needed = set()
     for section in timelines.split("\n\n")[2:-1]:
         title, *rows = section.split("\n")
@@ -98,14 +101,25 @@ def audit(printed, trays_per_dish, holds={}):
             if not is_held:
                 assert end - start == step.length and end < CUTOFF and OPEN >= set(range(start, end)), row
             if kind == "oven":
-                needed.update(range(start, start + 5))
+                needed.update(range(start, min(start + 5, end)))
+            stays_in = False
             for run_of_trays in numbers.split(", "):
                 ends = [int(n) for n in run_of_trays.split("-")]
                 for tray in range(ends[0], ends[-1] + 1):
                     (waits if is_held else visits)[dish, tray].append((start, end, int(at)))
                     for m in range(start, end):
                         contents[station, m].append(heat)
+                    if kind == "oven" and is_held and baked_in.get((dish, tray)) == station:
+                        stays_in = True
+                    elif kind == "oven":
+                        arrivals.append((station, start, heat))
+                        if not is_held:
+                            baked_in[dish, tray] = station
+            assert re.findall(r"full +turn down from (\d+C)", row) == [step.heat] * stays_in, row
 
+    for station, start, heat in arrivals:
+        before = [contents.get((station, m), [heat]) for m in range(start - 10, start)]
+        assert all(heats[0] == heat for heats in before), (station, start)
     for (station, m), heats in contents.items():
         assert len(heats) <= stations[station][2] and len(set(heats)) == 1, (station, m)
     assert set(visits) == {(dish, n + 1) for dish in recipes for n in range(trays_per_dish)}
@@ -145,3 +159,12 @@ too_much_to_cook = run(10_000, HOLDS)
 assert too_much_to_cook.returncode == 1, too_much_to_cook
 assert "Each dish fits alone" in too_much_to_cook.stdout, too_much_to_cook
 assert "had to be held" not in too_much_to_cook.stdout, too_much_to_cook
+
+turned_down = run(2000, OVEN_HOLDS)
+assert turned_down.returncode == 0 and "turn down from" in turned_down.stdout, turned_down
+audit(turned_down.stdout, 50, OVEN_HOLDS)
+
+# This is searched both with and without turning down.
+too_much_either_way = run(2080, OVEN_HOLDS)
+assert too_much_either_way.returncode == 1, too_much_either_way
+assert "Each dish fits alone" in too_much_either_way.stdout, too_much_either_way
