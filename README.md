@@ -39,7 +39,7 @@ Use one file or several, in any order. Naming the same file twice, even by anoth
     equipment Meat bench: meat bench
     equipment Cooler: neutral fridge, 20 trays, shared
 
-Each has a designation (`meat`, `dairy`, or `neutral`, also spelled `pareve`) and a kind, which is any one word. It holds one tray unless you give more. An `oven`, or anything `shared`, can hold several dishes at once. Other equipment takes one load of one dish at a time. `heat change` is how long it stands empty between two temperatures.
+Each has a designation (`meat`, `dairy`, or `neutral`, also spelled `pareve`) and a kind, which is any one word. It holds one tray unless you give more. An `oven`, or anything `shared`, can hold several dishes at once. Other equipment takes one load of one dish at a time. `heat change` is how long it stands empty between two temperatures, unless it's [turned down](#turning-an-oven-down) with the food left in.
 
 ### Recipes
     recipe Brisket: meat, 20 portions per tray, keeps 6h
@@ -86,6 +86,25 @@ Part of [what it prints](test/dinner.out):
 - Every rule about equipment covers held trays, together with those that are cooking. A `supervise` rule covers a hold for no longer than it lasts, and a step's own `supervised` doesn't extend to it.
 - Holds are added to the schedule that the menu gets without them. If that fails, cooking moves to make room.
 
+### Turning an oven down
+Trays can be held in the very equipment where they've just cooked, at a lower temperature in the same scale, with no wait for its `heat change`. It's turned down the minute that their step ends, and they stay in. So this works in a kitchen with one oven:
+
+    equipment Combi: meat oven, 6 trays, heat change 15m
+
+    recipe Chicken: meat, 20 portions per tray
+      step Roast: oven, 1h, 190C, then hold in oven at 80C
+
+The timeline says when to turn the dial:
+
+    Combi (meat oven, holds 6 trays)
+      Fri 8 Jan  14:30-15:30  Chicken: Roast             trays 1-4  190C  4/6 full
+      Fri 8 Jan  15:30-19:00  Chicken: hold after Roast  trays 1-4  80C   4/6 full  turn down from 190C
+
+- A hold's notes begin with `turn down from` if any of its trays stay in this way, even in equipment with no `heat change`.
+- Trays from other equipment may join them, and a step may start at the lower temperature, once the `heat change` has gone by since it was turned down.
+- Every other change of temperature takes the `heat change`. That includes turning up, going between C and F, and going to or from no temperature.
+- It's still a hold, so it isn't work, and `supervise` rules cover it.
+
 ### The authority's rules
     allow meat on meat
     forbid dairy on meat
@@ -104,6 +123,7 @@ When he's asked whether one food may follow another, he's also asked how soon. O
 **Checked on every run.** A schedule is printed only after a check, which is proved to accept only schedules in which:
 - Food touches only equipment that a rule allows and no rule forbids.
 - What's in one piece of equipment together has one designation and one temperature. Another designation follows only as an `after` rule allows, and no neutral dish touches both meat and dairy equipment.
+- Equipment stands empty for its `heat change` between two temperatures, unless it's turned down for trays that stay where they've just cooked, at a lower temperature in the same scale. No step starts there, and no tray comes from other equipment, until the `heat change` has gone by.
 - Every minute that a recipe or a rule needs the supervisor is within his attendance.
 - All work ends before the cutoff, and by serving time.
 - Every ordered portion goes through every step, in order, for its full time, and within the kitchen's hours and the recipe's waits.
@@ -122,6 +142,7 @@ For equipment and the supervisor, held trays count together with those that are 
 | Merging hours that touch or overlap loses no minute, and adds none. | Converting them from the wall clock is only tested. |
 | The schedule that's printed is for the event that was read, and never for one in which an answer of the supervisor's was assumed. | |
 | Every step and hold in the schedule has a row, no row is made up, and rows are in order of start, then end. The supervisor's visits are exactly the minutes that some step or hold needs him, and all are within his attendance. | Putting the rows and visits into words, with their trays and warnings, is only tested. |
+| A row is given its step's temperature to turn down from exactly when some of its trays stay in, at a lower temperature in the same scale. | The words of that note, and that it comes first, are only tested. |
 | He's asked only about an ordered dish on a kind of equipment that its steps or holds use, and only where no rule answers. A question concerns exactly the ordered dishes that it's open for. | That he's asked few questions, and the mildest, and none about following a food that isn't on the menu, is only tested. |
 | If the search fails, but would succeed with a yes to every such case, the schedule waits for his ruling. There's then at least one question, and the search succeeds with a yes to all that are asked. A yes allows the uncovered case that was asked about, and no other. | That the printed lines mean that yes, and the exit code, are only tested. |
 | If something else is in the way too, he's still asked about all the uncovered equipment for each step or hold that has no allowed equipment. | Naming what's in the way is only tested, apart from the next two rows. |
@@ -132,13 +153,14 @@ The proofs are about runs that end without a panic.
 
 **Only tested.**
 - *Reading.* 600 drawn events, half of them with holds, are typed out in varied order and spelling, and have to read back the same.
-- *Printing.* The schedules of about 180 drawn events are read back from their text, tray by tray, and given to the proved check. Their temperatures, warnings and supervisor's times are compared with the event. They include changeovers, overnight steps, partly filled trays, `within`, `keeps`, supervised steps and both changes of the clocks. Another 200 are drawn with holds, and those that get a schedule are read back too. A script audits a banquet, with and without holds, using none of the program's code.
+- *Printing.* The schedules of about 180 drawn events are read back from their text, tray by tray, and given to the proved check. Their temperatures, warnings and supervisor's times are compared with the event. They include changeovers, overnight steps, partly filled trays, `within`, `keeps`, supervised steps and both changes of the clocks. Another 200 are drawn with holds, and 200 with ovens to turn down, and those that get a schedule are read back too. A script audits a banquet, with and without holds, and with ovens turned down, using none of the program's code.
 - *Answering.* For over 60 drawn events that wait for a ruling, and at least 10 more with holds, the printed lines for a yes are typed in and give a schedule, and those for a no settle the questions and take back nothing that was allowed. Every yes that lets one food follow another has to come with a line for a wait.
 - *The search,* which can miss a schedule that exists, mostly when the hours, or a recipe's `within` and `keeps`, leave little to spare. It may then ask a question that a better search wouldn't need. In tests it agrees with trying everything on 500 tiny events. Of events that are known to have a schedule, it solves 400 tight ones with one load to a dish, and 800 looser ones with many trays on stations of unlike sizes.
 - *The search with holds.* If each hold has just one allowed piece of equipment, and the holds can be added to the schedule that the menu gets without them, the menu gets that schedule. That's tested on at least 50 drawn events. Otherwise the search can miss:
   - when cooking has to move, and the room for holding or the hours leave little to spare, since dishes are placed one at a time, each as late as it can go;
   - when holds have a choice of equipment, and only a few ways of sharing it out among designations and temperatures work;
   - when it misses the menu's schedule without holds, since it then gives up on the menu with them.
+- *The search when equipment can be turned down.* It agrees with trying everything on 300 tiny events, and solves 90 that are built around one or two such ovens. It can still miss as above, mostly with several ovens and no time to spare. If it fails, it's run again without turning down, so no menu loses a schedule by it. On 300 drawn events with no cooler hold in a step's own kind of equipment, turning down changes nothing that the search does.
 - *Separate groups.* If the whole menu gets no schedule, each group of dishes that shares no allowed equipment with the rest gets the search that it would get alone. Dishes that may be held in the same equipment are in one group. If the groups all succeed, so does the menu. That's tested on tight briskets, in pairs and with every choice of three side dishes. Within a group, adding even a small dish can still make the search miss. And a group that only gets a schedule by chance, beside some of the others, can lose it on a menu of more than four groups.
-- *Time.* A banquet of 40 dishes for 2,000 guests takes about a second. On four cores, giving up on 40 dishes took from 2 to about 20 seconds, with up to 1,000 trays of each. On one core it can take over half a minute. With a hold after every step, the banquet took about 2 seconds, and on four cores, giving up or finding the questions for the supervisor took up to about 20.
+- *Time.* A banquet of 40 dishes for 2,000 guests takes about a second. On four cores, giving up on 40 dishes took from 2 to about 20 seconds, with up to 1,000 trays of each. On one core it can take over half a minute. With a hold after every step, the banquet took about 2 seconds, and on four cores, giving up or finding the questions for the supervisor took up to about 20. If equipment with a `heat change` can be turned down, giving up takes about twice as long as it otherwise would.
 - *Repeated files.* One file is named in every pair of eight ways, which include links, and has to be refused. Copies and separate pipes have to add up.
