@@ -41,6 +41,11 @@ pub fn Schedule.checked(take event: Event, take tasks: List<Task>) -> Schedule {
   if not stays.all(a => stays.all(b => a.may_share_with(b, event))) { fail Breach.bad_sharing }
   if not stays.all(a => stays.all(b => a.may_precede(b, event))) { fail Breach.bad_changeover }
   if stays.any(a => stays.any(b => a.is_across_from(b, event))) { fail Breach.both_sides }
+
+  prove every task in tasks {
+    if task.holding() is some(hold) { stays.has(hold) }
+  }
+
   Schedule { event, tasks, stays }
 }
 
