@@ -126,14 +126,14 @@ When he's asked whether one food may follow another, he's also asked how soon. O
 - Equipment stands empty for its `heat change` between two temperatures, unless it's turned down for trays that stay where they've just cooked, at a lower temperature in the same scale. No step starts there, and no tray comes from other equipment, until the `heat change` has gone by.
 - Every minute that a recipe or a rule needs the supervisor is within his attendance.
 - All work ends before the cutoff, and by serving time.
-- Every ordered portion goes through every step, in order, for its full time, and within the kitchen's hours and the recipe's waits.
+- Every ordered portion goes through every step, in order, for its full time, and within the kitchen's hours and the recipe's waits. An `unattended` step only has to start and end in those hours.
 - A dish takes the fewest trays that hold its order. Each is full but the last, and keeps its number from step to step.
 - After a step with a hold, each tray that waits is in one piece of shared equipment of the hold's kind, for all of its wait. None goes in or comes out between the cutoff and serving.
 - No equipment holds more trays than it fits, at any minute.
 
-For equipment and the supervisor, held trays count together with those that are cooking. All that is about the event as it was read, and the schedule before it's put into words. That the check accepts a good schedule is only tested.
+For equipment and the supervisor, held trays count together with those that are cooking. Those rules are proved of a list of which trays are in which equipment, and when. That the list has the right number of trays for each step and hold is only tested. So are reading the event, putting the schedule into words, and that the check accepts a good schedule.
 
-**Proved.**
+**Proved.** Here, "gets no schedule" means that the search finds none. One may still exist.
 
 | What's proved | Where the proof stops |
 |-|-|
@@ -142,12 +142,12 @@ For equipment and the supervisor, held trays count together with those that are 
 | Merging hours that touch or overlap loses no minute, and adds none. | Converting them from the wall clock is only tested. |
 | The schedule that's printed is for the event that was read, and never for one in which an answer of the supervisor's was assumed. | |
 | Every step and hold in the schedule has a row, no row is made up, and rows are in order of start, then end. The supervisor's visits are exactly the minutes that some step or hold needs him, and all are within his attendance. | Putting the rows and visits into words, with their trays and warnings, is only tested. |
-| A row is given its step's temperature to turn down from exactly when some of its trays stay in, at a lower temperature in the same scale. | The words of that note, and that it comes first, are only tested. |
-| He's asked only about an ordered dish on a kind of equipment that its steps or holds use, and only where no rule answers. A question concerns exactly the ordered dishes that it's open for. | That he's asked few questions, and the mildest, and none about following a food that isn't on the menu, is only tested. |
+| A hold's row is marked to be turned down, from its step's temperature, exactly when some of its trays stay in at a lower temperature in the same scale. | The words of that note, and that it comes first, are only tested. |
+| The supervisor is asked only about an ordered dish on a kind of equipment that its steps or holds use, and only where no rule answers. Each question lists exactly the ordered dishes that could meet its case with no rule to answer it. | That he's asked few questions, and the mildest, and none about following a food that isn't on the menu, is only tested. |
 | If the search fails, but would succeed with a yes to every such case, the schedule waits for his ruling. There's then at least one question, and the search succeeds with a yes to all that are asked. A yes allows the uncovered case that was asked about, and no other. | That the printed lines mean that yes, and the exit code, are only tested. |
 | If something else is in the way too, he's still asked about all the uncovered equipment for each step or hold that has no allowed equipment. | Naming what's in the way is only tested, apart from the next two rows. |
-| The check of a dish only finds that its trays can't all be placed if ordering it alone gives no schedule, however long the menu. | The other reasons for blaming a dish, "Each dish fits alone", and listing them are only tested. |
-| That check only names a hold if its dish gets no schedule alone, and it's the dish's first hold for which the rules forbid all equipment. | That such a hold does get named, and "It would fit if no food had to be held", are only tested. |
+| A dish is only found to have trays that can't be placed if it gets no schedule when it's ordered alone, however long the menu. | The number of trays that could be placed isn't proved, and an order of that many can still get no schedule. The other reasons for blaming a dish, "Each dish fits alone", and listing them are only tested. |
+| A hold is only blamed if its dish gets no schedule alone. It's then the dish's first hold for which the rules forbid every oven or `shared` piece of its kind. Equipment that isn't `shared` may still be allowed, but can't hold. | That such a hold does get named, and "It would fit if no food had to be held", are only tested. |
 
 The proofs are about runs that end without a panic.
 
