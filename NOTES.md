@@ -30,6 +30,7 @@
 14. Every change of temperature takes the equipment's `heat change`, except for trays that stay where they've just cooked, held at a lower temperature in the same scale. Other trays join them only once the `heat change` has gone by since it was turned down.
 15. A row says "turn down" exactly when some of its trays stay in at a lower temperature in the same scale.
 16. An event in which no step has a cooler hold in its own kind of equipment is answered as if nothing could be turned down.
+17. When one food has to go before another, and there are days to spare, the order of the recipes doesn't cost a menu its schedule.
 
 ## Other rules that a user would notice
 - Work ends at least a minute before the cutoff, and that includes unattended steps.

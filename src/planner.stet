@@ -1,6 +1,6 @@
 // Searches for a schedule. It places one dish at a time, and starts again in another order when a
 // dish doesn't fit. That can miss a schedule that exists, but it can't return a wrong one.
-part planner_apart, planner_holds
+part planner_apart, planner_holds, planner_turns
 
 import parallel
 import random
@@ -8,7 +8,7 @@ import ./board { Approach, Board, Placement }
 import ./event { Dish, Event }
 import ./rulings { Designation }
 import ./schedule { Schedule, Task }
-import ./timeline { forever }
+import ./timeline { forever, wait_after }
 
 // The search gives up after `max_attempts`. On a large event it stops sooner, once it has spent
 // `max_effort`, which is a second or two, and tried the dishes in up to `min_attempts` orders.
@@ -75,13 +75,19 @@ fn propose(event: Event) -> Trial {
   Trial { ..together, proposal: propose_apart(event, dishes) }
 }
 
-fn try_orders(event: Event, effort: Int, may_turn_down: Bool = false) -> Trial {
+// With `turns`, a dish only changes places within its turn, and there are just `min_attempts`.
+fn try_orders(event: Event, effort: Int, may_turn_down: Bool = false, turns: Turns = []) -> Trial {
   var order = event.ordered_dishes().sorted_by(dish => freedom(event.dishes[dish]))
   var approaches = List.filled_by(event.dishes.size, dish => usual_approaches(event, dish))
   var kitchen = Board.new(event, may_turn_down), failures = Map<Size, Int>(), most_trays = 0
   var rng = random.new(1)  // The seed is fixed, so the same event always gets the same schedule.
   for attempt in 0..max_attempts {
     if attempt >= min(min_attempts, order.size) and kitchen.effort > effort { break }
+    if not turns.is_empty() {
+      if attempt >= min_attempts { break }
+      order = turns.flat_map(turn => order.filter(dish => turn.has(dish)))
+    }
+
     kitchen.clear()
     var tasks = List<Task>()
     thrift = thrift_for(event, attempt, edit rng)

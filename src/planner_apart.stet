@@ -10,9 +10,10 @@ const max_companions = 3
 
 // `stuck` has the dishes that the search of the whole menu failed to place.
 fn propose_apart(event: Event, take stuck: List<Size>) -> Proposal {
+  if event.ordered_dishes().any(dish => is_hopeless(event, dish)) { return :stuck(stuck) }
   var groups = separate_groups(event)
-  if groups.size < 2 or event.ordered_dishes().any(dish => is_hopeless(event, dish)) {
-    return :stuck(stuck)
+  if groups.size < 2 {
+    return :tasks(last_resort(event, groups[0]) else return :stuck(stuck))
   }
 
   // The likeliest to fail go first, since one failure settles it.
@@ -28,7 +29,7 @@ fn propose_apart(event: Event, take stuck: List<Size>) -> Proposal {
     }
 
     for (group, stuck_alone) in unplaced {
-      tasks += tasks_in_company(event, group, groups) else {
+      tasks += tasks_in_company(event, group, groups) else last_resort(event, group) else {
         // A dish whose group got a schedule isn't short of room.
         short = stuck.filter(dish => unplaced.any(((other, _)) => other.has(dish)))
         return :stuck(if short.is_empty() { stuck_alone } else { short })
@@ -41,6 +42,11 @@ fn propose_apart(event: Event, take stuck: List<Size>) -> Proposal {
 
 fn propose_only(event: Event, dishes: [Size]) -> Proposal {
   try_together(event.ordering_only(dishes)).proposal
+}
+
+// This comes after every other search for a group, so it changes no schedule that they find.
+fn last_resort(event: Event, group: [Size]) -> List<Task>? {
+  try_in_turns(event.ordering_only(group))
 }
 
 // A menu only gets a schedule with its holds if it gets one without them. So once that has failed,

@@ -20,12 +20,12 @@ fn try_together(event: Event) -> Trial {
 
 // Places the cooking and its holds together. Trays that stay in can take an oven that others need,
 // so if turning down fails, there's a second search without it.
-fn move_cooking(event: Event, effort: Int) -> Trial {
-  if not gains_by_turning_down(event) { return try_orders(event, effort) }
-  turned = try_orders(event, effort, may_turn_down: true)
+fn move_cooking(event: Event, effort: Int, turns: Turns = []) -> Trial {
+  if not gains_by_turning_down(event) { return try_orders(event, effort, turns: turns) }
+  turned = try_orders(event, effort, may_turn_down: true, turns: turns)
   if turned.proposal is :tasks(_) { return turned }
 
-  plain = try_orders(event, effort)
+  plain = try_orders(event, effort, turns: turns)
   Trial {
     proposal: if plain.proposal is :tasks(_) { plain.proposal } else { turned.proposal },
     most_trays: max(turned.most_trays, plain.most_trays),

@@ -1,6 +1,6 @@
 // What's booked on one station while a schedule is being planned, and when there's room for more.
 import ./event { Event, Heat, Phase }
-import ./rulings { Designation }
+import ./rulings { Contact, Designation }
 import ./spans { Minute, Span, Times }
 
 // More minutes than lie between any two dates.
@@ -28,8 +28,7 @@ fn Load.joins(self, other: Load) -> Bool {
 pub type Timeline {
   station: Size,
 
-  // For each dish and each designation, the wait before that dish may follow that food here. It's
-  // `forever` if the rules don't allow that.
+  // For each dish and each designation, the wait before that dish may follow that food here.
   waits: List<List<Int>>,
   pub readonly loads: List<Load> = [],
 }
@@ -37,14 +36,17 @@ pub type Timeline {
 pub fn Timeline.new(event: Event, station: Size) -> Timeline {
   waits = List.filled_by(event.dishes.size, dish => {
     contact = event.contact(dish, station)
-    Designation.all.map(earlier => {
-      if earlier == contact.food { return 0 }
-      if event.rules.on_changeover(contact, earlier) != :allowed { return forever }
-      Int(event.rules.changeover_wait(contact, earlier))
-    })
+    Designation.all.map(earlier => wait_after(event, contact, earlier))
   })
 
   Timeline { station, waits }
+}
+
+// Returns how soon a contact may follow a food, which is `forever` if the rules don't allow it.
+pub fn wait_after(event: Event, contact: Contact, earlier: Designation) -> Int {
+  if earlier == contact.food { return 0 }
+  if event.rules.on_changeover(contact, earlier) != :allowed { return forever }
+  event.rules.changeover_wait(contact, earlier)
 }
 
 pub fn Timeline.book(edit self, load: Load) {

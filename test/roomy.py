@@ -56,6 +56,11 @@ The rules don't cover the cases below. The cooking fits if he allows them all.
             code, printed = run(kitchen + ruling, *menu)
             assert code == 0, printed
 
+    # A dish that shares nothing with them has the menu searched in groups.
+    dairy = ["allow dairy on dairy", "equipment Range: dairy oven, 20 trays", "equipment Board: dairy bench"]
+    code, printed = run(kitchen + dairy, kugels, roasts, [recipe("Quiche", "dairy", 500, 180)])
+    assert code == 0, printed
+
 
 # The foods, the ovens' designations, and what may follow what there.
 KITCHENS = [
