@@ -103,6 +103,25 @@ pub fn oven_held_catering_event(seed: Int) -> Event {
   event
 }
 
+// The same as `held_catering_event`, with time to spare and any food allowed anywhere. Most steps
+// and holds have a small piece of equipment of their dish's own designation too.
+pub fn lenient_catering_event(seed: Int) -> Event {
+  var event = held_catering_event(seed), rng = random.new(1000 + seed)
+  event.open = Times.between(event.open.spans[0].start - 600, event.serve)
+  event.attendance = event.open
+  event.rules.contacts.push(ContactRule { allows: true, scope: Scope {} })
+  event.rules.changeovers.push(ChangeoverRule { allows: true, scope: Scope {}, after: none })
+  for at, designation in Designation.all {
+    for kind in kinds + ["warmer"] {
+      if rng.chance(0.8) {
+        event.stations.push(Station { ..any_station(edit rng, kind, 10 + at), designation })
+      }
+    }
+  }
+
+  event
+}
+
 fn any_hold(edit rng: Rng, kind: Str) -> Hold {
   if kind != "oven" and rng.chance(0.7) { return Hold { kind } }
   Hold { kind, heat: Heat { degrees: if rng.chance(0.5) { 70 } else { 180 }, scale: :celsius } }

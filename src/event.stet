@@ -184,6 +184,69 @@ pub fn Event.allowed_holders(self, dish: Size) -> List<Size> {
   @holders_for(dish).filter(station => @rules.on_contact(@contact(dish, station)) == :allowed)
 }
 
+// Whether a dish is ordered, and has allowed equipment of its own designation for every step and
+// hold.
+pub fn Event.has_own_equipment(self, dish: Size) -> Bool {
+  recipe = @dishes[dish]
+  own = List<Size>.filled_by(@stations.size, at => at).filter(station => {
+    @stations[station].designation == recipe.food
+      and @rules.on_contact(@contact(dish, station)) == :allowed
+  })
+
+  recipe.portions > 0 and recipe.steps.all(step => {
+    own.any(station => @stations[station].kind == step.kind)
+      and (step.hold is none or own.any(station => @stations[station].can_hold_after(step)))
+  })
+}
+
+// Whether the station is of another designation, though the dish has equipment of its own.
+pub fn Event.is_astray(self, dish: Size, station: Size) -> Bool {
+  @stations[station].designation != @dishes[dish].food and @has_own_equipment(dish)
+}
+
+// Returns the event as it would be if each dish that has its own equipment were forbidden any
+// other.
+pub fn Event.confined(self) -> Event {
+  claim identical(result, Event {
+    ..self,
+    rules: Rules { ..@rules, contacts: result.rules.contacts },
+  })
+
+  claim every dish in 0..@dishes.size {
+    every station in 0..@stations.size {
+      result.rules.on_contact(@contact(dish, station))
+        == if @is_astray(dish, station) {
+          :forbidden
+        } else {
+          @rules.on_contact(@contact(dish, station))
+        }
+    }
+  }
+
+  var confined = copy self
+  for dish in 0..@dishes.size {
+    invariant identical(confined, Event {
+      ..self,
+      rules: Rules { ..@rules, contacts: confined.rules.contacts },
+    })
+
+    invariant every contact: Contact {
+      confined.rules.on_contact(contact)
+        == if contact.dish < dish
+            and contact.equipment != @dishes[contact.dish].food
+            and @has_own_equipment(contact.dish) {
+              :forbidden
+            } else {
+              @rules.on_contact(contact)
+            }
+    }
+
+    if @has_own_equipment(dish) { confined.rules.confine(dish, @dishes[dish].food) }
+  }
+
+  confined
+}
+
 pub fn Event.contact(self, dish: Size, station: Size) -> Contact {
   claim result.dish == dish and result.food == @dishes[dish].food
   claim result.equipment == @stations[station].designation

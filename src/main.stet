@@ -35,6 +35,14 @@ claim before report.report(_, plan) {
   any reader.read_event(_, _) returned event { identical(plan.event, event) }
 }
 
+// A dish that has equipment of its own designation only uses any other if the menu gets no schedule
+// with all such dishes kept to their own.
+claim before report.report(_, plan) {
+  if any stay in plan.stays { plan.event.is_astray(stay.dish, stay.station) } {
+    planner.search(plan.event.confined()) is :stuck(_)
+  }
+}
+
 fn complain(outcome: Outcome, messages: [Text]) -> Outcome {
   for message in messages {
     io.print_error("kosher-prep: {printf.replace_control_chars(message)}")

@@ -1,8 +1,10 @@
 // These tests run the real main on a simulated machine.
 import server/scenarios { CommandResult, run_command, start_command }
 import ./audit { audit }
-import ./catering { catering_event, new_york, new_york_tz }
+import ./catering { catering_event, lenient_catering_event, new_york, new_york_tz }
+import ./event { Event }
 import ./printout { read_printout }
+import ./rulings { ContactRule, Scope }
 import ./typist { typed }
 
 const kitchen: [u8] = embed "../examples/kitchen.txt"
@@ -27,6 +29,16 @@ test "the example's schedule, whatever the order of its files" with scenarios {
   })
 }
 
+fn run_typed(event: Event, seed: Int) -> CommandResult {
+  var command = "TZ={new_york_tz}"
+  for at, text in typed(new_york(), event, seed) {
+    scenarios.write_file("typed{at}", text)
+    command += " typed{at}"
+  }
+
+  run_command(command)
+}
+
 test "from typed files to a printout that keeps their rules, in the machine's time zone"
     with scenarios {
   set_time_limit(120s)
@@ -35,13 +47,7 @@ test "from typed files to a printout that keeps their rules, in the machine's ti
     for seed in 500..530 {
       event = catering_event(seed)
       if planner.search(event) is :stuck(_) { continue }
-      var command = "TZ={new_york_tz}"
-      for at, text in typed(new_york(), event, seed) {
-        scenarios.write_file("typed{at}", text)
-        command += " typed{at}"
-      }
-
-      done = run_command(command)
+      done = run_typed(event, seed)
       expect done.exit_code == 0 and done.stderr == ""
       audit(event, read_printout(event, done.stdout))
       audited += 1
@@ -1003,4 +1009,65 @@ test "the kugel keeps out of the meat fridge, though the tzimmes needs the meat 
     """
 
   with_tool(() => { expect run_on(event) == CommandResult { stdout } })
+}
+
+// Returns each dish that has allowed equipment of its own designation for every step and hold,
+// paired with each station of another designation.
+fn out_of_bounds(event: Event) -> List<(Size, Size)> {
+  var pairs = List<(Size, Size)>()
+  for dish, recipe in event.dishes {
+    var kinds = Set<Text>(), holding_kinds = Set<Text>(), foreign = List<(Size, Size)>()
+    for station, equipment in event.stations {
+      if equipment.designation != recipe.food {
+        foreign.push((dish, station))
+      } else if event.rules.on_contact(event.contact(dish, station)) == :allowed {
+        kinds.add(equipment.kind)
+        if equipment.is_shared { holding_kinds.add(equipment.kind) }
+      }
+    }
+
+    holds = recipe.steps.filter_map(step => step.hold)
+    if recipe.steps.all(step => kinds.has(step.kind))
+        and holds.all(hold => holding_kinds.has(hold.kind)) {
+      pairs += foreign
+    }
+  }
+
+  pairs
+}
+
+test "dishes keep to their own equipment if they all can, and otherwise the schedule stays as it is"
+    with scenarios {
+  set_time_limit(240s)
+  with_tool(() => {
+    var moved = 0, already = 0, unable = 0, astray = List<Int>()
+    for seed in 0..60 {
+      event = lenient_catering_event(seed)
+      :found(first) = planner.search(event) else continue
+      barred = out_of_bounds(event)
+      var strict = copy event
+      for (dish, station) in barred {
+        scope = Scope { dish, equipment: event.stations[station].designation }
+        strict.rules.contacts.push_unique(ContactRule { allows: false, scope })
+      }
+
+      printed = run_typed(event, seed).stdout
+      strays = first.stays.any(stay => barred.has((stay.dish, stay.station)))
+      if strays and planner.search(strict) is :found(_) {
+        printout = read_printout(event, printed)
+        audit(event, printout)
+        if printout.entries.any(entry => barred.has((entry.dish, entry.station))) {
+          astray.push(seed)
+        }
+
+        moved += 1
+      } else {
+        expect printed == report.report(new_york(), first)
+        if strays { unable += 1 } else { already += 1 }
+      }
+    }
+
+    expect astray == []
+    expect moved >= 5 and already >= 20 and unable >= 5
+  })
 }

@@ -67,6 +67,25 @@ pub fn Rules.on_contact(self, contact: Contact) -> Ruling {
   if @contacts.any(rule => rule.scope.covers(contact)) { :allowed } else { :uncovered }
 }
 
+// Forbids a dish all equipment but that of one designation.
+pub fn Rules.confine(edit self, dish: Size, own: Designation) {
+  claim identical(self, Rules { ..old self, contacts: @contacts })
+  claim every contact: Contact {
+    @on_contact(contact)
+      == if contact.dish == dish and contact.equipment != own {
+        :forbidden
+      } else {
+        (old self).on_contact(contact)
+      }
+  }
+
+  for equipment in [Designation.meat, :dairy, :neutral] {
+    if equipment != own {
+      @contacts.push(ContactRule { allows: false, scope: Scope { dish, equipment } })
+    }
+  }
+}
+
 pub fn Rules.on_changeover(self, contact: Contact, earlier: Designation) -> Ruling {
   claim (result == :forbidden)
     == any rule in @changeovers { rule.covers(contact, earlier) and not rule.allows }
