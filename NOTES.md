@@ -1,6 +1,7 @@
 # Notes
 
 ## Open questions about the spec
+- **If only some dishes can keep to their own equipment, should the cooking move for those?** Rule 18 only covers the case where they all can, so otherwise the schedule isn't changed. Each dish still tries its own equipment first, but one that has to leave it can leave another in meat or dairy equipment for nothing.
 - **Should trays stay in an oven that's turned down, when they could move to another?** The ticket only says that they may. Where that saves a `heat change`, it's tried first, so they don't move to equipment of another designation for nothing. If that fails, the search is run again without it, so no menu loses its schedule. With no `heat change` to save, staying in isn't preferred.
 - **May a step start at the lower temperature as soon as the equipment is turned down?** No. Even for the trays that stayed in, it waits until the `heat change` has gone by, so that it gets its full time at its own temperature.
 - **Which groups count, when a menu can be split in several ways?** The smallest groups always do. But a tight dish that gets no schedule alone can get one, by chance, beside a salad that shares nothing with it. If the menu has up to four smallest groups, every such combination is tried, so any way of splitting it counts. With more, only those with three of the others are, since each further group would double the time to give up.
@@ -22,7 +23,7 @@
 6. No oven, or other equipment, ever holds more trays than it fits, or two temperatures at once. Here and in rules 1 to 3, held trays count together with those that are cooking.
 7. The supervisor is never asked whether one food may follow another without being asked how soon.
 8. Groups of dishes that have no allowed equipment in common never cost each other a schedule. If each gets one when it's ordered alone, the whole menu gets one. See above for which groups count.
-9. A menu that the search can place all together keeps that schedule. Its groups are only searched apart when that fails.
+9. A menu that the search can place all together keeps that schedule, unless rule 18 moves it. Its groups are only searched apart when that fails.
 10. A dish that gets a schedule alone is never blamed, and "Each dish fits alone" is only said when every dish has been placed alone.
 11. After a step with a hold, every tray is in exactly one allowed place for every minute that it waits, and none is moved between the cutoff and serving.
 12. If each hold has just one allowed piece of equipment, and the holds can be added to the schedule that the menu gets without them, the menu gets a schedule.
@@ -31,12 +32,12 @@
 15. A row says "turn down" exactly when some of its trays stay in at a lower temperature in the same scale.
 16. An event in which no step has a cooler hold in its own kind of equipment is answered as if nothing could be turned down.
 17. When one food has to go before another, and there are days to spare, the order of the recipes doesn't cost a menu its schedule.
+18. Take the dishes that have allowed equipment of their own designation for every step and hold. If a menu gets a schedule, and would also get one with all of those dishes forbidden any other equipment, they keep to their own. A schedule in which they already do stays as it is.
 
 ## Other rules that a user would notice
 - Work ends at least a minute before the cutoff, and that includes unattended steps.
 - There's never a partial schedule. If one tray doesn't fit, none is printed.
 - The same input always gives the same output.
-- A dish keeps to equipment of its own designation when its whole order fits there, even if it then cooks earlier. On a tight day the search may give that up.
 - A dish's allowed equipment is what the rules allow it, of the kinds that its recipe uses. That includes what its holds can use, so dishes that may share a fridge are in one group. Room isn't said to run out for a dish whose group gets a schedule alone.
 - Every dish that doesn't fit alone is named, unless checking them all would take more than a few seconds. Then the first three are, followed by "Other dishes may not fit either."
 - Giving up on 40 dishes should take under half a minute, or with holds, under a minute on four cores.

@@ -84,7 +84,7 @@ Part of [what it prints](test/dinner.out):
 - A tray goes in the minute that its step ends, and stays in that one piece of equipment until its next step starts, or until serving. A tray that doesn't wait isn't held. A dish's trays may be spread over several pieces of equipment.
 - Holding isn't work. It goes on while the kitchen is closed and past the cutoff, and "Work ends" and "ready" don't count it. `within` and `keeps` still limit the wait.
 - Every rule about equipment covers held trays, together with those that are cooking. A `supervise` rule covers a hold for no longer than it lasts, and a step's own `supervised` doesn't extend to it.
-- Holds are added to the schedule that the menu gets without them. If that fails, cooking moves to make room.
+- Holds are added to the schedule that the menu gets without them. Cooking moves if that fails, or so that dishes [keep to their own equipment](#keeping-to-a-dishs-own-equipment).
 
 ### Turning an oven down
 Trays can be held in the very equipment where they've just cooked, at a lower temperature in the same scale, with no wait for its `heat change`. It's turned down the minute that their step ends, and they stay in. So this works in a kitchen with one oven:
@@ -119,6 +119,9 @@ Foods of two designations never share equipment at the same time. For one to use
 
 When he's asked whether one food may follow another, he's also asked how soon. One line allows it at once, and another ends in `wait LENGTH`, where he has to replace LENGTH. The cooking is only known to fit with no wait.
 
+### Keeping to a dish's own equipment
+Allowing neutral food in a meat oven doesn't put it there for nothing. Take the dishes that have allowed equipment of their own designation for every step and hold. If the menu also gets a schedule with all of them forbidden any other, they keep to their own, even if the cooking has to move or start earlier. Otherwise each dish that uses other equipment is marked, as in "uses meat equipment".
+
 ## What's proved, and what's tested
 **Checked on every run.** A schedule is printed only after a check, which is proved to accept only schedules in which:
 - Food touches only equipment that a rule allows and no rule forbids.
@@ -141,6 +144,7 @@ For equipment and the supervisor, held trays count together with those that are 
 | A rule's line adds one rule, which allows, forbids or supervises as its verb says, or else it's refused. It changes no earlier rule. | Finding the lines, and reading what each rule is about, are only tested. |
 | Merging hours that touch or overlap loses no minute, and adds none. | Converting them from the wall clock is only tested. |
 | The schedule that's printed is for the event that was read, and never for one in which an answer of the supervisor's was assumed. | |
+| In the schedule that's printed, a dish that has its own equipment only uses another designation's if the menu gets no schedule with all such dishes kept to their own. If they already keep to it, nothing is moved. | Working out which dishes have their own equipment is only tested. |
 | Every step and hold in the schedule has a row, no row is made up, and rows are in order of start, then end. The supervisor's visits are exactly the minutes that some step or hold needs him, and all are within his attendance. | Putting the rows and visits into words, with their trays and warnings, is only tested. |
 | A hold's row is marked to be turned down, from its step's temperature, exactly when some of its trays stay in at a lower temperature in the same scale. | The words of that note, and that it comes first, are only tested. |
 | The supervisor is asked only about an ordered dish on a kind of equipment that its steps or holds use, and only where no rule answers. Each question lists exactly the ordered dishes that could meet its case with no rule to answer it. | That he's asked few questions, and the mildest, and none about following a food that isn't on the menu, is only tested. |

@@ -86,7 +86,7 @@ fn run(options: Options) -> Outcome {
   sources = read_sources(options.files) catch bad { return complain(:bad_input, bad.messages) }
   event = reader.read_event(local, sources) catch bad { return complain(:bad_input, bad.messages) }
   match planner.search(event) {
-    :found(plan) => print(:scheduled, report.report(local, plan))
+    :found(plan) => print(:scheduled, report.report(local, planner.keep_to_own(plan)))
     :stuck(dishes) => {
       why = refusal.explain(event, dishes)
       print(if why.awaits_ruling { :needs_ruling } else { :no_schedule }, why.text)

@@ -32,11 +32,31 @@ pub fn search(event: Event) -> Search {
   }
 
   match propose(event).proposal {
-    :tasks(tasks) => :found(Schedule.checked(event, tasks) catch breach {
-      panic("the planner broke a rule: {breach}")
-    })
+    :tasks(tasks) => :found(checked(event, tasks))
     :stuck(dishes) => :stuck(dishes)
   }
+}
+
+// Returns a schedule in which every dish that has its own equipment keeps to it, or `plan` if the
+// search finds none. It's apart from `search`, since only a schedule that's printed is worth the time.
+pub fn keep_to_own(plan: Schedule) -> Schedule {
+  claim identical(result.event, plan.event)
+  claim if strays(result) { search(plan.event.confined()) is :stuck(_) }
+
+  // Nothing moves unless that brings every such dish home.
+  claim if not strays(plan) or strays(result) { result.tasks == plan.tasks }
+
+  if not strays(plan) { return plan }
+  :found(confined) = search(plan.event.confined()) else return plan
+  checked(plan.event, confined.tasks)
+}
+
+fn strays(plan: Schedule) -> Bool {
+  plan.stays.any(stay => plan.event.is_astray(stay.dish, stay.station))
+}
+
+fn checked(event: Event, tasks: [Task]) -> Schedule {
+  Schedule.checked(event, copy tasks) catch breach { panic("the planner broke a rule: {breach}") }
 }
 
 // `most_trays` is the most that were placed, if the dish doesn't fit.
