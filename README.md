@@ -161,7 +161,7 @@ The proofs are about runs that end without a panic.
 - *Answering.* For over 60 drawn events that wait for a ruling, and at least 10 more with holds, the printed lines for a yes are typed in and give a schedule, and those for a no settle the questions and take back nothing that was allowed. Every yes that lets one food follow another has to come with a line for a wait.
 - *The search,* which can miss a schedule that exists, mostly when the hours, or a recipe's `within` and `keeps`, leave little to spare. It may then ask a question that a better search wouldn't need. In tests it agrees with trying everything on 500 tiny events. Of events that are known to have a schedule, it solves 400 tight ones with one load to a dish, and 800 looser ones with many trays on stations of unlike sizes.
 - *The search when one food has to go before another.* If all else fails, the menu is placed one food at a time. 21 drawn menus with days to spare, of 12 to 40 dishes for 300 to 1,000 guests, each get a schedule in four orders of their recipes. The order can still matter on tight days, and when two foods each have to be left equipment of their own, because neither can always go first.
-- *The search with holds.* If each hold has just one allowed piece of equipment, and the holds can be added to the schedule that the menu gets without them, the menu gets that schedule. That's tested on at least 50 drawn events. Otherwise the search can miss:
+- *The search with holds.* If each hold has just one allowed piece of equipment, and the holds can be added to the schedule that the menu gets without them, the menu gets a schedule. That's tested on at least 50 drawn events, and on one whose cooking has to keep to its own equipment first. Otherwise the search can miss:
   - when cooking has to move, and the room for holding or the hours leave little to spare, since dishes are placed one at a time, each as late as it can go;
   - when holds have a choice of equipment, and only a few ways of sharing it out among designations and temperatures work;
   - when it misses the menu's schedule without holds, since it then gives up on the menu with them.

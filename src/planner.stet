@@ -38,7 +38,8 @@ pub fn search(event: Event) -> Search {
 }
 
 // Returns a schedule in which every dish that has its own equipment keeps to it, or `plan` if the
-// search finds none. It's apart from `search`, since only a schedule that's printed is worth the time.
+// search finds none. It's apart from `search`, since only a schedule that's printed is worth the
+// time.
 pub fn keep_to_own(plan: Schedule) -> Schedule {
   claim identical(result.event, plan.event)
   claim if strays(result) { search(plan.event.confined()) is :stuck(_) }

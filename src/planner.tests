@@ -658,3 +658,25 @@ test "a dish that's stuck gets to go first within its turn" {
   tasks = try_in_turns(event) else panic("it fits")
   expect tasks.map(task => (Int(task.dish), task.start)) == [(1, 540), (2, 480), (0, 420)]
 }
+
+// The supervisor is out from 450 to 540, so the dough can't wait for the neutral oven until 500.
+test "holds that only fit once the cooking keeps to its own equipment are added to that" {
+  dishes = [
+    dish(:neutral, 10, [then_fridge(Step { ..mix(100), supervised: 100 }), bake(100)]),
+    dish(:neutral, 10, [Step { ..bake(60), supervised: 60 }]),
+  ]
+  var event =
+    event_with([oven(:neutral, 1), oven(:meat, 1), mixer(:neutral, 1), fridge(:neutral, 1)], dishes)
+  event.dishes[0].keeps = 60
+  event.dishes[1].keeps = 90
+  event.open = Times.between(330, 600)
+  event.attendance = Times.between(330, 450).union(Times.between(540, 600))
+  event.rules.contacts.push(allow(:neutral, :meat))
+  event.rules.supervision = [SupervisionRule { scope: Scope { kind: "fridge" }, first: none }]
+
+  :found(unheld) = search(event.without_holds()) else panic("it fits")
+  expect strays(unheld) and add_holds_either_way(event, unheld.tasks) is none
+  tasks = last_resort(event, [0, 1], [[0, 1]]) else panic("it fits")
+  expect not strays(Schedule.checked(event, tasks))
+  expect tasks.map(task => (Int(task.dish), task.start)).sorted() == [(0, 340), (0, 440), (1, 540)]
+}

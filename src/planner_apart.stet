@@ -13,7 +13,7 @@ fn propose_apart(event: Event, take stuck: List<Size>) -> Proposal {
   if event.ordered_dishes().any(dish => is_hopeless(event, dish)) { return :stuck(stuck) }
   var groups = separate_groups(event)
   if groups.size < 2 {
-    return :tasks(last_resort(event, groups[0]) else return :stuck(stuck))
+    return :tasks(last_resort(event, groups[0], groups) else return :stuck(stuck))
   }
 
   // The likeliest to fail go first, since one failure settles it.
@@ -29,7 +29,7 @@ fn propose_apart(event: Event, take stuck: List<Size>) -> Proposal {
     }
 
     for (group, stuck_alone) in unplaced {
-      tasks += tasks_in_company(event, group, groups) else last_resort(event, group) else {
+      tasks += tasks_in_company(event, group, groups) else last_resort(event, group, groups) else {
         // A dish whose group got a schedule isn't short of room.
         short = stuck.filter(dish => unplaced.any(((other, _)) => other.has(dish)))
         return :stuck(if short.is_empty() { stuck_alone } else { short })
@@ -45,8 +45,15 @@ fn propose_only(event: Event, dishes: [Size]) -> Proposal {
 }
 
 // This comes after every other search for a group, so it changes no schedule that they find.
-fn last_resort(event: Event, group: [Size]) -> List<Task>? {
-  try_in_turns(event.ordering_only(group))
+fn last_resort(event: Event, group: List<Size>, groups: [List<Size>]) -> List<Task>? {
+  if try_in_turns(event.ordering_only(group)) is some(tasks) { return tasks }
+  whole = event.ordered_dishes()
+  for menu in menus_with(group, groups).filter(menu => menu.size < whole.size) + [whole] {
+    tasks = add_holds_to_own((copy event).ordering_only(menu)) else continue
+    return tasks.filter(task => group.has(task.dish))
+  }
+
+  none
 }
 
 // A menu only gets a schedule with its holds if it gets one without them. So once that has failed,
@@ -84,16 +91,22 @@ fn is_hopeless(event: Event, dish: Size) -> Bool {
 // By chance, a group that's stuck alone can get a schedule when some others are ordered too. That
 // menu mustn't lose it when the rest are added.
 fn tasks_in_company(event: Event, group: List<Size>, groups: [List<Size>]) -> List<Task>? {
-  var menus: List<List<Size>> = [group]
-  for companion in groups.filter(other => other != group).first_items(max_companions) {
-    menus += menus.map(menu => menu + companion)
-  }
-
   // The group alone and the whole menu have both been searched.
-  menus.retain(menu => group.size < menu.size < event.ordered_dishes().size)
+  menus =
+    menus_with(group, groups).filter(menu => group.size < menu.size < event.ordered_dishes().size)
   for proposal in parallel.map(menus, menu => propose_only(event, menu)) {
     if proposal is :tasks(tasks) { return tasks.filter(task => group.has(task.dish)) }
   }
 
   none
+}
+
+// Returns the group alone, and with every choice of the first few others.
+fn menus_with(group: List<Size>, groups: [List<Size>]) -> List<List<Size>> {
+  var menus: List<List<Size>> = [group]
+  for companion in groups.filter(other => other != group).first_items(max_companions) {
+    menus += menus.map(menu => menu + companion)
+  }
+
+  menus
 }
