@@ -1071,3 +1071,76 @@ test "dishes keep to their own equipment if they all can, and otherwise the sche
     expect moved >= 5 and already >= 20 and unable >= 5
   })
 }
+
+test "the step of a recipe that's commented out doesn't join the one above" with scenarios {
+  event = """
+    serve 2027-01-08 19:00
+    cutoff 2027-01-08 16:11
+    open 2027-01-08 06:00 to 16:00
+    equipment Combi: meat oven, 6 trays
+    allow meat on meat
+    order Chicken: 80 portions
+    recipe Chicken: meat, 20 portions per tray
+      step Roast: oven, 1h, 190C
+
+    # recipe Cheesecake: dairy, 16 portions per tray
+      step Bake: oven, 1h, 150C
+    """
+
+  stderr = "kosher-prep: event.txt:11: a step has to come right below its recipe\n"
+  with_tool(() => {
+    expect run_on(event) == CommandResult { exit_code: 2, stderr }
+  })
+}
+
+test "other comments don't end a recipe, and a step's temperature may follow a hold's own"
+    with scenarios {
+  event = """
+    serve 2027-01-08 19:00
+    cutoff 2027-01-08 16:11
+    open 2027-01-08 14:40 to 16:00
+    equipment Bench: meat bench, 4 trays
+    equipment Combi: meat oven, 6 trays
+    equipment Warmer: meat warmer, 8 trays, shared
+    equipment Cabinet: meat warmer, 4 trays
+    allow meat on meat
+    # recipe Cheesecake: dairy, 16 portions per tray
+    #   step Bake: oven, 1h, 150C
+    recipe Chicken: meat, 20 portions per tray
+      # recipe from the old binder
+      step Season: bench, 20m
+
+      # Note: skin side up
+      step Roast: oven, 1h, then hold in warmer at 70C, 190C
+    order Chicken: 40 portions
+    """
+
+  stdout = """
+    PREP SCHEDULE
+      Work starts  Fri 8 Jan 2027 14:40
+      Work ends    Fri 8 Jan 2027 16:00
+      Cutoff       Fri 8 Jan 2027 16:11
+      Serving      Fri 8 Jan 2027 19:00
+
+    DISHES
+      Chicken  meat  40 portions  2 trays  ready Fri 8 Jan 16:00
+
+    Bench (meat bench, holds 4 trays)
+      Fri 8 Jan  14:40-15:00  Chicken: Season  trays 1-2  2/4 full
+
+    Combi (meat oven, holds 6 trays)
+      Fri 8 Jan  15:00-16:00  Chicken: Roast  trays 1-2  190C  2/6 full
+
+    Warmer (meat warmer, holds 8 trays)
+      Fri 8 Jan  16:00-19:00  Chicken: hold after Roast  trays 1-2  70C  2/8 full
+
+    Cabinet (meat warmer, holds 4 trays)
+      not used
+
+    SUPERVISOR
+      no step needs him
+
+    """
+
+  with_tool(() => { expect run_on(event) == CommandResult { stdout } })
+}
