@@ -138,3 +138,56 @@ test "damaged input is read or refused, without a panic" (position: u16, patch: 
   at = Int(position) % whole.size
   _ = mistakes([whole[..at] + patch + whole[min(at + removed % 8, whole.size)..]])
 }
+
+type Entered = recipe | commented_recipe | step | remark
+
+fn spellings(entered: Entered, number: Int) -> List<Text> {
+  heading = "Dish {number}: meat, 9 portions per tray"
+  match entered {
+    :recipe => ["recipe {heading}", "recipe {heading} # recipe card: lost"]
+    :commented_recipe => [
+      "# recipe {heading}",
+      "#recipe {heading}",
+      "\t#  RECIPE {heading}",
+      "#\u{200f}\u{a0}Recipe חלה: neutral",
+    ]
+    :step => ["step {number}: oven, 1h, 180C", "step {number}: oven, 1h, 180C # recipe says: 2h"]
+    :remark => [
+      "",
+      "#",
+      "# recipe from the old binder",
+      "# recipes: see the binder",
+      "# Old recipe {heading}",
+      "# step {number}: oven, 1h, 180C",
+    ]
+  }
+}
+
+test "a step belongs to the nearest recipe line above it, and is refused if that's commented out" (
+  lines: List<(Entered, u8)>,
+) {
+  var text = "", recipes = List<(Int, List<Text>)>(), wrong = List<Int>()
+  var is_open = false, previous = Entered.remark
+  for at, (entered, choice) in lines {
+    ways = spellings(entered, at + 1)
+    text += "{ways[Int(choice) % ways.size]}\n"
+    match entered {
+      :remark => continue
+      :recipe => recipes.push((at + 1, []))
+      :commented_recipe => {}
+      :step if is_open => recipes[recipes.size - 1].1.push("{at + 1}")
+      :step => if previous != :step { wrong.push(at + 1) }
+    }
+
+    if entered != :step { is_open = entered == :recipe }
+    previous = entered
+  }
+
+  wrong += recipes.filter(((_, steps)) => steps.is_empty()).map(((number, _)) => number)
+  expect mistakes([whole, text]).map(message => copy message.cut_text(": ").0)
+    == wrong.sorted().map(number => "file1:{number}")
+  if wrong.is_empty() {
+    expect read([whole, text]).dishes[1..].map(dish => dish.steps.map(step => step.name))
+      == recipes.map(((_, steps)) => steps)
+  }
+}
