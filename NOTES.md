@@ -2,6 +2,7 @@
 
 ## Open questions about the spec
 - **If only some dishes can keep to their own equipment, should the cooking move for those?** Rule 18 only covers the case where they all can, so otherwise the schedule isn't changed. Each dish still tries its own equipment first, but one that has to leave it can leave another in meat or dairy equipment for nothing.
+- **Do `## recipe Cake: …` and `# Recipe: from the binder` end a recipe?** No. Words are split at spaces, so the first word after the `#` is `#` in one and `Recipe:` in the other. `#recipe Cake: …` does end one.
 - **Should trays stay in an oven that's turned down, when they could move to another?** The ticket only says that they may. Where that saves a `heat change`, it's tried first, so they don't move to equipment of another designation for nothing. If that fails, the search is run again without it, so no menu loses its schedule. With no `heat change` to save, staying in isn't preferred.
 - **May a step start at the lower temperature as soon as the equipment is turned down?** No. Even for the trays that stayed in, it waits until the `heat change` has gone by, so that it gets its full time at its own temperature.
 - **Which groups count, when a menu can be split in several ways?** The smallest groups always do. But a tight dish that gets no schedule alone can get one, by chance, beside a salad that shares nothing with it. If the menu has up to four smallest groups, every such combination is tried, so any way of splitting it counts. With more, only those with three of the others are, since each further group would double the time to give up.

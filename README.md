@@ -48,6 +48,8 @@ Each has a designation (`meat`, `dairy`, or `neutral`, also spelled `pareve`) an
 
 A step has a kind of equipment and a length, which is the same for one tray as for a full load. A "tray" is whatever unit your equipment's sizes are in.
 
+A recipe's steps are the lines right below it. A comment line whose first word after the `#` is `recipe`, and which has a colon, ends the recipe above, so a step that's left below a commented-out `recipe` line is a mistake. **Other comments and blank lines don't end a recipe.** If you delete a `recipe` line, or comment it out any other way, its steps join the recipe above.
+
 | Detail | Meaning |
 |-|-|
 | `keeps 6h` | The dish is finished at most this long before serving. |

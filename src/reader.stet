@@ -65,16 +65,21 @@ fn lines_of(source: Source) -> List<Line> {
   text = source.text.trim_prefix("\u{feff}").replace("\r\n", "\n")
   for at, raw in unicode.split_where(text, is_line_break) {
     words = "{values.tidy(without_direction_marks(raw))} "
+    place = "{source.name}:{at + 1}"
+    if is_commented_recipe(words) { lines.push(Line { place, keyword: "# recipe", rest: "" }) }
+
     if words == " " or words.starts_with("#") { continue }
     (keyword, rest) = words.cut_text(" # ").0.trim().cut(' ')
-    lines.push(Line {
-      place: "{source.name}:{at + 1}",
-      keyword: unicode.lower(keyword),
-      rest: rest else "",
-    })
+    lines.push(Line { place, keyword: unicode.lower(keyword), rest: rest else "" })
   }
 
   lines
+}
+
+// Such a comment is kept as a line, so that the steps below it can't join the recipe above.
+fn is_commented_recipe(words: Str) -> Bool {
+  comment = words.strip_prefix("#") else return false
+  unicode.lower(comment.trim().cut(' ').0) == "recipe" and comment.has(':')
 }
 
 // An editor shows any of these as a new line. If one were taken for a space, a comment would
@@ -159,7 +164,7 @@ fn Draft.read_fact(edit self, local: Zone, line: Line) {
 
       @stations.push(station)
     }
-    "recipe" | "step" | "order" | "allow" | "forbid" | "supervise" => {}
+    "recipe" | "# recipe" | "step" | "order" | "allow" | "forbid" | "supervise" => {}
     else => fail expected(keywords, line.keyword)
   }
 }
