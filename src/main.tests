@@ -1144,3 +1144,24 @@ test "other comments don't end a recipe, and a step's temperature may follow a h
 
   with_tool(() => { expect run_on(event) == CommandResult { stdout } })
 }
+
+test "a comma in place of a hold's at doesn't heat the bench" with scenarios {
+  event = """
+    serve 2027-01-08 19:00
+    cutoff 2027-01-08 16:11
+    open 2027-01-08 06:00 to 16:00
+    equipment Bench: meat bench, 4 trays
+    equipment Warmer: meat warmer, 8 trays, shared
+    allow meat on meat
+    recipe Brisket: meat, 20 portions per tray
+      step Slice: bench, 20m, then hold in warmer, 70C
+    order Brisket: 80 portions
+    """
+
+  stderr = `kosher-prep: event.txt:8: use "at" for the hold's temperature, as in `
+    + `"then hold in warmer at 70C", or put the step's temperature before the hold`
+    + "\n"
+  with_tool(() => {
+    expect run_on(event) == CommandResult { exit_code: 2, stderr }
+  })
+}
