@@ -79,3 +79,39 @@ test "a hold that's incomplete or repeated is refused" {
   expect step("A: bench, 1h, {wrong}") fails _
   expect step("A: oven, 1h, then hold in oven at 90C") fails _
 }
+
+// Returns every order of every choice of the details.
+fn arrangements(details: [Text]) -> List<List<Text>> {
+  var found: List<List<Text>> = [[]]
+  for first in details {
+    for rest in arrangements(details.filter(other => other != first)) { found.push([first] + rest) }
+  }
+
+  found
+}
+
+fn advice_on(line: Str) -> Text {
+  _ = step(line) catch mistake { return mistake.message }
+  ""
+}
+
+test "wherever a temperature is, it's only the step's if it can't have been meant for the hold" {
+  held = "then hold in {each("warmer", "oven")}{each("", " at 70C")}"
+  kind = each("bench", "oven")
+  for details in arrangements([held, "190C", "80F", "unattended", "within 5m"]) {
+    line = (["A: {kind}, 1h"] + details).join(", ")
+    heats = details.filter(detail => detail is "190C" | "80F")
+    hold_at = details.find(held) else details.size
+    if not held.contains(" at ") and details[hold_at..].any(detail => heats.has(detail)) {
+      expect advice_on(line).starts_with(`use "at" for the hold's temperature`)
+    } else if heats.size > 1
+        or (kind == "oven" and heats.is_empty())
+        or details.has("then hold in oven") {
+      expect step(line) fails _
+    } else {
+      found = step(line)
+      expect found.heat?.degrees == heats.first().map(heat => if heat == "190C" { 190 } else { 80 })
+      expect (found.hold?.heat is not none) == details.any(detail => detail.ends_with(" at 70C"))
+    }
+  }
+}
