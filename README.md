@@ -83,6 +83,7 @@ Part of [what it prints](test/dinner.out):
       Fri 8 Jan  16:00-19:00  Brisket: hold after Slice  trays 3-4  70C  8/8 full
 
 - A step has at most one hold. Only an oven or `shared` equipment can hold, and a hold in an oven needs a temperature.
+- A hold's temperature comes after `at`. If the hold has no `at`, a temperature anywhere after it is a mistake, so put the step's before it. After a hold that has its `at`, a temperature is the step's.
 - A tray goes in the minute that its step ends, and stays in that one piece of equipment until its next step starts, or until serving. A tray that doesn't wait isn't held. A dish's trays may be spread over several pieces of equipment.
 - Holding isn't work. It goes on while the kitchen is closed and past the cutoff, and "Work ends" and "ready" don't count it. `within` and `keeps` still limit the wait.
 - Every rule about equipment covers held trays, together with those that are cooking. A `supervise` rule covers a hold for no longer than it lasts, and a step's own `supervised` doesn't extend to it.

@@ -88,8 +88,16 @@ pub fn step(text: Str) -> Step {
       found.hold = hold(detail)
     } else {
       found.heat = values.heat(detail) else fail expected(step_details, detail)
+      if found.hold is some(held) and held.heat is none {
+        fail Mistake { message: temperature_after_hold }
+      }
+
       note_once(edit seen, "the temperature")
     }
+  }
+
+  if found.hold == (Hold { kind: "oven" }) {
+    fail Mistake { message: `an oven hold needs a temperature, as in "then hold in oven at 90C"` }
   }
 
   if kind == "oven" and found.heat is none {
@@ -108,12 +116,11 @@ fn hold(detail: Str) -> Hold {
     return Hold { kind, heat: values.heat(text) else fail wrong }
   }
 
-  if kind == "oven" {
-    fail Mistake { message: `an oven hold needs a temperature, as in "then hold in oven at 90C"` }
-  }
-
   Hold { kind }
 }
+
+const temperature_after_hold = `use "at" for the hold's temperature, as in `
+  + `"then hold in warmer at 70C", or put the step's temperature before the hold`
 
 const step_details =
   `a detail such as "180C", "supervised", "supervised first 5m", "within 30m" or "unattended"`

@@ -83,8 +83,17 @@ fn Typist.recipe(edit self, dish: Dish) -> Text {
 }
 
 fn Typist.step(edit self, step: Step) -> Text {
-  var details = List<Text>()
-  if step.heat is some(heat) { details.push(@heat(heat)) }
+  var first = "{step.kind}, {@length(step.length)}", details = List<Text>()
+
+  // The details are shuffled, and a temperature can't follow a hold that has none.
+  if step.heat is some(heat) {
+    if step.hold is some(hold) and hold.heat is none {
+      first += ", {@heat(heat)}"
+    } else {
+      details.push(@heat(heat))
+    }
+  }
+
   if step.hold is some(hold) {
     temperature = hold.heat.map(heat => " at {@heat(heat)}") else ""
     details.push("then hold in {hold.kind}{temperature}")
@@ -98,7 +107,7 @@ fn Typist.step(edit self, step: Step) -> Text {
 
   if step.within is some(within) { details.push("within {@length(within)}") }
   if step.is_unattended { details.push("unattended") }
-  @line("step", @described(step.name, "{step.kind}, {@length(step.length)}", details))
+  @line("step", @described(step.name, first, details))
 }
 
 fn Typist.heat(edit self, heat: Heat) -> Text {
