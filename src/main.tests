@@ -1165,3 +1165,71 @@ test "a comma in place of a hold's at doesn't heat the bench" with scenarios {
     expect run_on(event) == CommandResult { exit_code: 2, stderr }
   })
 }
+
+test "a question about a fridge comes with the one that isn't marked shared" with scenarios {
+  event = """
+    serve 2027-01-08 19:00
+    cutoff 2027-01-08 16:11
+    open 2027-01-08 06:00 to 16:00
+    equipment Combi: meat oven, 6 trays
+    equipment Small: meat fridge, 8 trays
+    equipment Cooler: dairy fridge, 8 trays, shared
+    allow meat on meat
+    recipe Chicken: meat, 20 portions per tray
+    step Roast: oven, 1h, 190C, then hold in fridge
+    order Chicken: 80 portions
+    """
+
+  stdout = """
+    NO SCHEDULE UNTIL THE SUPERVISOR RULES
+    The rules don't cover the cases below. The cooking fits if he allows them all.
+
+    1. May meat food use a dairy fridge?
+       It concerns Chicken.
+       If so, add this line:   allow meat on dairy fridge
+       If not, add this line:  forbid meat on dairy fridge
+
+    Small isn't marked shared, so it can't hold food.
+
+    """
+
+  with_tool(() => {
+    expect run_on(event) == CommandResult { exit_code: 3, stdout }
+  })
+}
+
+test "the rules aren't said to forbid fridges that only aren't marked shared" with scenarios {
+  event = """
+    serve 2027-01-08 19:00
+    cutoff 2027-01-08 16:11
+    open 2027-01-08 06:00 to 16:00
+    equipment Combi: meat oven, 6 trays
+    equipment Small: meat fridge, 8 trays
+    equipment Cooler: dairy fridge, 8 trays, shared
+    allow meat on meat
+    recipe Chicken: meat, 20 portions per tray
+    step Roast: oven, 1h, 190C, then hold in fridge
+    order Chicken: 80 portions
+    forbid meat on dairy
+    equipment Milk fridge: dairy fridge, 4 trays
+    equipment Chiller: meat fridge, 4 trays
+    recipe Brisket: meat, 25 portions per tray
+    step Braise: oven, 4h, 150C, then hold in fridge
+    order Brisket: 50 portions
+    """
+
+  stdout = """
+    NO SCHEDULE FOUND
+    - Chicken: hold after Roast: the rules forbid every shared fridge.
+    - Brisket: hold after Braise: the rules forbid every shared fridge.
+    - It would fit if no food had to be held.
+
+    Small isn't marked shared, so it can't hold food.
+    Chiller isn't marked shared, so it can't hold food.
+
+    """
+
+  with_tool(() => {
+    expect run_on(event) == CommandResult { exit_code: 1, stdout }
+  })
+}
