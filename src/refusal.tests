@@ -1,12 +1,14 @@
+import random
 import ./audit { audit }
 import ./catering { catering_event, held_catering_event, new_york }
-import ./event { Dish, Station, Step }
+import ./event { Dish, Hold, Station, Step }
 import ./printout { read_printout }
 import ./reader { Source }
 import ./report
 import ./rulings { ChangeoverRule, ContactRule, Designation, Scope }
 import ./samples {
-  allow, bake, dish, event_with, fridge, mix, mixer, oven, then_fridge, tight_brisket,
+  allow, any_designation, bake, dish, event_with, fridge, mix, mixer, oven, then_fridge,
+  tight_brisket,
 }
 import ./spans { Times }
 import ./typist { typed }
@@ -246,4 +248,77 @@ test "that it would fit without holds is the last reason, and comes before any q
 
     1. May meat food use a neutral fridge?
     """)
+}
+
+// Three recipes that wait in a fridge or a warmer until serving, and six places of which the first
+// two are shared. The rules say anything about each recipe and designation.
+fn half_shared_event(seed: Int) -> Event {
+  var rng = random.new(seed)
+  kinds: List<Text> = ["fridge", "warmer"]
+  places = List.filled_by(6, at => Station {
+    ..fridge(any_designation(edit rng), 9),
+    name: "Place {at}",
+    kind: kinds[at % 2],
+    is_shared: at < 2 or rng.chance(0.2),
+  })
+
+  dishes = List.filled_by(3, at => {
+    step = Step { ..mix(5), hold: Hold { kind: kinds[rng.below(2)] } }
+    Dish { ..dish(:meat, if rng.chance(0.8) { 10 } else { 0 }, [step]), name: "Dish {at}" }
+  })
+
+  var event = Event { ..event_with(places + [mixer(:meat, 1)], dishes), cutoff: 500 }
+  event.rules.contacts = [ContactRule { allows: true, scope: Scope { kind: "mixer" } }]
+  for dish in 0..3 {
+    for equipment in Designation.all {
+      if rng.chance(0.2) { continue }
+      scope = Scope { dish, equipment, kind: dishes[dish].steps[0].hold?.kind }
+      event.rules.contacts.push(ContactRule { allows: rng.chance(0.5), scope })
+    }
+  }
+
+  event
+}
+
+test "what a refusal says of a hold is true, and it names the equipment that only lacks shared" {
+  set_time_limit(240s)
+  var wrong = List<Int>(), wordings = Set<Text>(), exits_with_hints = Set<Bool>()
+  for seed in 0..80 {
+    event = half_shared_event(seed)
+    why = refusal(event) else continue
+    var unmarked = Set<Size>()
+    for dish in event.ordered_dishes() {
+      kind = event.dishes[dish].steps[0].hold?.kind else panic("each has a hold")
+      var allowed = List<Size>(), is_all_forbidden = true
+      for station, equipment in event.stations {
+        if equipment.kind != kind { continue }
+        ruling = event.rules.on_contact(event.contact(dish, station))
+        if ruling == :allowed { allowed.push(station) }
+        if ruling != :forbidden { is_all_forbidden = false }
+      }
+
+      if allowed.all(station => not event.stations[station].is_shared) { unmarked.extend(allowed) }
+      for said in after_each(why.text, "Dish {dish}: hold after Mix: the rules forbid every") {
+        if said != if is_all_forbidden { "{kind}." } else { "shared {kind}." } {
+          wrong.push_unique(seed)
+        }
+
+        wordings.add(said)
+      }
+    }
+
+    hints = unmarked.keys().sorted().map(station => {
+      "Place {station} isn't marked shared, so it can't hold food.\n"
+    })
+
+    if not hints.is_empty() { exits_with_hints.add(why.awaits_ruling) }
+    if why.text.count("marked shared") != hints.size
+        or (not hints.is_empty() and not why.text.ends_with("\n\n" + hints.join("")))
+        or why.text.ends_with("\n\n") {
+      wrong.push_unique(seed)
+    }
+  }
+
+  expect wrong == []
+  expect wordings.size == 4 and exits_with_hints.size == 2
 }
