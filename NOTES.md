@@ -42,7 +42,7 @@
 - A dish's allowed equipment is what the rules allow it, of the kinds that its recipe uses. That includes what its holds can use, so dishes that may share a fridge are in one group. Room isn't said to run out for a dish whose group gets a schedule alone.
 - Every dish that doesn't fit alone is named, unless checking them all would take more than a few seconds. Then the first three are, followed by "Other dishes may not fit either."
 - Giving up on 40 dishes should take under half a minute, or with holds, under a minute on four cores.
-- A hold is only named as forbidden if its dish gets no schedule alone, since a tray that doesn't wait needs no place. The first such hold is named.
+- A hold is only named as forbidden if its dish gets no schedule alone, since a tray that doesn't wait needs no place. The first such hold is named. Its line says that the rules forbid "every shared fridge", unless they forbid that dish every fridge.
 - When questions are listed below it, "It would fit if no food had to be held" is said if the menu without its holds fits either as the rules stand or with a yes to those questions.
 - The supervisor isn't asked about a hold if there's a schedule without it. When something else is in the way too, he's asked about every hold that has no allowed equipment, as he is for a step.
 - Equipment can be turned down the minute that the last trays at the higher temperature come out, whichever dish they belong to. Several dishes can stay in, if their steps end together and their holds agree.

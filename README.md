@@ -84,6 +84,7 @@ Part of [what it prints](test/dinner.out):
 
 - A step has at most one hold. Only an oven or `shared` equipment can hold, and a hold in an oven needs a temperature.
 - A hold's temperature comes after `at`. If the hold has no `at`, a temperature anywhere after it is a mistake, so put the step's before it. After a hold that has its `at`, a temperature is the step's.
+- If there's no schedule, and none of the equipment that's allowed for a hold is `shared`, the answer ends with a line for each such piece, as in "Small isn't marked shared, so it can't hold food."
 - A tray goes in the minute that its step ends, and stays in that one piece of equipment until its next step starts, or until serving. A tray that doesn't wait isn't held. A dish's trays may be spread over several pieces of equipment.
 - Holding isn't work. It goes on while the kitchen is closed and past the cutoff, and "Work ends" and "ready" don't count it. `within` and `keeps` still limit the wait.
 - Every rule about equipment covers held trays, together with those that are cooking. A `supervise` rule covers a hold for no longer than it lasts, and a step's own `supervised` doesn't extend to it.
@@ -154,7 +155,7 @@ For equipment and the supervisor, held trays count together with those that are 
 | If the search fails, but would succeed with a yes to every such case, the schedule waits for his ruling. There's then at least one question, and the search succeeds with a yes to all that are asked. A yes allows the uncovered case that was asked about, and no other. | That the printed lines mean that yes, and the exit code, are only tested. |
 | If something else is in the way too, he's still asked about all the uncovered equipment for each step or hold that has no allowed equipment. | Naming what's in the way is only tested, apart from the next two rows. |
 | A dish is only found to have trays that can't be placed if it gets no schedule when it's ordered alone, however long the menu. | The number of trays that could be placed isn't proved, and an order of that many can still get no schedule. The other reasons for blaming a dish, "Each dish fits alone", and listing them are only tested. |
-| A hold is only blamed if its dish gets no schedule alone. It's then the dish's first hold for which the rules forbid every oven or `shared` piece of its kind. Equipment that isn't `shared` may still be allowed, but can't hold. | That such a hold does get named, and "It would fit if no food had to be held", are only tested. |
+| A hold is only blamed if its dish gets no schedule alone. It's then the dish's first hold for which the rules forbid every oven or `shared` piece of its kind. Equipment that isn't `shared` may still be allowed, but can't hold. | That such a hold does get named, whether its line says "shared", the list of equipment that isn't marked so, and "It would fit if no food had to be held", are only tested. |
 
 The proofs are about runs that end without a panic.
 

@@ -101,6 +101,31 @@ spec fn is_forbidden_hold(event: Event, dish: Size, step: Int) -> Bool {
   }
 }
 
+// Whether the rules forbid a dish every piece of this kind, even those that can't hold.
+pub fn forbids_every(event: Event, dish: Size, kind: Str) -> Bool {
+  every station, equipment in event.stations {
+    equipment.kind != kind or event.rules.on_contact(event.contact(dish, station)) == :forbidden
+  }
+}
+
+// Returns the stations that the rules allow for a hold that has nowhere to go, which only lack
+// `shared`. They're in the order that they were entered.
+pub fn unmarked_holders(event: Event) -> List<Size> {
+  var unmarked = Set<Size>()
+  for dish in event.ordered_dishes() {
+    for hold in event.dishes[dish].steps.filter_map(step => step.hold) {
+      allowed = List<Size>.filled_by(event.stations.size, at => at).filter(station => {
+        event.stations[station].kind == hold.kind
+          and event.rules.on_contact(event.contact(dish, station)) == :allowed
+      })
+
+      if not allowed.any(station => event.stations[station].is_shared) { unmarked.extend(allowed) }
+    }
+  }
+
+  unmarked.keys().sorted()
+}
+
 // Whether a neutral dish can be cooked, but its holds would take it to both sides.
 fn is_held_across_sides(event: Event, dish: Size) -> Bool {
   var needs = List<List<Size>>()

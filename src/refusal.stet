@@ -72,7 +72,7 @@ pub fn explain(event: Event, stuck: [Size]) -> Refusal {
     text += question_list(event, asked)
   }
 
-  Refusal { awaits_ruling: false, text: safe_to_print(text) }
+  Refusal { awaits_ruling: false, text: safe_to_print(text + not_shared(event)) }
 }
 
 fn for_supervisor(event: Event, asked: [Question]) -> Refusal {
@@ -80,7 +80,15 @@ fn for_supervisor(event: Event, asked: [Question]) -> Refusal {
   text = "NO SCHEDULE UNTIL THE SUPERVISOR RULES\n"
     + "The rules don't cover the cases below. The cooking fits if he allows them all{wait}.\n"
     + question_list(event, asked)
-  Refusal { awaits_ruling: true, text: safe_to_print(text) }
+  Refusal { awaits_ruling: true, text: safe_to_print(text + not_shared(event)) }
+}
+
+fn not_shared(event: Event) -> Text {
+  lines = obstacles.unmarked_holders(event).map(station => {
+    "{event.stations[station].name} isn't marked shared, so it can't hold food.\n"
+  })
+
+  if lines.is_empty() { "" } else { "\n" + lines.join("") }
 }
 
 fn describe(event: Event, obstacle: Obstacle) -> Text {
@@ -91,7 +99,8 @@ fn describe(event: Event, obstacle: Obstacle) -> Text {
     :no_holder(dish, step) => {
       wanted = event.dishes[dish].steps[step]
       hold = wanted.hold else panic("only a step with a hold is blamed for it")
-      "{event.dishes[dish].name}: hold after {wanted.name}: the rules forbid every {hold.kind}."
+      shared = if obstacles.forbids_every(event, dish, hold.kind) { "" } else { "shared " }
+      "{event.dishes[dish].name}: hold after {wanted.name}: the rules forbid every {shared}{hold.kind}."
     }
     :kitchen_closed(dish, step) => {
       "{step_name(event, dish, step)} doesn't fit in the kitchen's hours before the cutoff and serving time."
