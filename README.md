@@ -160,7 +160,7 @@ For equipment and the supervisor, held trays count together with those that are 
 The proofs are about runs that end without a panic.
 
 **Only tested.**
-- *Reading.* 600 drawn events, half of them with holds, are typed out in varied order and spelling, and have to read back the same.
+- *Reading.* 600 drawn events, half of them with holds, are typed out in varied order and spelling, and have to read back the same. Drawn files of recipes, steps and comments show which recipe each step joins, and a step's temperatures and hold are tried in every order.
 - *Printing.* The schedules of about 180 drawn events are read back from their text, tray by tray, and given to the proved check. Their temperatures, warnings and supervisor's times are compared with the event. They include changeovers, overnight steps, partly filled trays, `within`, `keeps`, supervised steps and both changes of the clocks. Another 200 are drawn with holds, and 200 with ovens to turn down, and those that get a schedule are read back too. A script audits a banquet, with and without holds, and with ovens turned down, using none of the program's code.
 - *Answering.* For over 60 drawn events that wait for a ruling, and at least 10 more with holds, the printed lines for a yes are typed in and give a schedule, and those for a no settle the questions and take back nothing that was allowed. Every yes that lets one food follow another has to come with a line for a wait.
 - *The search,* which can miss a schedule that exists, mostly when the hours, or a recipe's `within` and `keeps`, leave little to spare. It may then ask a question that a better search wouldn't need. In tests it agrees with trying everything on 500 tiny events. Of events that are known to have a schedule, it solves 400 tight ones with one load to a dish, and 800 looser ones with many trays on stations of unlike sizes.
@@ -170,6 +170,7 @@ The proofs are about runs that end without a panic.
   - when holds have a choice of equipment, and only a few ways of sharing it out among designations and temperatures work;
   - when it misses the menu's schedule without holds, since it then gives up on the menu with them.
 - *The search when equipment can be turned down.* It agrees with trying everything on 300 tiny events, and solves 90 that are built around one or two such ovens. It can still miss as above, mostly with several ovens and no time to spare. If it fails, it's run again without turning down, so no menu loses a schedule by it. On 300 drawn events with no cooler hold in a step's own kind of equipment, turning down changes nothing that the search does.
+- *Own equipment.* On about 50 drawn events, the printout keeps dishes to their own equipment whenever forbidding them any other gives a schedule. Otherwise it's the first schedule that was found.
 - *Separate groups.* If the whole menu gets no schedule, each group of dishes that shares no allowed equipment with the rest gets the search that it would get alone. Dishes that may be held in the same equipment are in one group. If the groups all succeed, so does the menu. That's tested on tight briskets, in pairs and with every choice of three side dishes. Within a group, adding even a small dish can still make the search miss. And a group that only gets a schedule by chance, beside some of the others, can lose it on a menu of more than four groups.
-- *Time.* A banquet of 40 dishes for 2,000 guests takes about a second. On four cores, giving up on 40 dishes took from 2 to about 20 seconds, with up to 1,000 trays of each. On one core it can take over half a minute. With a hold after every step, the banquet took about 2 seconds, and on four cores, giving up or finding the questions for the supervisor took up to about 20. If equipment with a `heat change` can be turned down, giving up takes about twice as long as it otherwise would, and so it does if one food has to wait for another, or may not follow it.
+- *Time.* A banquet of 40 dishes for 2,000 guests takes about a second. On four cores, giving up on 40 dishes took from 2 to about 20 seconds, with up to 1,000 trays of each. On one core it can take over half a minute. With a hold after every step, the banquet took about 2 seconds, and on four cores, giving up or finding the questions for the supervisor took up to about 20. If equipment with a `heat change` can be turned down, giving up takes about twice as long as it otherwise would. If one food has to wait for another, or may not follow it, giving up or finding the questions can take two or three times as long. That came to nearly two minutes for 40 dishes of 180 trays, with holds. A schedule in which a dish has left its own equipment takes a second search.
 - *Repeated files.* One file is named in every pair of eight ways, which include links, and has to be refused. Copies and separate pipes have to add up.
