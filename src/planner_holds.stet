@@ -7,8 +7,11 @@ fn try_together(event: Event) -> Trial {
 
   unheld = propose(event.without_holds())
   :tasks(cooking) = unheld.proposal else return Trial { ..unheld, is_stuck_without_holds: true }
-  if add_holds_either_way(event, cooking) is some(tasks) {
-    return Trial { ..unheld, proposal: :tasks(tasks) }
+  for may_turn_down in [true, false] {
+    if may_turn_down and not gains_by_turning_down(event) { continue }
+    if add_holds(event, cooking, may_turn_down) is some(tasks) {
+      return Trial { ..unheld, proposal: :tasks(tasks) }
+    }
   }
 
   moved = move_cooking(event, max_effort)
@@ -26,7 +29,8 @@ fn add_holds_to_own(event: Event) -> List<Task>? {
 
   if not could_stray { return none }
   :tasks(cooking) = propose(unheld.confined()).proposal else return none
-  add_holds_either_way(event, cooking)
+  add_holds(event, cooking, may_turn_down: true)
+    else add_holds(event, cooking, may_turn_down: false)
 }
 
 fn has_choice_of_holders(event: Event) -> Bool {
@@ -35,15 +39,6 @@ fn has_choice_of_holders(event: Event) -> Bool {
       event.allowed_holders(dish).count(at => event.stations[at].can_hold_after(step)) > 1
     })
   })
-}
-
-fn add_holds_either_way(event: Event, cooking: [Task]) -> List<Task>? {
-  if gains_by_turning_down(event)
-      and add_holds(event, cooking, may_turn_down: true) is some(tasks) {
-    return tasks
-  }
-
-  add_holds(event, cooking, may_turn_down: false)
 }
 
 // Places the cooking and its holds together. Trays that stay in can take an oven that others need,
