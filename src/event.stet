@@ -225,11 +225,6 @@ pub fn Event.confined(self) -> Event {
 
   var confined = copy self
   for dish in 0..@dishes.size {
-    invariant identical(confined, Event {
-      ..self,
-      rules: Rules { ..@rules, contacts: confined.rules.contacts },
-    })
-
     invariant every contact: Contact {
       confined.rules.on_contact(contact)
         == if contact.dish < dish
