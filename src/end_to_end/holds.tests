@@ -2,19 +2,23 @@
 import server/scenarios { CommandResult }
 import ../main { run_on, with_tool }
 
-test "chicken waits in the warmer past the cutoff" with scenarios {
-  event = """
-    serve 2027-01-08 19:00
-    cutoff 2027-01-08 16:11
-    open 2027-01-08 15:00 to 16:00
-    equipment Oven: meat oven, 6 trays
-    equipment Warmer: meat warmer, 4 trays, shared
-    allow meat on meat
-    recipe Chicken: meat, 20 portions per tray
-    step Roast: oven, 1h, 190C, then hold in warmer at 70C
-    order Chicken: 70 portions
-    """
+const chicken_in_warmer = """
+  serve 2027-01-08 19:00
+  cutoff 2027-01-08 16:11
+  open 2027-01-08 15:00 to 16:00
+  equipment Oven: meat oven, 6 trays
+  equipment Warmer: meat warmer, 4 trays, shared
+  allow meat on meat
+  recipe Chicken: meat, 20 portions per tray
+  step Roast: oven, 1h, 190C, then hold in warmer at 70C
+  order Chicken: 70 portions
+  """
 
+fn chicken_all_day(portions: Int) -> Text {
+  chicken_in_warmer.replace("15:00 to", "08:00 to").replace("70 portions", "{portions} portions")
+}
+
+test "chicken waits in the warmer past the cutoff" with scenarios {
   stdout = """
     PREP SCHEDULE
       Work starts  Fri 8 Jan 2027 15:00
@@ -36,22 +40,11 @@ test "chicken waits in the warmer past the cutoff" with scenarios {
 
     """
 
-  with_tool(() => { expect run_on(event) == CommandResult { stdout } })
+  with_tool(() => { expect run_on(chicken_in_warmer) == CommandResult { stdout } })
 }
 
 test "a warmer that isn't shared can't hold" with scenarios {
-  event = """
-    serve 2027-01-08 19:00
-    cutoff 2027-01-08 16:11
-    open 2027-01-08 08:00 to 16:00
-    equipment Oven: meat oven, 6 trays
-    equipment Warmer: meat warmer, 4 trays
-    allow meat on meat
-    recipe Chicken: meat, 20 portions per tray
-    step Roast: oven, 1h, 190C, then hold in warmer at 70C
-    order Chicken: 40 portions
-    """
-
+  event = chicken_all_day(40).replace(", shared", "")
   with_tool(() => {
     done = run_on(event)
     expect done.exit_code == 2 and done.stdout == "" and done.stderr.contains("shared")
@@ -59,18 +52,7 @@ test "a warmer that isn't shared can't hold" with scenarios {
 }
 
 test "a warmer that's too small limits the order" with scenarios {
-  event = """
-    serve 2027-01-08 19:00
-    cutoff 2027-01-08 16:11
-    open 2027-01-08 08:00 to 16:00
-    equipment Oven: meat oven, 6 trays
-    equipment Warmer: meat warmer, 4 trays, shared
-    allow meat on meat
-    recipe Chicken: meat, 20 portions per tray
-    step Roast: oven, 1h, 190C, then hold in warmer at 70C
-    order Chicken: 120 portions
-    """
-
+  event = chicken_all_day(120)
   stdout = """
     NO SCHEDULE FOUND
     - Chicken: only 4 of its 6 trays could be placed, even with the kitchen to itself.

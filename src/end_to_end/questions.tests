@@ -2,22 +2,22 @@
 import server/scenarios { CommandResult, run_command }
 import ../main { friday_schedule, rules, run_on, short_friday, with_tool }
 
+const challah_question = """
+  NO SCHEDULE UNTIL THE SUPERVISOR RULES
+  The rules don't cover the cases below. The cooking fits if he allows them all.
+
+  1. May neutral food use a meat oven?
+     It concerns Challah.
+     If so, add this line:   allow neutral on meat oven
+     If not, add this line:  forbid neutral on meat oven
+
+  """
+
 test "a case that the rules don't cover goes to the supervisor" with scenarios {
   with_tool(() => {
     scenarios.write_file("fewer", rules.utf8_lossy().replace("allow neutral on meat oven", ""))
-    expect run_command("kitchen fewer friday") == CommandResult {
-      exit_code: 3,
-      stdout: """
-        NO SCHEDULE UNTIL THE SUPERVISOR RULES
-        The rules don't cover the cases below. The cooking fits if he allows them all.
-
-        1. May neutral food use a meat oven?
-           It concerns Challah.
-           If so, add this line:   allow neutral on meat oven
-           If not, add this line:  forbid neutral on meat oven
-
-        """,
-    }
+    expect run_command("kitchen fewer friday")
+      == CommandResult { exit_code: 3, stdout: challah_question }
 
     scenarios.write_file("yes", "allow neutral on meat oven")
     expect run_command("kitchen fewer friday yes").stdout == friday_schedule.utf8_lossy()
@@ -101,19 +101,7 @@ test "a wait is only mentioned for one food after another" with scenarios {
         order Challah: 48 portions
         """,
     )
-    expect run_command("challah") == CommandResult {
-      exit_code: 3,
-      stdout: """
-        NO SCHEDULE UNTIL THE SUPERVISOR RULES
-        The rules don't cover the cases below. The cooking fits if he allows them all.
-
-        1. May neutral food use a meat oven?
-           It concerns Challah.
-           If so, add this line:   allow neutral on meat oven
-           If not, add this line:  forbid neutral on meat oven
-
-        """,
-    }
+    expect run_command("challah") == CommandResult { exit_code: 3, stdout: challah_question }
 
     scenarios.write_file("brisket", "order Brisket: 40 portions")
     expect run_command("challah brisket") == CommandResult {

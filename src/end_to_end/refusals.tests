@@ -51,20 +51,20 @@ test "a hold that the rules forbid is named" with scenarios {
   })
 }
 
-test "a question about a fridge comes with the one that isn't marked shared" with scenarios {
-  event = """
-    serve 2027-01-08 19:00
-    cutoff 2027-01-08 16:11
-    open 2027-01-08 06:00 to 16:00
-    equipment Combi: meat oven, 6 trays
-    equipment Small: meat fridge, 8 trays
-    equipment Cooler: dairy fridge, 8 trays, shared
-    allow meat on meat
-    recipe Chicken: meat, 20 portions per tray
-    step Roast: oven, 1h, 190C, then hold in fridge
-    order Chicken: 80 portions
-    """
+const unmarked_fridge = """
+  serve 2027-01-08 19:00
+  cutoff 2027-01-08 16:11
+  open 2027-01-08 06:00 to 16:00
+  equipment Combi: meat oven, 6 trays
+  equipment Small: meat fridge, 8 trays
+  equipment Cooler: dairy fridge, 8 trays, shared
+  allow meat on meat
+  recipe Chicken: meat, 20 portions per tray
+  step Roast: oven, 1h, 190C, then hold in fridge
+  order Chicken: 80 portions
+  """
 
+test "a question about a fridge comes with the one that isn't marked shared" with scenarios {
   stdout = """
     NO SCHEDULE UNTIL THE SUPERVISOR RULES
     The rules don't cover the cases below. The cooking fits if he allows them all.
@@ -79,22 +79,13 @@ test "a question about a fridge comes with the one that isn't marked shared" wit
     """
 
   with_tool(() => {
-    expect run_on(event) == CommandResult { exit_code: 3, stdout }
+    expect run_on(unmarked_fridge) == CommandResult { exit_code: 3, stdout }
   })
 }
 
 test "the rules aren't said to forbid fridges that only aren't marked shared" with scenarios {
-  event = """
-    serve 2027-01-08 19:00
-    cutoff 2027-01-08 16:11
-    open 2027-01-08 06:00 to 16:00
-    equipment Combi: meat oven, 6 trays
-    equipment Small: meat fridge, 8 trays
-    equipment Cooler: dairy fridge, 8 trays, shared
-    allow meat on meat
-    recipe Chicken: meat, 20 portions per tray
-    step Roast: oven, 1h, 190C, then hold in fridge
-    order Chicken: 80 portions
+  event = unmarked_fridge + """
+
     forbid meat on dairy
     equipment Milk fridge: dairy fridge, 4 trays
     equipment Chiller: meat fridge, 4 trays

@@ -13,49 +13,33 @@ const combi_chicken = """
   order Chicken: 80 portions
   """
 
+const combi_schedule = """
+  PREP SCHEDULE
+    Work starts  Fri 8 Jan 2027 14:30
+    Work ends    Fri 8 Jan 2027 15:30
+    Cutoff       Fri 8 Jan 2027 16:11
+    Serving      Fri 8 Jan 2027 19:00
+
+  DISHES
+    Chicken  meat  80 portions  4 trays  ready Fri 8 Jan 15:30
+
+  Combi (meat oven, holds 6 trays)
+    Fri 8 Jan  14:30-15:30  Chicken: Roast             trays 1-4  190C  4/6 full
+    Fri 8 Jan  15:30-19:00  Chicken: hold after Roast  trays 1-4  80C   4/6 full  turn down from 190C
+
+  SUPERVISOR
+    no step needs him
+
+  """
+
 test "the only oven is turned down, and the chicken stays in" with scenarios {
-  stdout = """
-    PREP SCHEDULE
-      Work starts  Fri 8 Jan 2027 14:30
-      Work ends    Fri 8 Jan 2027 15:30
-      Cutoff       Fri 8 Jan 2027 16:11
-      Serving      Fri 8 Jan 2027 19:00
-
-    DISHES
-      Chicken  meat  80 portions  4 trays  ready Fri 8 Jan 15:30
-
-    Combi (meat oven, holds 6 trays)
-      Fri 8 Jan  14:30-15:30  Chicken: Roast             trays 1-4  190C  4/6 full
-      Fri 8 Jan  15:30-19:00  Chicken: hold after Roast  trays 1-4  80C   4/6 full  turn down from 190C
-
-    SUPERVISOR
-      no step needs him
-
-    """
-
-  with_tool(() => { expect run_on(combi_chicken) == CommandResult { stdout } })
+  with_tool(() => {
+    expect run_on(combi_chicken) == CommandResult { stdout: combi_schedule }
+  })
 }
 
 test "a hold at the step's own temperature isn't turned down" with scenarios {
-  stdout = """
-    PREP SCHEDULE
-      Work starts  Fri 8 Jan 2027 14:30
-      Work ends    Fri 8 Jan 2027 15:30
-      Cutoff       Fri 8 Jan 2027 16:11
-      Serving      Fri 8 Jan 2027 19:00
-
-    DISHES
-      Chicken  meat  80 portions  4 trays  ready Fri 8 Jan 15:30
-
-    Combi (meat oven, holds 6 trays)
-      Fri 8 Jan  14:30-15:30  Chicken: Roast             trays 1-4  190C  4/6 full
-      Fri 8 Jan  15:30-19:00  Chicken: hold after Roast  trays 1-4  190C  4/6 full
-
-    SUPERVISOR
-      no step needs him
-
-    """
-
+  stdout = combi_schedule.replace("80C   4/6 full  turn down from 190C", "190C  4/6 full")
   with_tool(() => {
     expect run_on(combi_chicken.replace("at 80C", "at 190C")) == CommandResult { stdout }
   })
@@ -75,23 +59,23 @@ test "turning up, or going to the other scale, still takes the heat change" with
   })
 }
 
-test "soup joins the chicken once the heat change has gone by" with scenarios {
-  event = """
-    serve 2027-01-08 19:00
-    cutoff 2027-01-08 16:11
-    open 2027-01-08 14:00 to 15:15
-    equipment Combi: meat oven, 6 trays, heat change 15m
-    allow meat on meat
-    recipe Chicken: meat, 20 portions per tray
-    step Roast: oven, 1h, 190C, supervised first 5m, then hold in oven at 80C
-    order Chicken: 80 portions
-    supervisor 2027-01-08 14:00 to 14:05
-    equipment Kettle: meat pot
-    recipe Soup: meat, 40 portions per tray
-    step Simmer: pot, 1h15m, then hold in oven at 80C
-    order Soup: 40 portions
-    """
+const chicken_and_soup = """
+  serve 2027-01-08 19:00
+  cutoff 2027-01-08 16:11
+  open 2027-01-08 14:00 to 15:15
+  equipment Combi: meat oven, 6 trays, heat change 15m
+  allow meat on meat
+  recipe Chicken: meat, 20 portions per tray
+  step Roast: oven, 1h, 190C, supervised first 5m, then hold in oven at 80C
+  order Chicken: 80 portions
+  supervisor 2027-01-08 14:00 to 14:05
+  equipment Kettle: meat pot
+  recipe Soup: meat, 40 portions per tray
+  step Simmer: pot, 1h15m, then hold in oven at 80C
+  order Soup: 40 portions
+  """
 
+test "soup joins the chicken once the heat change has gone by" with scenarios {
   stdout = """
     PREP SCHEDULE
       Work starts  Fri 8 Jan 2027 14:00
@@ -117,27 +101,13 @@ test "soup joins the chicken once the heat change has gone by" with scenarios {
 
     """
 
-  with_tool(() => { expect run_on(event) == CommandResult { stdout } })
+  with_tool(() => { expect run_on(chicken_and_soup) == CommandResult { stdout } })
 }
 
 test "soup that's a minute too early to join the chicken is held elsewhere" with scenarios {
-  event = """
-    serve 2027-01-08 19:00
-    cutoff 2027-01-08 16:11
-    open 2027-01-08 14:00 to 15:14
-    equipment Combi: meat oven, 6 trays, heat change 15m
-    allow meat on meat
-    recipe Chicken: meat, 20 portions per tray
-    step Roast: oven, 1h, 190C, supervised first 5m, then hold in oven at 80C
-    order Chicken: 80 portions
-    supervisor 2027-01-08 14:00 to 14:05
-    equipment Kettle: meat pot
-    recipe Soup: meat, 40 portions per tray
-    step Simmer: pot, 1h14m, then hold in oven at 80C
-    order Soup: 40 portions
-    equipment Small oven: neutral oven, 2 trays
-    allow meat on neutral oven for Soup
-    """
+  event = chicken_and_soup.replace("to 15:15", "to 15:14").replace("1h15m", "1h14m")
+    + "\nequipment Small oven: neutral oven, 2 trays"
+    + "\nallow meat on neutral oven for Soup"
 
   stdout = """
     PREP SCHEDULE
