@@ -1,10 +1,9 @@
-// Draws events that are known to have a schedule, by cooking them forward as a cook would: a group
-// of trays at a time, in loads that are as full as each station allows.
+// Draws events that are known to have a schedule, by cooking them forward as a cook would.
 import random { Rng }
-import ./event { Event, Heat, Station, Step }
+import ./event { Dish, Event, Heat, Station, Step }
 import ./samples { bake, dish, event_with, mix, mixer, oven }
 import ./schedule { Schedule, Task }
-import ./spans { Minute, Times }
+import ./spans { Minute, Span, Times }
 
 // When a station is next empty, and its temperature then.
 data Use { free_at: Minute = 0, heat: Heat? = none }
@@ -12,7 +11,8 @@ data Use { free_at: Minute = 0, heat: Heat? = none }
 // One tray's tasks so far.
 data Tray { ready: Minute = 0, tasks: List<Task> = [] }
 
-// The hours and the waits are half as long again as the cook needed.
+// Cooks several trays at a time, in loads that are as full as each station allows. The hours and
+// the waits are half as long again as the cook needed.
 pub fn cooked_forward(seed: Int, dishes: Int) -> Event {
   var rng = random.new(seed), tasks = List<Task>()
   var event = event_with(any_stations(edit rng), [])
@@ -101,5 +101,43 @@ fn limit_waits(edit event: Event, tasks: [Task], edit rng: Rng) {
         event.dishes[at].steps[step].within = waits[step] + waits[step] / 2
       }
     }
+  }
+}
+
+// Cooks ten dishes forward in a random order, and then draws the hours tightly around what was
+// done, with `slack` minutes to spare. So the event is hard, but it has a schedule.
+pub fn solvable_event(seed: Int, slack: Int) -> Event {
+  var rng = random.new(seed)
+  stations: List<Station> = [mixer(:meat, 2), oven(:meat, 2), mixer(:dairy, 2), oven(:dairy, 2)]
+  var free_at = List.filled(stations.size, 0), dishes = List<Dish>(), needed = List<Span>()
+  for _ in 0..10 {
+    side = rng.below(2)
+    var steps = List<Step>(), ready = 0
+    for at in 0..1 + rng.below(3) {
+      is_baked = rng.chance(0.5)
+      length = 10 + 5 * rng.below(12)
+      var step = if is_baked { bake(length, 160 + 20 * rng.below(3)) } else { mix(length) }
+      station = 2 * side + if is_baked { 1 } else { 0 }
+      start = max(ready, free_at[station])
+      if at > 0 and rng.chance(0.3) { step.within = start - ready + slack }
+      if rng.chance(0.3) {
+        step.supervised = length
+        needed.push(Span { start: start - slack, end: start + length + slack })
+      }
+
+      ready = start + length
+      free_at[station] = ready
+      steps.push(step)
+    }
+
+    dishes.push(dish(stations[2 * side].designation, 20, steps))
+  }
+
+  serve = slack + (free_at.max() else panic("there are stations"))
+  Event {
+    ..event_with(stations, dishes),
+    serve,
+    open: Times.between(0, serve),
+    attendance: Times.of(needed),
   }
 }

@@ -1,11 +1,11 @@
-import random
 import ./event { Station, Step }
-import ./forward_cook { cooked_forward }
+import ./exhaustive { has_schedule, tiny_event, tiny_oven_held_event }
+import ./forward_cook { cooked_forward, solvable_event }
 import ./rulings { ChangeoverRule, ContactRule, Scope, SupervisionRule }
 import ./schedule { Holding }
 import ./samples {
-  allow, any_event, any_held_event, bake, dish, event_with, fridge, mix, mixer, oven, then_fridge,
-  then_oven, tight_brisket,
+  allow, any_event, any_held_event, any_oven_held_event, bake, dish, event_with, fridge, mix, mixer,
+  oven, then_fridge, then_oven, tight_brisket,
 }
 import ./spans { Span, Times }
 import ./turning_cook { turned_down }
@@ -53,44 +53,6 @@ test "whatever the event, what's proposed keeps the rules" {
   expect found.count(is_found => is_found) >= 90
 }
 
-// Cooks ten dishes forward in a random order, and then draws the hours tightly around what was
-// done, with `slack` minutes to spare. So the event is hard, but it has a schedule.
-fn solvable_event(seed: Int, slack: Int) -> Event {
-  var rng = random.new(seed)
-  stations: List<Station> = [mixer(:meat, 2), oven(:meat, 2), mixer(:dairy, 2), oven(:dairy, 2)]
-  var free_at = List.filled(stations.size, 0), dishes = List<Dish>(), needed = List<Span>()
-  for _ in 0..10 {
-    side = rng.below(2)
-    var steps = List<Step>(), ready = 0
-    for at in 0..1 + rng.below(3) {
-      is_baked = rng.chance(0.5)
-      length = 10 + 5 * rng.below(12)
-      var step = if is_baked { bake(length, 160 + 20 * rng.below(3)) } else { mix(length) }
-      station = 2 * side + if is_baked { 1 } else { 0 }
-      start = max(ready, free_at[station])
-      if at > 0 and rng.chance(0.3) { step.within = start - ready + slack }
-      if rng.chance(0.3) {
-        step.supervised = length
-        needed.push(Span { start: start - slack, end: start + length + slack })
-      }
-
-      ready = start + length
-      free_at[station] = ready
-      steps.push(step)
-    }
-
-    dishes.push(dish(stations[2 * side].designation, 20, steps))
-  }
-
-  serve = slack + (free_at.max() else panic("there are stations"))
-  Event {
-    ..event_with(stations, dishes),
-    serve,
-    open: Times.between(0, serve),
-    attendance: Times.of(needed),
-  }
-}
-
 test "tight events that have a schedule get one" {
   set_time_limit(120s)
   slack = each(0, 15)
@@ -99,98 +61,11 @@ test "tight events that have a schedule get one" {
   expect missed == []
 }
 
-// Tries every start at every station for each of the remaining steps.
-fn has_schedule(event: Event, remaining: [(Size, Size)], tasks: [Task]) -> Bool {
-  (at, step) = remaining.first() else return can_be_held(event, copy tasks, 0)
-
-  wanted = event.dishes[at].steps[step]
-  earliest = if step > 0 { tasks[tasks.size - 1].end } else { 0 }
-  for station, equipment in event.stations {
-    if equipment.kind != wanted.kind { continue }
-    for start in earliest..=event.serve - wanted.length {
-      task = Task {
-        dish: at,
-        step,
-        station,
-        start,
-        end: start + wanted.length,
-        trays: 1,
-        portions: 10,
-      }
-
-      if has_schedule(event, remaining[1..], tasks + [task]) { return true }
-    }
-  }
-
-  false
-}
-
-// Tries every station for each tray that waits, from this task on.
-fn can_be_held(event: Event, take tasks: List<Task>, at: Int) -> Bool {
-  task = tasks.get(at) else {
-    _ = Schedule.checked(event, tasks) catch _ { return false }
-    return true
-  }
-
-  steps = event.dishes[task.dish].steps
-  until = if task.step == steps.size - 1 { event.serve } else { tasks[at + 1].start }
-  if steps[task.step].hold is none or task.end == until { return can_be_held(event, tasks, at + 1) }
-  for station, equipment in event.stations {
-    if not equipment.is_shared { continue }
-    tasks[at].held = Holding { station, until }
-    if can_be_held(event, tasks, at + 1) { return true }
-  }
-
-  false
-}
-
-fn every_step(event: Event) -> List<(Size, Size)> {
-  var steps = List<(Size, Size)>()
-  for at, recipe in event.dishes {
-    for step in 0..recipe.steps.size { steps.push((at, step)) }
-  }
-
-  steps
-}
-
-// Two dishes of one tray, with eight minutes to cook them in.
-fn tiny_event(seed: Int) -> Event {
-  var rng = random.new(seed)
-  dishes = List.filled_by(2, _ => {
-    steps = List.filled_by(1 + rng.below(2), _ => {
-      length = 1 + rng.below(3)
-      Step {
-        ..if rng.chance(0.7) { bake(length, 180 + rng.below(2)) } else { mix(length) },
-        supervised: rng.below(2),
-        within: if rng.chance(0.3) { rng.below(2) } else { none },
-      }
-    })
-
-    Dish { ..dish(if rng.chance(0.7) { :meat } else { :neutral }, 10, steps), keeps: rng.below(9) }
-  })
-
-  stations: List<Station> = [
-    Station { ..oven(:meat, 1 + rng.below(2)), heat_change: rng.below(2) },
-    mixer(:meat, 1),
-  ]
-  var event = Event { ..event_with(stations, dishes), serve: 8 }
-  event.attendance = Times.between(rng.below(3), 4 + rng.below(5))
-  event.rules.contacts.push(allow(:neutral, :meat))
-  event.rules.changeovers.push(ChangeoverRule {
-    allows: true,
-    scope: Scope {},
-    after: if rng.chance(0.5) { :neutral } else { none },
-    wait: rng.below(2),
-  })
-
-  event
-}
-
 test "tiny events get a schedule whenever trying everything finds one" {
   set_time_limit(120s)
   missed = List.filled_by(500, seed => seed).filter(seed => {
     event = tiny_event(seed)
-    has_schedule(event, every_step(event), []) != (planned(event) is not none)
+    has_schedule(event) != (planned(event) is not none)
   })
 
   expect missed == []
@@ -468,32 +343,12 @@ test "holds that have one place each, and fit around the cooking, are always add
   expect addable >= 50
 }
 
-// A tiny event in which the oven takes time to change, and most steps have a hold in it.
-fn tiny_oven_held_event(seed: Int) -> Event {
-  var event = tiny_event(seed), rng = random.new(-seed)
-  event.stations[0].trays = 2
-  event.stations[0].heat_change = 1 + rng.below(2)
-  event.cutoff = 7 + rng.below(2)
-  event.attendance = Times.between(0, 2 + rng.below(6))
-  for edit recipe in event.dishes {
-    recipe.food = :meat
-    recipe.keeps = none
-    recipe.steps = recipe.steps.map(step => match rng.below(8) {
-      0..=4 => then_oven(step)
-      5 => then_oven(step, 180)
-      else => step
-    })
-  }
-
-  event
-}
-
 test "tiny events that turn the oven down get a schedule whenever trying everything finds one" {
   set_time_limit(240s)
   var moved = 0
   for seed in 0..300 {
     event = tiny_oven_held_event(seed)
-    fits = has_schedule(event, every_step(event), [])
+    fits = has_schedule(event)
     expect (planned(event) is not none) == fits
     if fits and needs_turning_and_moving(event) { moved += 1 }
   }
@@ -560,20 +415,6 @@ test "every oven is turned down at a banquet that fills them all" {
 
   // A banquet only gets as many tries as this.
   expect move_cooking(event, 0).proposal is :tasks(_)
-}
-
-// Every oven takes time to change, and most steps in one have a cooler hold.
-fn any_oven_held_event(seed: Int) -> Event {
-  var event = any_event(seed), rng = random.new(-seed)
-  event.rules.contacts.push(ContactRule { allows: true, scope: Scope {} })
-  for edit station in event.stations { station.heat_change += 5 }
-  for edit recipe in event.dishes {
-    recipe.steps = recipe.steps.map(step => {
-      if rng.chance(0.6) { then_oven(step, 90 + 90 * rng.below(2)) } else { step }
-    })
-  }
-
-  event
 }
 
 test "whatever is turned down, what's proposed keeps the rules" {

@@ -168,3 +168,17 @@ pub fn any_held_event(seed: Int) -> Event {
 
   event
 }
+
+// Every oven takes time to change, and most steps in one have a cooler hold.
+pub fn any_oven_held_event(seed: Int) -> Event {
+  var event = any_event(seed), rng = random.new(-seed)
+  event.rules.contacts.push(ContactRule { allows: true, scope: Scope {} })
+  for edit station in event.stations { station.heat_change += 5 }
+  for edit recipe in event.dishes {
+    recipe.steps = recipe.steps.map(step => {
+      if rng.chance(0.6) { then_oven(step, 90 + 90 * rng.below(2)) } else { step }
+    })
+  }
+
+  event
+}
