@@ -5,7 +5,7 @@ import ./event { Dish, Event, Station, Step }
 import ./rulings { ChangeoverRule, Scope }
 import ./samples { allow, bake, dish, event_with, mix, mixer, oven, then_oven }
 import ./schedule { Holding, Schedule, Task }
-import ./spans
+import ./spans { Times }
 
 // Each dish has to be one tray of ten portions.
 pub fn has_schedule(event: Event) -> Bool { can_be_finished(event, every_step(event), []) }
@@ -85,7 +85,7 @@ pub fn tiny_event(seed: Int) -> Event {
     mixer(:meat, 1),
   ]
   var event = Event { ..event_with(stations, dishes), serve: 8 }
-  event.attendance = spans.Times.between(rng.below(3), 4 + rng.below(5))
+  event.attendance = Times.between(rng.below(3), 4 + rng.below(5))
   event.rules.contacts.push(allow(:neutral, :meat))
   event.rules.changeovers.push(ChangeoverRule {
     allows: true,
@@ -103,7 +103,7 @@ pub fn tiny_oven_held_event(seed: Int) -> Event {
   event.stations[0].trays = 2
   event.stations[0].heat_change = 1 + rng.below(2)
   event.cutoff = 7 + rng.below(2)
-  event.attendance = spans.Times.between(0, 2 + rng.below(6))
+  event.attendance = Times.between(0, 2 + rng.below(6))
   for edit recipe in event.dishes {
     recipe.food = :meat
     recipe.keeps = none

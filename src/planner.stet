@@ -1,6 +1,6 @@
 // Searches for a schedule. It places one dish at a time, and starts again in another order when a
 // dish doesn't fit. That can miss a schedule that exists, but it can't return a wrong one.
-part planner_apart, planner_holds, planner_turns
+part planner_apart, planner_holds, planner_turning_down, planner_turns
 
 import parallel
 import random

@@ -56,14 +56,6 @@ fn move_cooking(event: Event, effort: Int, turns: Turns = []) -> Trial {
   }
 }
 
-fn gains_by_turning_down(event: Event) -> Bool {
-  event.ordered_dishes().any(dish => {
-    event.allowed_holders(dish).any(station => {
-      event.dishes[dish].steps.any(step => event.stations[station].gains_by_turning_down(step))
-    })
-  })
-}
-
 // A dish that's too much to cook may have room to hold fewer trays still.
 fn counting_holds(alone: Event, take unheld: Trial) -> Trial {
   held = move_cooking(alone, max_effort)
