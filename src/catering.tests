@@ -3,7 +3,7 @@ import random { Rng }
 import zone { Zone }
 import ./event { Dish, Event, Heat, Hold, Station, Step }
 import ./rulings { ChangeoverRule, ContactRule, Designation, Rules, Scope, SupervisionRule }
-import ./samples { any_designation }
+import ./samples { allow_anything, allow_changeovers, any_designation }
 import ./spans { Minute, Span, Times }
 
 pub const new_york_tz = "EST5EDT,M3.2.0,M11.1.0"
@@ -109,8 +109,8 @@ pub fn lenient_catering_event(seed: Int) -> Event {
   var event = held_catering_event(seed), rng = random.new(1000 + seed)
   event.open = Times.between(event.open.spans[0].start - 600, event.serve)
   event.attendance = event.open
-  event.rules.contacts.push(ContactRule { allows: true, scope: Scope {} })
-  event.rules.changeovers.push(ChangeoverRule { allows: true, scope: Scope {}, after: none })
+  event.rules.contacts.push(allow_anything())
+  event.rules.changeovers.push(allow_changeovers())
   for at, designation in Designation.all {
     for kind in kinds + ["warmer"] {
       if rng.chance(0.8) {
@@ -174,13 +174,9 @@ fn any_step(edit rng: Rng, at: Int) -> Step {
 
 fn any_rules(edit rng: Rng, dishes: [Dish]) -> Rules {
   var rules = Rules {}
-  if rng.chance(0.8) {
-    rules.contacts.push(ContactRule { allows: true, scope: Scope {} })
-  }
+  if rng.chance(0.8) { rules.contacts.push(allow_anything()) }
 
-  if rng.chance(0.8) {
-    rules.changeovers.push(ChangeoverRule { allows: true, scope: Scope {}, after: none })
-  }
+  if rng.chance(0.8) { rules.changeovers.push(allow_changeovers()) }
 
   for _ in 0..rng.below(5) {
     rules.contacts.push(ContactRule { allows: rng.chance(0.8), scope: any_scope(edit rng, dishes) })

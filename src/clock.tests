@@ -1,6 +1,4 @@
-fn new_york() -> Zone {
-  zone.parse_posix("EST5EDT,M3.2.0,M11.1.0") else panic("that's a zone")
-}
+import ./catering { new_york }
 
 fn at(date: Str, hour: Str) -> Minute {
   minute_at(

@@ -2,8 +2,8 @@
 // with it, so it uses none of the planner's code.
 import random
 import ./event { Dish, Event, Station, Step }
-import ./rulings { ChangeoverRule, Scope }
-import ./samples { allow, bake, dish, event_with, mix, mixer, oven, then_oven }
+import ./rulings { Designation }
+import ./samples { allow, allow_changeovers, bake, dish, event_with, mix, mixer, oven, then_oven }
 import ./schedule { Holding, Schedule, Task }
 import ./spans { Times }
 
@@ -87,12 +87,8 @@ pub fn tiny_event(seed: Int) -> Event {
   var event = Event { ..event_with(stations, dishes), serve: 8 }
   event.attendance = Times.between(rng.below(3), 4 + rng.below(5))
   event.rules.contacts.push(allow(:neutral, :meat))
-  event.rules.changeovers.push(ChangeoverRule {
-    allows: true,
-    scope: Scope {},
-    after: if rng.chance(0.5) { :neutral } else { none },
-    wait: rng.below(2),
-  })
+  earlier: Designation? = if rng.chance(0.5) { :neutral } else { none }
+  event.rules.changeovers.push(allow_changeovers(after: earlier, wait: rng.below(2)))
 
   event
 }

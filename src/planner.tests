@@ -1,8 +1,7 @@
 import ./event { Station, Step }
 import ./exhaustive { has_schedule, tiny_event }
 import ./forward_cook { cooked_forward, solvable_event }
-import ./rulings { ChangeoverRule, Scope }
-import ./samples { allow, any_event, bake, dish, event_with, mix, mixer, oven }
+import ./samples { allow, allow_changeovers, any_event, bake, dish, event_with, mix, mixer, oven }
 import ./spans { Times }
 
 // Returns the dish, station and start of each task.
@@ -39,9 +38,7 @@ test "designations take turns in the order that the rules allow" {
   var event = event_with([oven(:meat, 2)], dishes)
   event.rules.contacts.push(allow(:neutral, :meat))
   expect planned(event) is none
-  event.rules.changeovers = [
-    ChangeoverRule { allows: true, scope: Scope {}, after: :neutral, wait: 10 },
-  ]
+  event.rules.changeovers = [allow_changeovers(after: :neutral, wait: 10)]
   expect planned(event) == [(0, 0, 440), (1, 0, 540)]
 }
 

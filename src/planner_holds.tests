@@ -2,7 +2,8 @@ import ./event { Station, Step }
 import ./planner { planned, planned_holds }
 import ./rulings { ContactRule, Scope, SupervisionRule }
 import ./samples {
-  allow, any_held_event, bake, dish, event_with, fridge, mix, mixer, oven, then_fridge, then_oven,
+  allow, allow_anything, any_held_event, bake, dish, event_with, fridge, mix, mixer, oven,
+  slow_oven, then_fridge, then_oven,
 }
 import ./schedule { Holding }
 import ./spans { Times }
@@ -10,7 +11,7 @@ import ./spans { Times }
 // One oven, one mixer and one fridge, which every food may use.
 fn with_one_of_each(take event: Event) -> Event {
   event.stations = event.stations.first_items(2) + event.stations.last_items(1)
-  event.rules.contacts = [ContactRule { allows: true, scope: Scope {} }]
+  event.rules.contacts = [allow_anything()]
   event
 }
 
@@ -62,7 +63,7 @@ test "a tray that has nowhere to wait goes straight to its next step" {
 }
 
 test "ovens are set aside for holding, though each dish would rather cook in them" {
-  stations = List.filled(4, Station { ..oven(:meat, 8), heat_change: 15 })
+  stations = List.filled(4, slow_oven(8))
   dishes = List.filled_by(12, at => dish(:meat, 20, [then_oven(bake(25, 150 + at))]))
   expect planned_holds(Event { ..event_with(stations, dishes), cutoff: 500 }) is not none
 }

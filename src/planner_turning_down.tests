@@ -2,11 +2,11 @@ import ./event { Station, Step }
 import ./exhaustive { has_schedule, tiny_oven_held_event }
 import ./planner { planned, planned_holds }
 import ./rulings { Scope, SupervisionRule }
-import ./samples { allow, any_oven_held_event, bake, dish, event_with, mix, mixer, oven, then_oven }
+import ./samples {
+  allow, any_oven_held_event, bake, dish, event_with, mix, mixer, oven, slow_oven, then_oven,
+}
 import ./spans { Times }
 import ./turning_cook { turned_down }
-
-fn slow_oven(trays: Int) -> Station { Station { ..oven(:meat, trays), heat_change: 15 } }
 
 fn needs_turning_and_moving(event: Event) -> Bool {
   :found(unheld) = search(event.without_holds()) else return false

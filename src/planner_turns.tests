@@ -1,5 +1,5 @@
 import ./rulings { ChangeoverRule, Scope }
-import ./samples { allow, bake, dish, event_with, oven }
+import ./samples { allow, allow_changeovers, bake, dish, event_with, oven }
 import ./spans { Times }
 
 // Two neutral dishes, a meat one and a dairy one. Meat may follow neutral food in the meat oven.
@@ -7,7 +7,7 @@ fn neutral_before_meat() -> Event {
   dishes = [Designation.neutral, :meat, :neutral, :dairy].map(food => dish(food, 10, [bake(60)]))
   var event = event_with([oven(:meat, 1), oven(:dairy, 1)], copy dishes)
   event.rules.contacts.push(allow(:neutral, :meat))
-  event.rules.changeovers = [ChangeoverRule { allows: true, scope: Scope {}, after: :neutral }]
+  event.rules.changeovers = [allow_changeovers(after: :neutral)]
   event
 }
 

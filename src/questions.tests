@@ -1,7 +1,8 @@
 import ./rule_lines
 import ./event { Station, Step }
 import ./samples {
-  allow, any_event, bake, dish, event_with, fridge, mix, mixer, oven, then_fridge, then_oven,
+  allow, allow_anything, any_event, bake, dish, event_with, fridge, mix, mixer, oven, then_fridge,
+  then_oven,
 }
 import ./spans { Times }
 
@@ -72,7 +73,7 @@ test "the supervisor is never sent an empty list of questions" {
   )
 
   event.open = Times.between(403, 600)
-  event.rules.contacts.push(ContactRule { allows: true, scope: Scope {} })
+  event.rules.contacts.push(allow_anything())
   event.rules.changeovers = [
     ChangeoverRule { allows: true, scope: Scope { kind: "oven" }, after: none, wait: 9 },
   ]

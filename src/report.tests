@@ -3,15 +3,13 @@ import ./catering { catering_event, held_catering_event, new_york, oven_held_cat
 import ./planner
 import ./printout { Printout, day_of, read_printout }
 import ./rulings { ChangeoverRule, Scope }
-import ./samples { allow, any_event, bake, dish, event_with, oven, then_oven }
+import ./samples { allow, allow_changeovers, any_event, bake, dish, event_with, oven, then_oven }
 
 test "a changeover's wait, an idle station and a day without the supervisor" {
   dishes = [dish(:meat, 10, [bake(60)]), dish(:dairy, 10, [bake(30)])]
   var event = event_with([oven(:neutral, 1), samples.mixer(:meat, 1)], dishes)
   event.rules.contacts = [allow(:meat, :neutral), allow(:dairy, :neutral)]
-  event.rules.changeovers = [
-    ChangeoverRule { allows: true, scope: Scope {}, after: :meat, wait: 90 },
-  ]
+  event.rules.changeovers = [allow_changeovers(after: :meat, wait: 90)]
   :found(plan) = planner.search(event) else panic("that fits")
   expect report(Zone.new_utc(), plan).ends_with("""
     neutral oven (neutral oven, holds 1 tray)
@@ -55,7 +53,7 @@ test "a warning isn't lost because other food came between" {
     allow(:dairy, :neutral),
   ]
   event.rules.changeovers = [
-    ChangeoverRule { allows: true, scope: Scope {}, after: none },
+    allow_changeovers(),
     ChangeoverRule { allows: true, scope: Scope { food: :dairy }, after: :meat, wait: 60 },
     ChangeoverRule { allows: true, scope: Scope { dish: 4 }, after: :meat, wait: 120 },
   ]
@@ -113,6 +111,23 @@ test "an event with nothing ordered has an empty list of dishes" {
   expect report(Zone.new_utc(), plan).ends_with("\nDISHES\n\nSUPERVISOR\n  no step needs him\n")
 }
 
+data Audited { event: Event, text: Text, printed: Printout }
+
+// Draws this many events, and audits the printout of each one that gets a schedule.
+fn audit_drawn(count: Int, draw: fn(Int) -> Event) -> List<Audited> {
+  var audited = List<Audited>()
+  for seed in 0..count {
+    event = draw(seed)
+    :found(plan) = planner.search(event) else continue
+    text = report(new_york(), plan)
+    printed = read_printout(event, text)
+    audit(event, printed)
+    audited.push(Audited { event, text, printed })
+  }
+
+  audited
+}
+
 // Returns the awkward things that a printout has.
 fn features(event: Event, printed: Printout, text: Str) -> List<Text> {
   var found = List<Text>()
@@ -145,12 +160,7 @@ fn features(event: Event, printed: Printout, text: Str) -> List<Text> {
 test "what's printed keeps every rule, and says all that the cook and the supervisor need" {
   set_time_limit(120s)
   var seen = Map<Text, Int>()
-  for seed in 0..500 {
-    event = catering_event(seed)
-    :found(plan) = planner.search(event) else continue
-    text = report(new_york(), plan)
-    printed = read_printout(event, text)
-    audit(event, printed)
+  for Audited { event, text, printed } in audit_drawn(500, catering_event) {
     for feature in features(event, printed, text) { seen.increment(feature) }
   }
 
@@ -180,11 +190,7 @@ fn hold_features(event: Event, printed: Printout) -> Set<Text> {
 test "what's printed gives every waiting tray its place" {
   set_time_limit(240s)
   var seen = Map<Text, Int>()
-  for seed in 0..200 {
-    event = held_catering_event(seed)
-    :found(plan) = planner.search(event) else continue
-    printed = read_printout(event, report(new_york(), plan))
-    audit(event, printed)
+  for Audited { event, printed, .. } in audit_drawn(200, held_catering_event) {
     for feature in hold_features(event, printed) { seen.increment(feature) }
   }
 
@@ -194,11 +200,7 @@ test "what's printed gives every waiting tray its place" {
 test "what's printed says when to turn an oven down" {
   set_time_limit(240s)
   var seen = Map<Text, Int>()
-  for seed in 0..200 {
-    event = oven_held_catering_event(seed)
-    :found(plan) = planner.search(event) else continue
-    printed = read_printout(event, report(new_york(), plan))
-    audit(event, printed)
+  for Audited { event, printed, .. } in audit_drawn(200, oven_held_catering_event) {
     for hold in printed.entries.filter(entry => entry.phase == :held) {
       oven = if event.stations[hold.station].heat_change > 0 { "slow" } else { "quick" }
       note = hold.notes.first_where(note => note.starts_with("turn down"))

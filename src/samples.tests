@@ -8,6 +8,8 @@ pub fn oven(designation: Designation, trays: Int) -> Station {
   Station { name: "{designation} oven", kind: "oven", designation, trays, is_shared: true }
 }
 
+pub fn slow_oven(trays: Int) -> Station { Station { ..oven(:meat, trays), heat_change: 15 } }
+
 pub fn mixer(designation: Designation, trays: Int) -> Station {
   Station { name: "{designation} mixer", kind: "mixer", designation, trays }
 }
@@ -35,6 +37,13 @@ pub fn dish(food: Designation, portions: Size, steps: [Step]) -> Dish {
 
 pub fn allow(food: Designation, equipment: Designation) -> ContactRule {
   ContactRule { allows: true, scope: Scope { food, equipment } }
+}
+
+pub fn allow_anything() -> ContactRule { ContactRule { allows: true, scope: Scope {} } }
+
+// Lets any food follow this one, or with none, any other.
+pub fn allow_changeovers(after: Designation? = none, wait: Int = 0) -> ChangeoverRule {
+  ChangeoverRule { allows: true, scope: Scope {}, after, wait }
 }
 
 // The kitchen is open and supervised until serving time at 600, and each food may use its own
@@ -172,7 +181,7 @@ pub fn any_held_event(seed: Int) -> Event {
 // Every oven takes time to change, and most steps in one have a cooler hold.
 pub fn any_oven_held_event(seed: Int) -> Event {
   var event = any_event(seed), rng = random.new(-seed)
-  event.rules.contacts.push(ContactRule { allows: true, scope: Scope {} })
+  event.rules.contacts.push(allow_anything())
   for edit station in event.stations { station.heat_change += 5 }
   for edit recipe in event.dishes {
     recipe.steps = recipe.steps.map(step => {

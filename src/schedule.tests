@@ -1,7 +1,10 @@
 // Each test gives the check some tasks that just keep a rule, and some that just break it.
 import ./event { Hold, Station }
 import ./rulings { ChangeoverRule, ContactRule, Scope, SupervisionRule }
-import ./samples { allow, bake, dish, event_with, fridge, mix, mixer, oven, then_fridge, then_oven }
+import ./samples {
+  allow, allow_changeovers, bake, dish, event_with, fridge, mix, mixer, oven, slow_oven,
+  then_fridge, then_oven,
+}
 import ./spans { Span }
 
 fn breach(event: Event, tasks: [Task]) -> Breach? {
@@ -132,9 +135,7 @@ test "meat and dairy never share an oven, and follow each other only by a rule" 
   event.rules.contacts = [allow(:meat, :neutral), allow(:dairy, :neutral)]
   expect breach(event, [task(0), task(500, dish: 1)]) == :bad_changeover
 
-  event.rules.changeovers = [
-    ChangeoverRule { allows: true, scope: Scope {}, after: :meat, wait: 30 },
-  ]
+  event.rules.changeovers = [allow_changeovers(after: :meat, wait: 30)]
   expect breach(event, [task(0), task(90, dish: 1)]) is none
   expect breach(event, [task(0), task(89, dish: 1)]) == :bad_changeover
   expect breach(event, [task(500), task(0, dish: 1)]) == :bad_changeover
@@ -213,9 +214,7 @@ test "held and cooking trays share an oven's room, temperature and designation" 
   } else {
     event.dishes[1].food = :neutral
     event.rules.contacts.push(allow(:neutral, :meat))
-    event.rules.changeovers = [
-      ChangeoverRule { allows: true, scope: Scope {}, after: none, wait: 15 },
-    ]
+    event.rules.changeovers = [allow_changeovers(wait: 15)]
   }
 
   expect breach(event, [soup, task(101, dish: 1)]) == :bad_sharing
@@ -232,10 +231,8 @@ test "a neutral dish isn't cooked on one side and held on the other" {
   expect breach(event, [task(0).held_in(2)]) == :both_sides
 }
 
-// Two ovens that take 15 minutes to change, and a mixer.
-fn slow_ovens(dishes: [Dish]) -> Event {
-  slow = Station { ..oven(:meat, 4), heat_change: 15 }
-  event_with([slow, slow, mixer(:meat, 1)], dishes)
+fn two_ovens_and_a_mixer(dishes: [Dish]) -> Event {
+  event_with([slow_oven(4), slow_oven(4), mixer(:meat, 1)], dishes)
 }
 
 fn roast_to_keep_warm() -> Dish { dish(:meat, 10, [then_oven(bake(60))]) }
@@ -252,7 +249,7 @@ test "trays only stay in without a pause at a lower temperature in the same scal
   from = each(0..5)
   to = each(0..5)
   step = Step { ..bake(60), heat: heats[from], hold: Hold { kind: "oven", heat: heats[to] } }
-  found = breach(slow_ovens([dish(:meat, 10, [step])]), [task(0).held_in(0)])
+  found = breach(two_ovens_and_a_mixer([dish(:meat, 10, [step])]), [task(0).held_in(0)])
   if from == to or (from, to) is (2, 1) | (4, 3) {
     expect found is none
   } else {
@@ -261,7 +258,7 @@ test "trays only stay in without a pause at a lower temperature in the same scal
 }
 
 test "an oven is turned down once the other trays are out, and they may stay in too" {
-  var event = slow_ovens([roast_to_keep_warm(), dish(:meat, 10, [bake(60)])])
+  var event = two_ovens_and_a_mixer([roast_to_keep_warm(), dish(:meat, 10, [bake(60)])])
   roast = task(100).held_in(0)
   expect breach(event, [roast, task(each(99, 100), dish: 1)]) is none
   expect breach(event, [roast, task(101, dish: 1)]) == :bad_sharing
@@ -272,7 +269,7 @@ test "an oven is turned down once the other trays are out, and they may stay in 
 }
 
 test "trays from other equipment join once the heat change has gone by, even the same dish's" {
-  var event = slow_ovens([roast_to_keep_warm(), dish(:meat, 10, [then_oven(mix(60))])])
+  var event = two_ovens_and_a_mixer([roast_to_keep_warm(), dish(:meat, 10, [then_oven(mix(60))])])
   roast = task(0).held_in(0)
   expect breach(event, [roast, task(15, dish: 1, station: 2).held_in(0)]) is none
   expect breach(event, [roast, task(each(0, 14), dish: 1, station: 2).held_in(0)])
@@ -285,7 +282,7 @@ test "trays from other equipment join once the heat change has gone by, even the
 }
 
 test "after it's turned down, a step waits for the heat change, and turning up needs it empty" {
-  var event = slow_ovens([dish(:meat, 10, [then_oven(bake(60)), bake(60, 90)])])
+  var event = two_ovens_and_a_mixer([dish(:meat, 10, [then_oven(bake(60)), bake(60, 90)])])
   expect breach(event, [task(0).held_in(0, 75), task(75, step: 1)]) is none
   expect breach(event, [task(0).held_in(0, 74), task(74, step: 1)]) == :bad_changeover
 

@@ -1,5 +1,4 @@
-import ./rulings { ChangeoverRule, Scope }
-import ./samples { bake, dish, event_with, mix, mixer, oven }
+import ./samples { allow_changeovers, bake, dish, event_with, mix, mixer, oven }
 
 // Books an hour of the first dish's first step.
 fn booked(event: Event, loads: [(Minute, Int)]) -> Timeline {
@@ -33,9 +32,7 @@ test "another designation can only go on the side that a rule allows" {
   day = Times.between(0, 600)
   expect day.without(booked(event, [(100, 1)]).blocked_starts(event, 1, 0)).is_empty()
 
-  event.rules.changeovers = [
-    ChangeoverRule { allows: true, scope: Scope {}, after: :meat, wait: 30 },
-  ]
+  event.rules.changeovers = [allow_changeovers(after: :meat, wait: 30)]
   expect day.without(booked(event, [(100, 1)]).blocked_starts(event, 1, 0))
     == Times.between(190, 600)
 }
