@@ -4,11 +4,11 @@ check. Then orders more than the kitchen can cook, to see that the search gives 
 does both again with a hold after every step, and with ovens that can be turned down."""
 import collections
 import datetime
-import os
 import random
 import re
-import subprocess
 import time
+
+import program
 
 DISHES = 40
 FOODS = ["meat", "dairy", "neutral"]
@@ -65,14 +65,9 @@ def run(portions, holds={}):
             if at in holds:
                 kind, warmth = holds[at]
                 lines[-1] += f", then hold in {kind}" + (f" at {warmth}" if warmth else "")
-    with open("event.txt", "w") as file:
-        file.write("\n".join(lines))
 
     began = time.monotonic()
-    done = subprocess.run(
-        [os.environ["PROGRAM"], "event.txt"],
-        capture_output=True, text=True, env={**os.environ, "TZ": "UTC"}, timeout=60 if holds else 120,
-    )
+    done = program.run(lines, timeout=60 if holds else 120)
     took = time.monotonic() - began
     print(f"{portions} portions of each dish, {len(holds)} holds: exit {done.returncode} in {took:.1f} s")
     return done

@@ -1,24 +1,12 @@
 #!/usr/bin/env python3
 """Orders long menus with days to spare, in kitchens where one food has to go before another, to see
 that the order of the recipes doesn't cost them their schedules."""
-import os
 import random
-import subprocess
+
+import program
 
 WEEK = ["serve 2027-01-08 18:00", "cutoff 2027-01-08 16:11"]
 WEEK += [f"open 2027-01-0{day} 06:00 to 22:00" for day in range(3, 9)]
-
-
-def run(*files):
-    names = [f"file{at}.txt" for at in range(len(files))]
-    for name, lines in zip(names, files):
-        with open(name, "w") as file:
-            file.write("\n".join(lines))
-    done = subprocess.run(
-        [os.environ["PROGRAM"], *names],
-        capture_output=True, text=True, env={**os.environ, "TZ": "UTC"}, timeout=120,
-    )
-    return done.returncode, done.stdout
 
 
 def recipe(name, food, guests, degrees, minutes=30, keeps="", hold=""):
@@ -40,7 +28,8 @@ def kugels_and_roasts():
         for name, food in [("Kugel", "neutral"), ("Roast", "meat")]
     )
 
-    assert run(kitchen, kugels, roasts) == (3, f"""\
+    asked = program.run(kitchen, kugels, roasts)
+    assert (asked.returncode, asked.stdout) == (3, f"""\
 NO SCHEDULE UNTIL THE SUPERVISOR RULES
 The rules don't cover the cases below. The cooking fits if he allows them all.
 
@@ -53,13 +42,13 @@ The rules don't cover the cases below. The cooking fits if he allows them all.
     kitchen += ["allow neutral on meat oven"]
     for ruling in [], ["forbid neutral after meat on meat oven"]:
         for menu in (roasts, kugels), (kugels, roasts):
-            code, printed = run(kitchen + ruling, *menu)
-            assert code == 0, printed
+            done = program.run(kitchen + ruling, *menu)
+            assert done.returncode == 0, done
 
     # A dish that shares nothing with them has the menu searched in groups.
     dairy = ["allow dairy on dairy", "equipment Range: dairy oven, 20 trays", "equipment Board: dairy bench"]
-    code, printed = run(kitchen + dairy, kugels, roasts, [recipe("Quiche", "dairy", 500, 180)])
-    assert code == 0, printed
+    done = program.run(kitchen + dairy, kugels, roasts, [recipe("Quiche", "dairy", 500, 180)])
+    assert done.returncode == 0, done
 
 
 # The foods, the ovens' designations, and what may follow what there.
@@ -109,7 +98,9 @@ def drawn_menus():
     refused = []
     for seed in range(21):
         kitchen, orders = drawn_menu(seed)
-        refused += [(seed, order) for order, menu in orders.items() if run(kitchen, menu)[0] != 0]
+        for order, menu in orders.items():
+            if program.run(kitchen, menu).returncode != 0:
+                refused.append((seed, order))
     assert not refused, refused
 
 

@@ -1,8 +1,7 @@
 #!/usr/bin/env python3
 """Orders 40 briskets that each take the search most of its tries, to see that the right ones
 are blamed, and that it gives up within half a minute."""
-import os
-import subprocess
+import program
 
 KITCHEN = """serve 2027-01-08 18:00
 cutoff none
@@ -24,14 +23,8 @@ FITS, TOO_MUCH = 180, 300
 
 
 def run(orders):
-    with open("event.txt", "w") as file:
-        file.write(KITCHEN)
-        for number, portions in enumerate(orders, 1):
-            file.write(BRISKET.format(number=number, portions=portions))
-    done = subprocess.run(
-        [os.environ["PROGRAM"], "event.txt"],
-        capture_output=True, text=True, env={**os.environ, "TZ": "UTC"}, timeout=30,
-    )
+    menu = [BRISKET.format(number=n, portions=portions) for n, portions in enumerate(orders, 1)]
+    done = program.run([KITCHEN, *menu], timeout=30)
     return done.returncode, done.stdout.splitlines()[1:]
 
 
