@@ -151,3 +151,51 @@ test "a comma in place of a hold's at doesn't heat the bench" with scenarios {
     expect run_on(event) == CommandResult { exit_code: 2, stderr }
   })
 }
+
+test "comments that only look like recipe lines end nothing, and 212F doesn't share with 100C"
+    with scenarios {
+  event = """
+    serve 2027-01-08 19:00
+    cutoff 2027-01-08 16:11
+    open 2027-01-08 14:15 to 16:00
+    supervisor 2027-01-08 14:15 to 14:20
+    equipment Oven: neutral oven, 4 trays, heat change 15m
+    allow neutral on neutral
+    recipe Meringues: neutral, 30 portions per tray
+    ## recipe Cake: neutral, 16 portions per tray
+    step Dry: oven, 1h, 100C
+    recipe Apples: neutral, 20 portions per tray, keeps 3h
+    # Recipe: from the binder
+    step Dry: oven, 45m, 100C
+    recipe Tomatoes: neutral, 20 portions per tray
+    step Dry: oven, 30m, 212F, supervised first 5m
+    order Meringues: 30 portions
+    order Apples: 20 portions
+    order Tomatoes: 20 portions
+    """
+
+  stdout = """
+    PREP SCHEDULE
+      Work starts  Fri 8 Jan 2027 14:15
+      Work ends    Fri 8 Jan 2027 16:00
+      Cutoff       Fri 8 Jan 2027 16:11
+      Serving      Fri 8 Jan 2027 19:00
+
+    DISHES
+      Meringues  neutral  30 portions  1 tray  ready Fri 8 Jan 16:00
+      Apples     neutral  20 portions  1 tray  ready Fri 8 Jan 16:00
+      Tomatoes   neutral  20 portions  1 tray  ready Fri 8 Jan 14:45
+
+    Oven (neutral oven, holds 4 trays)
+      Fri 8 Jan  14:15-14:45  Tomatoes: Dry   tray 1  212F  1/4 full  SUPERVISOR 14:15-14:20
+      Fri 8 Jan  15:00-16:00  Meringues: Dry  tray 1  100C  1/4 full
+      Fri 8 Jan  15:15-16:00  Apples: Dry     tray 1  100C  2/4 full
+
+    SUPERVISOR MUST BE PRESENT
+      Fri 8 Jan 14:15-14:20 (5m)
+        14:15-14:20  Oven  Tomatoes: Dry  tray 1
+
+    """
+
+  with_tool(() => { expect run_on(event) == CommandResult { stdout } })
+}

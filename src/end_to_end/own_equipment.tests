@@ -175,3 +175,46 @@ test "dishes keep to their own equipment if they all can, and otherwise the sche
     expect moved >= 5 and already >= 20 and unable >= 5
   })
 }
+
+test "the potatoes take the meat oven, when the pareve one has no time for both dishes"
+    with scenarios {
+  event = """
+    serve 2027-01-08 19:00
+    cutoff 2027-01-08 16:11
+    open 2027-01-08 15:00 to 16:00
+    equipment Pareve oven: neutral oven, 2 trays
+    equipment Meat oven: meat oven, 2 trays
+    allow neutral on neutral
+    allow neutral on meat oven for Potatoes
+    recipe Potatoes: neutral, 20 portions per tray
+    step Roast: oven, 1h, 200C
+    recipe Kugel: neutral, 20 portions per tray
+    step Bake: oven, 1h, 180C
+    order Potatoes: 40 portions
+    order Kugel: 40 portions
+    """
+
+  stdout = """
+    PREP SCHEDULE
+      Work starts  Fri 8 Jan 2027 15:00
+      Work ends    Fri 8 Jan 2027 16:00
+      Cutoff       Fri 8 Jan 2027 16:11
+      Serving      Fri 8 Jan 2027 19:00
+
+    DISHES
+      Potatoes  neutral  40 portions  2 trays  ready Fri 8 Jan 16:00  uses meat equipment
+      Kugel     neutral  40 portions  2 trays  ready Fri 8 Jan 16:00
+
+    Pareve oven (neutral oven, holds 2 trays)
+      Fri 8 Jan  15:00-16:00  Kugel: Bake  trays 1-2  180C  2/2 full
+
+    Meat oven (meat oven, holds 2 trays)
+      Fri 8 Jan  15:00-16:00  Potatoes: Roast  trays 1-2  200C  2/2 full
+
+    SUPERVISOR
+      no step needs him
+
+    """
+
+  with_tool(() => { expect run_on(event) == CommandResult { stdout } })
+}

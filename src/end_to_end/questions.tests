@@ -179,3 +179,38 @@ test "a hold that the rules don't cover goes to the supervisor" with scenarios {
     expect run_on(event) == CommandResult { exit_code: 3, stdout }
   })
 }
+
+test "a no has a line for each dish, if another is allowed by name" with scenarios {
+  event = """
+    serve 2027-01-08 19:00
+    cutoff 2027-01-08 16:11
+    open 2027-01-08 06:00 to 16:00
+    equipment Oven: meat oven, 6 trays
+    allow neutral on meat oven for Challah
+    recipe Challah: neutral, 24 portions per tray
+    step Bake: oven, 35m, 180C
+    recipe Kugel: neutral, 20 portions per tray
+    step Bake: oven, 1h, 180C
+    recipe Rolls: neutral, 30 portions per tray
+    step Bake: oven, 20m, 200C
+    order Challah: 48 portions
+    order Kugel: 40 portions
+    order Rolls: 60 portions
+    """
+
+  stdout = """
+    NO SCHEDULE UNTIL THE SUPERVISOR RULES
+    The rules don't cover the cases below. The cooking fits if he allows them all.
+
+    1. May neutral food use a meat oven?
+       It concerns Kugel, Rolls.
+       If so, add this line:   allow neutral on meat oven
+       If not, add this line:  forbid neutral on meat oven for Kugel
+                and this one:  forbid neutral on meat oven for Rolls
+
+    """
+
+  with_tool(() => {
+    expect run_on(event) == CommandResult { exit_code: 3, stdout }
+  })
+}

@@ -109,3 +109,70 @@ test "the rules aren't said to forbid fridges that only aren't marked shared" wi
     expect run_on(event) == CommandResult { exit_code: 1, stdout }
   })
 }
+
+test "a neutral dish that needs both sides is refused alike for a step and for a hold"
+    with scenarios {
+  event = """
+    serve 2027-01-08 19:00
+    cutoff 2027-01-08 16:11
+    open 2027-01-08 06:00 to 16:00
+    equipment Mixer: dairy mixer
+    equipment Oven: meat oven, 4 trays
+    equipment Cooler: dairy fridge, 8 trays, shared
+    allow pareve on meat oven
+    allow pareve on dairy
+    recipe Challah: pareve, 24 portions per tray
+    step Knead: mixer, 15m
+    step Bake: oven, 35m, 180C
+    recipe Kugel: pareve, 20 portions per tray
+    step Bake: oven, 1h, 180C, then hold in fridge
+    order challah: 24 portions
+    order KUGEL: 20 portions
+    """
+
+  stdout = """
+    NO SCHEDULE FOUND
+    - Challah is neutral, and would touch both meat and dairy equipment. That's never planned, so take it to the supervisor.
+    - Kugel is neutral, and would touch both meat and dairy equipment. That's never planned, so take it to the supervisor.
+
+    """
+
+  with_tool(() => {
+    expect run_on(event) == CommandResult { exit_code: 1, stdout }
+  })
+}
+
+test "a rule that forbids wins over one that allows a dish by name" with scenarios {
+  event = """
+    serve 2027-01-08 19:00
+    cutoff 2027-01-08 16:11
+    open 2027-01-08 06:00 to 16:00
+    equipment Oven: meat oven, 6 trays
+    equipment Kettle: meat pot, 2 trays
+    allow dairy on meat oven for Cheesecake
+    forbid dairy on meat
+    recipe Cheesecake: dairy, 16 portions per tray
+    step Bake: oven, 1h, 150C
+    recipe Tzimmes: neutral, 40 portions per tray
+    step Simmer: pot, 2h
+    order Cheesecake: 32 portions
+    order Tzimmes: 80 portions
+    """
+
+  stdout = """
+    NO SCHEDULE FOUND
+    - Cheesecake: Bake (1h): the rules forbid every oven.
+
+    The supervisor also has to rule on these cases, which the rules don't cover.
+
+    1. May neutral food use a meat pot?
+       It concerns Tzimmes.
+       If so, add this line:   allow neutral on meat pot
+       If not, add this line:  forbid neutral on meat pot
+
+    """
+
+  with_tool(() => {
+    expect run_on(event) == CommandResult { exit_code: 1, stdout }
+  })
+}
