@@ -1,5 +1,5 @@
 // Places the trays of one dish, as late as they can go, among what's already booked.
-part board_groups, board_holds
+part board_holds, board_lots
 
 import ./event { Event, Heat, Step }
 import ./schedule { Holding, Task }
@@ -17,20 +17,20 @@ pub type Board {
   may_turn_down: Bool,
 
   // Roughly how much has been computed, so that a search can stop at the same point on any machine.
-  pub readonly effort: Int = 0,
+  pub readonly effort_spent: Int = 0,
 }
 
 // The tasks for as many of a dish's trays as fitted.
 pub data Placement { tasks: List<Task>, trays: Int }
 
 // How to go about one dish. After each step its trays wait for at least that step's pause, which
-// leaves a gap that another dish can use. `groups` has the sizes of group that are worth trying.
+// leaves a gap that another dish can use. `lot_sizes` has the sizes of lot that are worth trying.
 // `stations` are for its steps, and `holders` for its holds.
 pub data Approach {
   stations: List<Size>,
   holders: List<Size>,
   pauses: List<Int>,
-  groups: List<Int>,
+  lot_sizes: List<Int>,
 
   // The longest that a tray is held between two steps.
   max_hold: Int = forever,
@@ -86,13 +86,13 @@ fn Board.cancel(edit self, dish: Size, step: Size, slot: Slot, trays: Int) {
 }
 
 // Books trays until the order is filled, or the next one doesn't fit. It tries to take up to
-// `group` of them through the recipe together.
+// `lot_size` of them through the recipe together.
 pub fn Board.place_dish(
   edit self,
   event: Event,
   dish: Size,
   approach: Approach,
-  group: Int,
+  lot_size: Int,
 ) -> Placement {
   steps = event.dishes[dish].steps
   by_hours = List.filled_by(steps.size, step => {
@@ -105,7 +105,7 @@ pub fn Board.place_dish(
   while placed < event.dishes[dish].trays() {
     left = event.dishes[dish].trays() - placed
     choices = @reachable(event, dish, approach, by_hours)
-    if @book_group(event, dish, approach, choices, min(group, left)) is some(booked) {
+    if @book_lot(event, dish, approach, choices, min(lot_size, left)) is some(booked) {
       placed += booked.sum(batch => batch.trays)
       batches += booked
       continue
@@ -170,7 +170,7 @@ fn Board.reachable(
     for opening in by_hours[step] {
       line = @timelines[opening.station]
       starts = opening.starts.intersection(ready).without(line.blocked_starts(event, dish, step))
-      @effort += 10 + line.loads.size
+      @effort_spent += 10 + line.loads.size
       ends = ends.union(starts.later_by(wanted.length, wanted.length))
       openings.push(Opening { station: opening.station, starts })
     }
@@ -196,7 +196,7 @@ fn Board.latest_route(
   var chosen = List<Slot>()
   var untried: List<List<Opening>> = [leading_to(event, dish, approach, choices, chosen)]
   for _ in 0..steps.size + max_tries {
-    @effort += 10
+    @effort_spent += 10
     step = steps.size - untried.size
     if @take_latest(edit untried[untried.size - 1], steps[step].length) is some(slot) {
       held = @with_hold(event, dish, choices[step].vacancies, slot, chosen)

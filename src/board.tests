@@ -3,7 +3,7 @@ import ./samples { bake, dish, event_with, mix, mixer, oven }
 import ./schedule { Schedule }
 
 // Places the dishes in order, and returns the station, start and trays of each task.
-fn placed(event: Event, pause: Int = 0, group: Int = 1) -> List<(Int, Minute, Int)> {
+fn placed(event: Event, pause: Int = 0, lot_size: Int = 1) -> List<(Int, Minute, Int)> {
   var board = Board.new(event), tasks = List<Task>()
   stations = List<Size>.filled_by(event.stations.size, at => at)
   for at, recipe in event.dishes {
@@ -11,10 +11,10 @@ fn placed(event: Event, pause: Int = 0, group: Int = 1) -> List<(Int, Minute, In
       stations,
       holders: stations,
       pauses: List.filled(recipe.steps.size, pause),
-      groups: [group],
+      lot_sizes: [lot_size],
     }
 
-    tasks += board.place_dish(event, at, approach, group).tasks
+    tasks += board.place_dish(event, at, approach, lot_size).tasks
   }
 
   if not tasks.is_empty() { _ = Schedule.checked(event, tasks) }
@@ -80,18 +80,18 @@ test "a pause leaves a gap after each step" {
   expect placed(event, pause: 10) == [(0, 500, 1), (1, 530, 1)]
 }
 
-test "a group's load ends in time for all its trays, and the group shrinks if they can't wait" {
+test "a lot's load ends in time for all its trays, and the lot shrinks if they can't wait" {
   steps: List<Step> = [mix(60), bake(10)]
   var event = event_with([mixer(:meat, 3), oven(:meat, 1)], [dish(:meat, 30, steps)])
-  expect placed(event, group: 3)
+  expect placed(event, lot_size: 3)
     == [(0, 510, 1), (1, 570, 1), (0, 510, 1), (1, 580, 1), (0, 510, 1), (1, 590, 1)]
   event.dishes[0].steps[1].within = 10
-  expect placed(event, group: 3)
+  expect placed(event, lot_size: 3)
     == [(0, 460, 1), (1, 530, 1), (0, 520, 1), (1, 580, 1), (0, 520, 1), (1, 590, 1)]
 }
 
-test "a group that doesn't fit leaves nothing booked" {
+test "a lot that doesn't fit leaves nothing booked" {
   steps: List<Step> = [mix(10), Step { ..bake(60), within: 0 }]
   event = event_with([mixer(:meat, 1), oven(:meat, 3)], [dish(:meat, 30, steps)])
-  expect placed(event, group: 3) == placed(event)
+  expect placed(event, lot_size: 3) == placed(event)
 }

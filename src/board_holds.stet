@@ -78,7 +78,7 @@ fn Board.vacancies_at(
   line = @timelines[station]
   blocked = line.blocked_for_hold(event, dish, step, is_turned_down)
   free = Times.between(-forever, event.serve).without(blocked)
-  @effort += 10 + line.loads.size
+  @effort_spent += 10 + line.loads.size
   needed = event.rules.supervised_minutes(event.contact(dish, station), forever)
   if needed == 0 {
     return [Vacancy { station, free, entries: free, is_turned_down }]
@@ -148,7 +148,7 @@ fn Board.with_hold(
 
     // Other trays of the same load may have filled it since the vacancy was found.
     trays = @timelines[vacancy.station].fullest(wait)
-    @effort += 10 + @timelines[vacancy.station].loads.size
+    @effort_spent += 10 + @timelines[vacancy.station].loads.size
     if trays < event.stations[vacancy.station].trays {
       usable.push((vacancy.station, trays, vacancy.is_turned_down))
     }

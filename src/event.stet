@@ -200,13 +200,13 @@ pub fn Event.has_own_equipment(self, dish: Size) -> Bool {
 }
 
 // Whether the station is of another designation, though the dish has equipment of its own.
-pub fn Event.is_astray(self, dish: Size, station: Size) -> Bool {
+pub fn Event.leaves_own(self, dish: Size, station: Size) -> Bool {
   @stations[station].designation != @dishes[dish].food and @has_own_equipment(dish)
 }
 
 // Returns the event as it would be if each dish that has its own equipment were forbidden any
 // other.
-pub fn Event.confined(self) -> Event {
+pub fn Event.kept_to_own(self) -> Event {
   claim identical(result, Event {
     ..self,
     rules: Rules { ..@rules, contacts: result.rules.contacts },
@@ -215,7 +215,7 @@ pub fn Event.confined(self) -> Event {
   claim every dish in 0..@dishes.size {
     every station in 0..@stations.size {
       result.rules.on_contact(@contact(dish, station))
-        == if @is_astray(dish, station) {
+        == if @leaves_own(dish, station) {
           :forbidden
         } else {
           @rules.on_contact(@contact(dish, station))
@@ -223,10 +223,10 @@ pub fn Event.confined(self) -> Event {
     }
   }
 
-  var confined = copy self
+  var kept = copy self
   for dish in 0..@dishes.size {
     invariant every contact: Contact {
-      confined.rules.on_contact(contact)
+      kept.rules.on_contact(contact)
         == if contact.dish < dish
             and contact.equipment != @dishes[contact.dish].food
             and @has_own_equipment(contact.dish) {
@@ -236,10 +236,10 @@ pub fn Event.confined(self) -> Event {
             }
     }
 
-    if @has_own_equipment(dish) { confined.rules.confine(dish, @dishes[dish].food) }
+    if @has_own_equipment(dish) { kept.rules.keep_to_own(dish, @dishes[dish].food) }
   }
 
-  confined
+  kept
 }
 
 pub fn Event.contact(self, dish: Size, station: Size) -> Contact {

@@ -21,9 +21,9 @@ pub fn cooked_forward(seed: Int, dishes: Int) -> Event {
     trays = 1 + rng.below(10)
     steps = List.filled_by(1 + rng.below(4), _ => any_step(edit rng))
     event.dishes.push(dish(:meat, 10 * trays, steps))
-    group = if rng.chance(0.5) { trays } else { 2 + rng.below(7) }
-    for first in 0..trays by group {
-      tasks += cook_group(event, at, min(group, trays - first), edit uses)
+    lot_size = if rng.chance(0.5) { trays } else { 2 + rng.below(7) }
+    for first in 0..trays by lot_size {
+      tasks += cook_lot(event, at, min(lot_size, trays - first), edit uses)
     }
   }
 
@@ -52,7 +52,7 @@ fn any_step(edit rng: Rng) -> Step {
   }
 }
 
-fn cook_group(event: Event, at: Size, size: Int, edit uses: List<Use>) -> List<Task> {
+fn cook_lot(event: Event, at: Size, size: Int, edit uses: List<Use>) -> List<Task> {
   var trays = List.filled(size, Tray {})
   for step, wanted in event.dishes[at].steps {
     var next = 0

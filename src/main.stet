@@ -38,8 +38,8 @@ claim before report.report(_, plan) {
 // A dish that has equipment of its own designation only uses any other if the menu gets no schedule
 // with all such dishes kept to their own.
 claim before report.report(_, plan) {
-  if any stay in plan.stays { plan.event.is_astray(stay.dish, stay.station) } {
-    planner.search(plan.event.confined()) is :stuck(_)
+  if any stay in plan.stays { plan.event.leaves_own(stay.dish, stay.station) } {
+    planner.search(plan.event.kept_to_own()) is :stuck(_)
   }
 }
 

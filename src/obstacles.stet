@@ -21,20 +21,20 @@ pub type Obstacle =
   | crowded(dishes: List<Size>)              // Each dish fits alone, and these ran out of room.
   | maybe_others                             // Checking every dish would be slow.
 
-data Check { obstacle: Obstacle?, effort: Int }
+data Check { obstacle: Obstacle?, effort_spent: Int }
 
 // `stuck` has the dishes that the search failed to place. `hoped` is the event with a yes to the
 // questions that the supervisor has to be asked anyway.
 pub fn find(event: Event, hoped: Event, stuck: [Size]) -> List<Obstacle> {
-  var found = List<Obstacle>(), effort = 0
+  var found = List<Obstacle>(), effort_spent = 0
   for round in event.ordered_dishes().chunks(planner.searches_at_once) {
-    if effort > slow_effort and found.size >= enough_to_name {
+    if effort_spent > slow_effort and found.size >= enough_to_name {
       return found.first_items(enough_to_name) + [:maybe_others]
     }
 
     checks = parallel.map(round, dish => check(event, hoped, dish))
     found += checks.filter_map(done => done.obstacle)
-    effort += checks.sum(done => done.effort)
+    effort_spent += checks.sum(done => done.effort_spent)
   }
 
   if found.is_empty() { [:crowded(copy stuck)] } else { found }
@@ -54,27 +54,27 @@ fn check(event: Event, hoped: Event, dish: Size) -> Check {
       and first_forbidden_hold(event, dish) == step
   }
 
-  if obstacle_in_steps(hoped, dish) is some(obstacle) { return Check { obstacle, effort: 0 } }
+  if obstacle_in_steps(hoped, dish) is some(obstacle) { return Check { obstacle, effort_spent: 0 } }
 
   // A yes changes what the search tries, so it can miss a schedule that it finds without one.
-  var alone = planner.try_alone(event, dish), effort = alone.effort
+  var alone = planner.try_alone(event, dish), effort_spent = alone.effort_spent
   if not alone.fits and hoped.rules != event.rules {
     alone = planner.try_alone(hoped, dish)
-    effort += alone.effort
+    effort_spent += alone.effort_spent
   }
 
-  if alone.fits { return Check { obstacle: none, effort } }
+  if alone.fits { return Check { obstacle: none, effort_spent } }
 
   // A tray that doesn't wait isn't held, so a hold can't be blamed until the search has failed.
   if first_forbidden_hold(event, dish) is some(step) {
-    return Check { obstacle: :no_holder(dish, step), effort }
+    return Check { obstacle: :no_holder(dish, step), effort_spent }
   }
 
   if alone.most_trays == 0 and is_held_across_sides(hoped, dish) {
-    return Check { obstacle: :both_sides(dish), effort }
+    return Check { obstacle: :both_sides(dish), effort_spent }
   }
 
-  Check { obstacle: :too_much(dish, alone.most_trays), effort }
+  Check { obstacle: :too_much(dish, alone.most_trays), effort_spent }
 }
 
 fn first_forbidden_hold(event: Event, dish: Size) -> Size? {

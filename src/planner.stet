@@ -1,6 +1,6 @@
 // Searches for a schedule. It places one dish at a time, and starts again in another order when a
 // dish doesn't fit. That can miss a schedule that exists, but it can't return a wrong one.
-part planner_apart, planner_holds, planner_turning_down, planner_turns
+part planner_groups, planner_holds, planner_turning_down, planner_turns
 
 import parallel
 import random
@@ -42,18 +42,18 @@ pub fn search(event: Event) -> Search {
 // time.
 pub fn keep_to_own(plan: Schedule) -> Schedule {
   claim identical(result.event, plan.event)
-  claim if strays(result) { search(plan.event.confined()) is :stuck(_) }
+  claim if any_leaves_own(result) { search(plan.event.kept_to_own()) is :stuck(_) }
 
-  // Nothing moves unless that brings every such dish home.
-  claim if not strays(plan) or strays(result) { result.tasks == plan.tasks }
+  // Nothing moves unless that lets every such dish keep to its own.
+  claim if not any_leaves_own(plan) or any_leaves_own(result) { result.tasks == plan.tasks }
 
-  if not strays(plan) { return plan }
-  :found(confined) = search(plan.event.confined()) else return plan
-  checked(plan.event, confined.tasks)
+  if not any_leaves_own(plan) { return plan }
+  :found(kept) = search(plan.event.kept_to_own()) else return plan
+  checked(plan.event, kept.tasks)
 }
 
-fn strays(plan: Schedule) -> Bool {
-  plan.stays.any(stay => plan.event.is_astray(stay.dish, stay.station))
+fn any_leaves_own(plan: Schedule) -> Bool {
+  plan.stays.any(stay => plan.event.leaves_own(stay.dish, stay.station))
 }
 
 fn checked(event: Event, tasks: [Task]) -> Schedule {
@@ -61,20 +61,24 @@ fn checked(event: Event, tasks: [Task]) -> Schedule {
 }
 
 // `most_trays` is the most that were placed, if the dish doesn't fit.
-pub data Alone { fits: Bool, most_trays: Int, effort: Int }
+pub data Alone { fits: Bool, most_trays: Int, effort_spent: Int }
 
 // Finds out whether a dish gets a schedule when nothing else is ordered.
 pub fn try_alone(event: Event, dish: Size) -> Alone {
   claim if not result.fits { search(event.ordering_only([dish])) is :stuck(_) }
 
   // With no effort to spend, this only tries what the whole search is sure to try. Most dishes fit
-  // that way, which saves finding their best size of group. As there, the cooking has to fit first.
+  // that way, which saves finding their best size of lot. As there, the cooking has to fit first.
   alone = event.ordering_only([dish])
   var trial = try_orders(alone.without_holds(), 0)
   if alone.has_holds() and trial.proposal is :tasks(_) { trial = move_cooking(alone, 0) }
   if trial.proposal is :stuck(_) { trial = propose(alone) }
   if trial.is_stuck_without_holds { trial = counting_holds(alone, trial) }
-  Alone { fits: trial.proposal is :tasks(_), most_trays: trial.most_trays, effort: trial.effort }
+  Alone {
+    fits: trial.proposal is :tasks(_),
+    most_trays: trial.most_trays,
+    effort_spent: trial.effort_spent,
+  }
 }
 
 type Proposal = tasks(List<Task>) | stuck(dishes: List<Size>)
@@ -83,7 +87,7 @@ type Proposal = tasks(List<Task>) | stuck(dishes: List<Size>)
 data Trial {
   proposal: Proposal,
   most_trays: Int,
-  effort: Int,
+  effort_spent: Int,
 
   // Whether the menu has holds, which weren't tried because its cooking doesn't fit.
   is_stuck_without_holds: Bool = false,
@@ -97,13 +101,18 @@ fn propose(event: Event) -> Trial {
 }
 
 // With `turns`, a dish only changes places within its turn, and there are just `min_attempts`.
-fn try_orders(event: Event, effort: Int, may_turn_down: Bool = false, turns: Turns = []) -> Trial {
+fn try_orders(
+  event: Event,
+  effort_limit: Int,
+  may_turn_down: Bool = false,
+  turns: Turns = [],
+) -> Trial {
   var order = event.ordered_dishes().sorted_by(dish => freedom(event.dishes[dish]))
   var approaches = List.filled_by(event.dishes.size, dish => usual_approaches(event, dish))
   var kitchen = Board.new(event, may_turn_down), failures = Map<Size, Int>(), most_trays = 0
   var rng = random.new(1)  // The seed is fixed, so the same event always gets the same schedule.
   for attempt in 0..max_attempts {
-    if attempt >= min(min_attempts, order.size) and kitchen.effort > effort { break }
+    if attempt >= min(min_attempts, order.size) and kitchen.effort_spent > effort_limit { break }
     if not turns.is_empty() {
       if attempt >= min_attempts { break }
       order = turns.flat_map(turn => order.filter(dish => turn.has(dish)))
@@ -113,12 +122,13 @@ fn try_orders(event: Event, effort: Int, may_turn_down: Bool = false, turns: Tur
     var tasks = List<Task>()
     thrift = thrift_for(event, attempt, edit rng)
     stuck_at = order.find_where(dish => {
-      placement = place(edit kitchen, event, dish, with_thrift(approaches[dish], thrift), effort)
+      placement =
+        place(edit kitchen, event, dish, with_thrift(approaches[dish], thrift), effort_limit)
       tasks += placement.tasks
       is_stuck = placement.trays < event.dishes[dish].trays()
       if is_stuck { most_trays = max(most_trays, placement.trays) }
       is_stuck
-    }) else return Trial { proposal: :tasks(tasks), most_trays, effort: kitchen.effort }
+    }) else return Trial { proposal: :tasks(tasks), most_trays, effort_spent: kitchen.effort_spent }
 
     stuck = order.remove(stuck_at)
     failures.increment(stuck)
@@ -139,7 +149,7 @@ fn try_orders(event: Event, effort: Int, may_turn_down: Bool = false, turns: Tur
   Trial {
     proposal: :stuck(most_often_first.map(entry => entry.key)),
     most_trays,
-    effort: kitchen.effort,
+    effort_spent: kitchen.effort_spent,
   }
 }
 
@@ -148,23 +158,23 @@ fn freedom(dish: Dish) -> (Int, Bool, Int) {
   (dish.keeps else Int.max_value(), not dish.has_holds(), -dish.steps.sum(step => step.length))
 }
 
-// Tries each approach until one takes the whole order, and books it in its best size of group. If
-// none does, this books nothing, and returns the placement that came closest. Once `effort` is
-// spent, it only tries the first size of group.
+// Tries each approach until one takes the whole order, and books it in its best size of lot. If
+// none does, this books nothing, and returns the placement that came closest. Past
+// `effort_limit`, it only tries the first size of lot.
 fn place(
   edit kitchen: Board,
   event: Event,
   dish: Size,
   approaches: [Approach],
-  effort: Int,
+  effort_limit: Int,
 ) -> Placement {
   var best = Placement { tasks: [], trays: 0 }
   for approach in approaches {
-    for group in approach.groups {
-      placement = kitchen.place_dish(event, dish, approach, group)
+    for lot_size in approach.lot_sizes {
+      placement = kitchen.place_dish(event, dish, approach, lot_size)
       kitchen.remove_dish(dish)
       if merit(placement) > merit(best) { best = placement }
-      if kitchen.effort > effort { break }
+      if kitchen.effort_spent > effort_limit { break }
     }
 
     if best.trays == event.dishes[dish].trays() {
@@ -181,8 +191,8 @@ fn merit(placement: Placement) -> (Int, Int) {
   (placement.trays, placement.tasks.map(task => task.start).min() else 0)
 }
 
-// Trays can go by themselves, in groups that fill one of the stations, or all together.
-fn group_sizes(event: Event, dish: Size, stations: [Size]) -> List<Int> {
+// Trays can go by themselves, in lots that fill one of the stations, or all together.
+fn lot_sizes(event: Event, dish: Size, stations: [Size]) -> List<Int> {
   trays = event.dishes[dish].trays()
   var sizes: List<Int> = [1]
   for station in stations { sizes.push_unique(min(event.stations[station].trays, trays)) }
@@ -209,7 +219,7 @@ fn usual_approaches(event: Event, dish: Size) -> List<Approach> {
       holders: holders_by_fit(event, dish)
         .filter(station => side.has(event.stations[station].designation)),
       pauses: List.filled(event.dishes[dish].steps.size, 0),
-      groups: group_sizes(event, dish, stations),
+      lot_sizes: lot_sizes(event, dish, stations),
     })
   }
 
@@ -224,7 +234,7 @@ fn varied_approaches(event: Event, dish: Size, edit rng: random.Rng) -> List<App
   var generous = copy approaches[0]
   if rng.chance(0.3) { generous.stations.retain(_ => rng.chance(0.7)) }
   if rng.chance(0.5) {
-    generous.groups = [1 + rng.below(event.dishes[dish].trays())]
+    generous.lot_sizes = [1 + rng.below(event.dishes[dish].trays())]
   }
 
   if rng.chance(0.5) {

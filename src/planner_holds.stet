@@ -15,7 +15,7 @@ fn try_together(event: Event) -> Trial {
   }
 
   moved = move_cooking(event, max_effort)
-  Trial { ..moved, effort: unheld.effort + moved.effort }
+  Trial { ..moved, effort_spent: unheld.effort_spent + moved.effort_spent }
 }
 
 // Without its holds, a menu may be printed with the cooking that `keep_to_own` finds. Holds that
@@ -23,12 +23,12 @@ fn try_together(event: Event) -> Trial {
 fn add_holds_to_own(event: Event) -> List<Task>? {
   if not event.has_holds() or has_choice_of_holders(event) { return none }
   unheld = event.without_holds()
-  could_stray = unheld.ordered_dishes().any(dish => {
-    unheld.allowed_stations(dish).any(station => unheld.is_astray(dish, station))
+  could_leave_own = unheld.ordered_dishes().any(dish => {
+    unheld.allowed_stations(dish).any(station => unheld.leaves_own(dish, station))
   })
 
-  if not could_stray { return none }
-  :tasks(cooking) = propose(unheld.confined()).proposal else return none
+  if not could_leave_own { return none }
+  :tasks(cooking) = propose(unheld.kept_to_own()).proposal else return none
   add_holds(event, cooking, may_turn_down: true)
     else add_holds(event, cooking, may_turn_down: false)
 }
@@ -43,16 +43,16 @@ fn has_choice_of_holders(event: Event) -> Bool {
 
 // Places the cooking and its holds together. Trays that stay in can take an oven that others need,
 // so if turning down fails, there's a second search without it.
-fn move_cooking(event: Event, effort: Int, turns: Turns = []) -> Trial {
-  if not gains_by_turning_down(event) { return try_orders(event, effort, turns: turns) }
-  turned = try_orders(event, effort, may_turn_down: true, turns: turns)
+fn move_cooking(event: Event, effort_limit: Int, turns: Turns = []) -> Trial {
+  if not gains_by_turning_down(event) { return try_orders(event, effort_limit, turns: turns) }
+  turned = try_orders(event, effort_limit, may_turn_down: true, turns: turns)
   if turned.proposal is :tasks(_) { return turned }
 
-  plain = try_orders(event, effort, turns: turns)
+  plain = try_orders(event, effort_limit, turns: turns)
   Trial {
     proposal: if plain.proposal is :tasks(_) { plain.proposal } else { turned.proposal },
     most_trays: max(turned.most_trays, plain.most_trays),
-    effort: turned.effort + plain.effort,
+    effort_spent: turned.effort_spent + plain.effort_spent,
   }
 }
 
@@ -60,7 +60,7 @@ fn move_cooking(event: Event, effort: Int, turns: Turns = []) -> Trial {
 fn counting_holds(alone: Event, take unheld: Trial) -> Trial {
   held = move_cooking(alone, max_effort)
   if held.proposal is :stuck(_) { unheld.most_trays = held.most_trays }
-  unheld.effort += held.effort
+  unheld.effort_spent += held.effort_spent
   unheld
 }
 

@@ -68,7 +68,7 @@ pub fn Rules.on_contact(self, contact: Contact) -> Ruling {
 }
 
 // Forbids a dish all equipment but that of one designation.
-pub fn Rules.confine(edit self, dish: Size, own: Designation) {
+pub fn Rules.keep_to_own(edit self, dish: Size, own: Designation) {
   claim identical(self, Rules { ..old self, contacts: @contacts })
   claim every contact: Contact {
     @on_contact(contact)

@@ -66,7 +66,7 @@ fn Stay.has_permission(self, event: Event) -> Bool {
 
 fn Stay.has_supervisor(self, event: Event) -> Bool {
   needed = @supervised_minutes(event)
-  needed == 0 or holds(event.attendance, @start, @start + needed)
+  needed == 0 or covers(event.attendance, @start, @start + needed)
 }
 
 fn Task.follows_recipe(self, event: Event) -> Bool {
@@ -74,7 +74,7 @@ fn Task.follows_recipe(self, event: Event) -> Bool {
   is_open = if step.is_unattended {
     event.open.has(@start) and event.open.has(@end - 1)
   } else {
-    holds(event.open, @start, @end)
+    covers(event.open, @start, @end)
   }
 
   is_open and @end - @start == step.length and event.stations[@station].kind == step.kind
@@ -316,6 +316,6 @@ fn Stay.is_across_from(self, other: Stay, event: Event) -> Bool {
 
 fn is_at_most(wait: Int, limit: Minutes?) -> Bool { wait <= (limit else return true) }
 
-fn holds(times: Times, start: Minute, end: Minute) -> Bool {
+fn covers(times: Times, start: Minute, end: Minute) -> Bool {
   times.spans.any(span => span.start <= start and end <= span.end)
 }

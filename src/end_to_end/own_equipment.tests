@@ -144,7 +144,7 @@ test "dishes keep to their own equipment if they all can, and otherwise the sche
     with scenarios {
   set_time_limit(240s)
   with_tool(() => {
-    var moved = 0, already = 0, unable = 0, astray = List<Int>()
+    var moved = 0, already = 0, unable = 0, wrong = List<Int>()
     for seed in 0..60 {
       event = lenient_catering_event(seed)
       :found(first) = planner.search(event) else continue
@@ -156,22 +156,22 @@ test "dishes keep to their own equipment if they all can, and otherwise the sche
       }
 
       printed = run_typed(event, seed).stdout
-      strays = first.stays.any(stay => barred.has((stay.dish, stay.station)))
-      if strays and planner.search(strict) is :found(_) {
+      any_leaves_own = first.stays.any(stay => barred.has((stay.dish, stay.station)))
+      if any_leaves_own and planner.search(strict) is :found(_) {
         printout = read_printout(event, printed)
         audit(event, printout)
         if printout.entries.any(entry => barred.has((entry.dish, entry.station))) {
-          astray.push(seed)
+          wrong.push(seed)
         }
 
         moved += 1
       } else {
         expect printed == report.report(new_york(), first)
-        if strays { unable += 1 } else { already += 1 }
+        if any_leaves_own { unable += 1 } else { already += 1 }
       }
     }
 
-    expect astray == []
+    expect wrong == []
     expect moved >= 5 and already >= 20 and unable >= 5
   })
 }

@@ -1,14 +1,14 @@
-// Places several trays of a dish together, one step at a time.
+// Places a lot, which is several trays of a dish that are placed together, one step at a time.
 //
 // A tray that's placed by itself leaves the pot at the last moment, too late for the trays that go
-// ahead of it on a smaller bench. In a group, a load ends in time for all the trays that it holds.
+// ahead of it on a smaller bench. With a lot, a load ends in time for all the trays that it holds.
 part of board
 
 // `short` has how many of the trays got through the step at which the rest were stuck.
-type Grouping = booked(List<Batch>) | short(trays: Int)
+type LotBooking = booked(List<Batch>) | short(trays: Int)
 
-// Books a group of two to `most` trays, or nothing.
-fn Board.book_group(
+// Books a lot of two to `most` trays, or nothing.
+fn Board.book_lot(
   edit self,
   event: Event,
   dish: Size,
@@ -35,7 +35,7 @@ fn Board.book_exactly(
   approach: Approach,
   choices: [Choices],
   size: Int,
-) -> Grouping {
+) -> LotBooking {
   // Until it's finished, a batch has its slots in reverse order.
   var batches: List<Batch> = [Batch { trays: size, slots: [] }], booked = List<(Size, Slot, Int)>()
   for step in reverse 0..choices.size {
@@ -88,7 +88,7 @@ fn Board.next_load(
   for opening in openings {
     line = @timelines[opening.station]
     var starts = opening.starts.without(line.blocked_starts(event, dish, step)), trays = 0
-    @effort += 10 + line.loads.size
+    @effort_spent += 10 + line.loads.size
 
     // The load takes in batches until the station is full, or no start would suit them all.
     for batch in waiting {
