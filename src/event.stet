@@ -1,5 +1,5 @@
 // All that the caterer enters about one event: the kitchen, the dishes, the hours and the rules.
-import ./rulings { Contact, Designation, Minutes, Rules }
+import ./rulings { Contact, Designation, Minutes, Rules, Ruling }
 import ./spans { Minute, Times }
 
 // A number of trays or portions. The limit only keeps sums and products of them in range.
@@ -144,6 +144,26 @@ pub fn Event.without_holds(take self) -> Event {
   self
 }
 
+pub fn Event.allows(self, dish: Size, station: Size) -> Bool { @ruling(dish, station) == :allowed }
+
+// A station that the rules don't cover is neither allowed nor forbidden.
+pub fn Event.forbids(self, dish: Size, station: Size) -> Bool {
+  @ruling(dish, station) == :forbidden
+}
+
+fn Event.ruling(self, dish: Size, station: Size) -> Ruling {
+  @rules.on_contact(@contact(dish, station))
+}
+
+fn Event.stations_where(self, suits: fn(Station) -> Bool) -> List<Size> {
+  List<Size>.filled_by(@stations.size, at => at).filter(station => suits(@stations[station]))
+}
+
+// Returns the suitable stations that the rules allow a dish.
+pub fn Event.allowed_where(self, dish: Size, suits: fn(Station) -> Bool) -> List<Size> {
+  @stations_where(suits).filter(station => @allows(dish, station))
+}
+
 // Returns the stations of the kinds that a dish's steps call for, whatever the rules say of them.
 pub fn Event.stations_for(self, dish: Size) -> List<Size> {
   claim every station: Size {
@@ -152,19 +172,17 @@ pub fn Event.stations_for(self, dish: Size) -> List<Size> {
         and any step in @dishes[dish].steps { step.kind == @stations[station].kind })
   }
 
-  List<Size>.filled_by(@stations.size, at => at).filter(station => {
-    @dishes[dish].steps.any(step => step.kind == @stations[station].kind)
-  })
+  @stations_where(equipment => @dishes[dish].steps.any(step => step.kind == equipment.kind))
 }
 
 // Returns those of a dish's stations that the rules allow it.
 pub fn Event.allowed_stations(self, dish: Size) -> List<Size> {
-  @stations_for(dish).filter(station => @rules.on_contact(@contact(dish, station)) == :allowed)
+  @stations_for(dish).filter(station => @allows(dish, station))
 }
 
 pub fn Event.allowed_for_step(self, dish: Size, step: Size) -> List<Size> {
   kind = @dishes[dish].steps[step].kind
-  @allowed_stations(dish).filter(station => @stations[station].kind == kind)
+  @allowed_where(dish, equipment => equipment.kind == kind)
 }
 
 // Returns the stations that a dish's holds can use, whatever the rules say of them.
@@ -175,24 +193,29 @@ pub fn Event.holders_for(self, dish: Size) -> List<Size> {
         and any step in @dishes[dish].steps { @stations[station].can_hold_after(step) })
   }
 
-  List<Size>.filled_by(@stations.size, at => at).filter(station => {
-    @dishes[dish].steps.any(step => @stations[station].can_hold_after(step))
-  })
+  @stations_where(equipment => @dishes[dish].steps.any(step => equipment.can_hold_after(step)))
 }
 
 pub fn Event.allowed_holders(self, dish: Size) -> List<Size> {
-  @holders_for(dish).filter(station => @rules.on_contact(@contact(dish, station)) == :allowed)
+  @holders_for(dish).filter(station => @allows(dish, station))
+}
+
+// This is empty if the step has no hold.
+pub fn Event.allowed_for_hold(self, dish: Size, step: Size) -> List<Size> {
+  wanted = @dishes[dish].steps[step]
+  @allowed_where(dish, equipment => equipment.can_hold_after(wanted))
+}
+
+// Returns all the stations that a dish may use, for its steps or its holds.
+pub fn Event.allowed_equipment(self, dish: Size) -> Set<Size> {
+  Set.of(@allowed_stations(dish) + @allowed_holders(dish))
 }
 
 // Whether a dish is ordered, and has allowed equipment of its own designation for every step and
 // hold.
 pub fn Event.has_own_equipment(self, dish: Size) -> Bool {
   recipe = @dishes[dish]
-  own = List<Size>.filled_by(@stations.size, at => at).filter(station => {
-    @stations[station].designation == recipe.food
-      and @rules.on_contact(@contact(dish, station)) == :allowed
-  })
-
+  own = @allowed_where(dish, equipment => equipment.designation == recipe.food)
   recipe.portions > 0 and recipe.steps.all(step => {
     own.any(station => @stations[station].kind == step.kind)
       and (step.hold is none or own.any(station => @stations[station].can_hold_after(step)))

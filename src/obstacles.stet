@@ -85,8 +85,7 @@ fn first_forbidden_hold(event: Event, dish: Size) -> Size? {
 
   event.dishes[dish].steps.find_where(step => {
     step.hold is not none and every station, equipment in event.stations {
-      not equipment.can_hold_after(step)
-        or event.rules.on_contact(event.contact(dish, station)) == :forbidden
+      not equipment.can_hold_after(step) or event.forbids(dish, station)
     }
   })
 }
@@ -104,7 +103,7 @@ spec fn is_forbidden_hold(event: Event, dish: Size, step: Int) -> Bool {
 // Whether the rules forbid a dish every piece of this kind, even those that can't hold.
 pub fn forbids_every(event: Event, dish: Size, kind: Str) -> Bool {
   every station, equipment in event.stations {
-    equipment.kind != kind or event.rules.on_contact(event.contact(dish, station)) == :forbidden
+    equipment.kind != kind or event.forbids(dish, station)
   }
 }
 
@@ -114,11 +113,7 @@ pub fn unmarked_holders(event: Event) -> List<Size> {
   var unmarked = Set<Size>()
   for dish in event.ordered_dishes() {
     for hold in event.dishes[dish].steps.filter_map(step => step.hold) {
-      allowed = List<Size>.filled_by(event.stations.size, at => at).filter(station => {
-        event.stations[station].kind == hold.kind
-          and event.rules.on_contact(event.contact(dish, station)) == :allowed
-      })
-
+      allowed = event.allowed_where(dish, equipment => equipment.kind == hold.kind)
       if not allowed.any(station => event.stations[station].is_shared) { unmarked.extend(allowed) }
     }
   }
@@ -129,9 +124,9 @@ pub fn unmarked_holders(event: Event) -> List<Size> {
 // Whether a neutral dish can be cooked, but its holds would take it to both sides.
 fn is_held_across_sides(event: Event, dish: Size) -> Bool {
   var needs = List<List<Size>>()
-  for step, wanted in event.dishes[dish].steps {
+  for step in 0..event.dishes[dish].steps.size {
     needs.push(event.allowed_for_step(dish, step))
-    needs.push(event.allowed_holders(dish).filter(at => event.stations[at].can_hold_after(wanted)))
+    needs.push(event.allowed_for_hold(dish, step))
   }
 
   needs_both_sides(event, dish, needs) and planner.try_alone(event.without_holds(), dish).fits

@@ -66,10 +66,7 @@ fn holds_add_splits(event: Event) -> Bool {
 
 // Splits the ordered dishes into as many groups as it can, with no allowed equipment in common.
 fn separate_groups(event: Event) -> List<List<Size>> {
-  allowed = List.filled_by(
-    event.dishes.size,
-    dish => Set.of(event.allowed_stations(dish) + event.allowed_holders(dish)),
-  )
+  allowed = List.filled_by(event.dishes.size, dish => event.allowed_equipment(dish))
   var groups = List<List<Size>>()
   for dish in event.ordered_dishes() {
     joined = groups.filter(group => group.any(other => allowed[other].has_any(allowed[dish])))

@@ -35,9 +35,7 @@ fn add_holds_to_own(event: Event) -> List<Task>? {
 
 fn has_choice_of_holders(event: Event) -> Bool {
   event.ordered_dishes().any(dish => {
-    event.dishes[dish].steps.any(step => {
-      event.allowed_holders(dish).count(at => event.stations[at].can_hold_after(step)) > 1
-    })
+    any step in 0..event.dishes[dish].steps.size { event.allowed_for_hold(dish, step).size > 1 }
   })
 }
 

@@ -62,9 +62,7 @@ type Waits = Map<(Designation, Designation), Int>
 fn longest_waits(event: Event) -> Waits {
   var users = List.filled(event.stations.size, List<Size>()), waits: Waits = Map()
   for dish in event.ordered_dishes() {
-    for station in event.allowed_stations(dish) + event.allowed_holders(dish) {
-      users[station].push(dish)
-    }
+    for station in event.allowed_equipment(dish) { users[station].push(dish) }
   }
 
   for station, dishes in users {

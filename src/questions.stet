@@ -192,7 +192,7 @@ fn has_allowed(event: Event, dish: Size, kind: Text, must_be_shared: Bool) -> Bo
   any station, equipment in event.stations {
     equipment.kind == kind
       and (equipment.is_shared or not must_be_shared)
-      and event.rules.on_contact(event.contact(dish, station)) == :allowed
+      and event.allows(dish, station)
   }
 }
 
