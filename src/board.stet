@@ -1,7 +1,8 @@
 // Places the trays of one dish, as late as they can go, among what's already booked.
 part board_holds, board_lots
 
-import ./event { Event, Heat, Step }
+import ./event { Event, Step }
+import ./route { Route, Slot }
 import ./schedule { Holding, Task }
 import ./spans { Minute, Span, Times }
 import ./timeline { Load, Timeline, forever }
@@ -47,9 +48,7 @@ data Opening { station: Size, starts: Times }
 // Where and when a step could start, and where its trays could wait afterward.
 data Choices { openings: List<Opening>, vacancies: List<Vacancy> }
 
-data Slot { station: Size, span: Span, held: Holding? = none }
-
-// Trays that go through the whole recipe together, with a slot for each step.
+// Trays that go through the whole recipe together, with a slot for each step, in order.
 data Batch { trays: Int, slots: List<Slot> }
 
 pub fn Board.new(event: Event, may_turn_down: Bool = false) -> Board {
@@ -191,20 +190,20 @@ fn Board.latest_route(
   choices: [Choices],
 ) -> List<Slot>? {
   steps = event.dishes[dish].steps
+  var route = Route.new(event, dish)
 
-  // Both are stacks, which begin with the recipe's last step.
-  var chosen = List<Slot>()
-  var untried: List<List<Opening>> = [leading_to(event, dish, approach, choices, chosen)]
+  // This is a stack, with the openings for the step to place on top.
+  var untried: List<List<Opening>> = [leading_to(event, approach, choices, route)]
   for _ in 0..steps.size + max_tries {
     @effort_spent += 10
-    step = steps.size - untried.size
+    step = route.step_to_place()
     if @take_latest(edit untried[untried.size - 1], steps[step].length) is some(slot) {
-      held = @with_hold(event, dish, choices[step].vacancies, slot, chosen)
-      chosen.push(held else panic("a start is only offered if the tray has somewhere to wait"))
-      if chosen.size == steps.size { return chosen.reversed() }
-      untried.push(leading_to(event, dish, approach, choices, chosen))
+      held = @with_hold(event, choices[step].vacancies, slot, route)
+      route.prepend(held else panic("a start is only offered if the tray has somewhere to wait"))
+      if route.is_whole() { return route.slots() }
+      untried.push(leading_to(event, approach, choices, route))
     } else {
-      _ = try chosen.pop()
+      _ = try route.take_back()
       _ = untried.pop()
     }
   }
@@ -212,43 +211,34 @@ fn Board.latest_route(
   none
 }
 
-// Returns the openings for the step before the chosen ones, which are in reverse order.
-fn leading_to(
-  event: Event,
-  dish: Size,
-  approach: Approach,
-  choices: [Choices],
-  chosen: [Slot],
-) -> List<Opening> {
-  step = choices.size - 1 - chosen.size
-  choices[step].openings.map(opening => {
-    suits = window(event, dish, approach, choices[step].vacancies, opening.station, chosen)
+// Returns the openings for the step to place from which a tray could go on along the route.
+fn leading_to(event: Event, approach: Approach, choices: [Choices], route: Route) -> List<Opening> {
+  Choices { openings, vacancies } = choices[route.step_to_place()]
+  openings.map(opening => {
+    suits = window(event, approach, vacancies, opening.station, route)
     Opening { station: opening.station, starts: opening.starts.intersection(suits) }
   })
 }
 
-// Returns when the step before the chosen ones could start at a station, for a tray to reach them.
+// Returns when the step to place could start at a station, for a tray to go on along the route.
 fn window(
   event: Event,
-  dish: Size,
   approach: Approach,
   vacancies: [Vacancy],
   station: Size,
-  chosen: [Slot],
+  route: Route,
 ) -> Times {
-  recipe = event.dishes[dish]
-  step = recipe.steps.size - 1 - chosen.size
-  until = needed_at(event, chosen)
-  may_wait = if chosen.is_empty() {
+  recipe = event.dishes[route.dish]
+  step = route.step_to_place()
+  until = route.needed_at(event)
+  may_wait = if route.is_empty() {
     recipe.keeps else forever
   } else {
     approach.wait_before(recipe.steps, step + 1)
   }
 
-  last_end = min(
-    until - approach.pauses[step],
-    leave_by(event, dish, station, recipe.steps[step].heat, chosen),
-  )
+  last_end =
+    min(until - approach.pauses[step], route.leave_by(event, station, recipe.steps[step].heat))
   length = recipe.steps[step].length
   starts = Times.between(until - may_wait - length, last_end - length + 1)
   if recipe.steps[step].hold is none { return starts }
@@ -256,31 +246,10 @@ fn window(
   // A tray that doesn't wait needs no place.
   var ends = Times.between(until, until + 1)
   for vacancy in vacancies {
-    ends = ends.union(vacancy.entries_from(event, dish, station, chosen))
+    ends = ends.union(vacancy.entries_from(event, station, route))
   }
 
   starts.intersection(ends.later_by(-length, -length))
-}
-
-// Returns when a tray at this heat has to be out of a station, so that the heat can change in time
-// for the chosen slots, which may not be booked yet.
-fn leave_by(event: Event, dish: Size, station: Size, heat: Heat?, chosen: [Slot]) -> Minute {
-  steps = event.dishes[dish].steps
-  var changes_at = forever
-  for back, slot in chosen {
-    later = steps[steps.size - 1 - back]
-
-    // A hold that stays in may follow whatever its own step may.
-    if slot.held?.station == station
-        and slot.station != station
-        and later.heat_while(:held) != heat {
-      changes_at = slot.span.end
-    }
-
-    if slot.station == station and later.heat != heat { changes_at = slot.span.start }
-  }
-
-  changes_at - event.stations[station].heat_change
 }
 
 // Removes the latest start from the openings. In a tie it takes the fullest station, so that loads

@@ -19,7 +19,7 @@ pub fn Board.add_holds(
   for tasks in cooking.tasks.chunks(event.dishes[dish].steps.size) {
     var left = Int(tasks[0].trays)
     while left > 0 {
-      slots = @held_route(event, holders, tasks) else {
+      slots = @held_route(event, dish, holders, tasks) else {
         @remove_dish(dish)
         @restore(cooking)
         return none
@@ -37,14 +37,21 @@ pub fn Board.add_holds(
 }
 
 // Returns the slots of one batch's tasks, with holds that have room for at least one of its trays.
-fn Board.held_route(edit self, event: Event, holders: [Size], tasks: [Task]) -> List<Slot>? {
-  var chosen = List<Slot>()
+fn Board.held_route(
+  edit self,
+  event: Event,
+  dish: Size,
+  holders: [Size],
+  tasks: [Task],
+) -> List<Slot>? {
+  var route = Route.new(event, dish)
   for task in reverse tasks {
-    vacancies = @vacancies(event, task.dish, task.step, holders)
-    chosen.push(try @with_hold(event, task.dish, vacancies, slot_of(task), chosen))
+    vacancies = @vacancies(event, dish, task.step, holders)
+    slot = try @with_hold(event, vacancies, slot_of(task), route)
+    route.prepend(slot)
   }
 
-  chosen.reversed()
+  route.slots()
 }
 
 fn Board.vacancies(
@@ -108,16 +115,15 @@ fn held_until(vacancies: [Vacancy], ends: Times, may_wait: Int) -> Times {
   Times.of(spans)
 }
 
-// Returns when a tray could come here from `source`, after the step before the chosen ones, and
-// stay until it's needed.
-fn Vacancy.entries_from(self, event: Event, dish: Size, source: Size, chosen: [Slot]) -> Times {
-  steps = event.dishes[dish].steps
-  step = steps[steps.size - 1 - chosen.size]
+// Returns when a tray could come here from `source`, after the route's step to place, and stay
+// until it's needed.
+fn Vacancy.entries_from(self, event: Event, source: Size, route: Route) -> Times {
+  step = event.dishes[route.dish].steps[route.step_to_place()]
   heat = step.heat_while(:held)
-  until = needed_at(event, chosen)
+  until = route.needed_at(event)
   needs_turning =
     @station == source and heat != step.heat and event.stations[source].heat_change > 0
-  if needs_turning != @is_turned_down or until > leave_by(event, dish, @station, heat, chosen) {
+  if needs_turning != @is_turned_down or until > route.leave_by(event, @station, heat) {
     return Times.of([])
   }
 
@@ -125,26 +131,23 @@ fn Vacancy.entries_from(self, event: Event, dish: Size, source: Size, chosen: [S
   @entries.intersection(Times.between(stretch.start, until))
 }
 
-// Gives a hold to a slot for the step before the chosen ones, if it needs one. It prefers to turn
+// Gives a hold to a slot for the route's step to place, if it needs one. It prefers to turn
 // the slot's station down, then the dish's own designation, and then the fullest station, so that
 // the others stay free.
 fn Board.with_hold(
   edit self,
   event: Event,
-  dish: Size,
   vacancies: [Vacancy],
   slot: Slot,
-  chosen: [Slot],
+  route: Route,
 ) -> Slot? {
-  recipe = event.dishes[dish]
-  wait = Span { start: slot.span.end, end: needed_at(event, chosen) }
-  if wait.start == wait.end or recipe.steps[recipe.steps.size - 1 - chosen.size].hold is none {
-    return slot
-  }
+  recipe = event.dishes[route.dish]
+  wait = Span { start: slot.span.end, end: route.needed_at(event) }
+  if wait.start == wait.end or recipe.steps[route.step_to_place()].hold is none { return slot }
 
   var usable = List<(Size, Int, Bool)>()
   for vacancy in vacancies {
-    if not vacancy.entries_from(event, dish, slot.station, chosen).has(wait.start) { continue }
+    if not vacancy.entries_from(event, slot.station, route).has(wait.start) { continue }
 
     // Other trays of the same load may have filled it since the vacancy was found.
     trays = @timelines[vacancy.station].fullest(wait)
@@ -161,9 +164,6 @@ fn Board.with_hold(
   Slot { ..slot, held: Holding { station, until: wait.end } }
 }
 
-// Returns when a tray stops waiting, after the step before the chosen ones.
-fn needed_at(event: Event, chosen: [Slot]) -> Minute { chosen.last()?.span.start else event.serve }
-
 // Returns how many of these trays the slot's hold has room for, which is all if it has no hold.
 fn Board.most_held(self, event: Event, slot: Slot, trays: Int) -> Int {
   min(trays, @room_in(event, slot.hold() else return trays))
@@ -173,9 +173,4 @@ fn Board.book_hold(edit self, dish: Size, step: Size, slot: Slot, trays: Int) {
   hold = slot.hold() else return
   stays_in = hold.station == slot.station
   @timelines[hold.station].book(Load { dish, step, phase: :held, span: hold.span, trays, stays_in })
-}
-
-fn Slot.hold(self) -> Slot? {
-  Holding { station, until } = try @held
-  Slot { station, span: Span { start: @span.end, end: until } }
 }

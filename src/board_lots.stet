@@ -4,6 +4,9 @@
 // ahead of it on a smaller bench. With a lot, a load ends in time for all the trays that it holds.
 part of board
 
+// Trays of a lot that have had the same slots so far.
+data PartialBatch { trays: Int, route: Route }
+
 // `short` has how many of the trays got through the step at which the rest were stuck.
 type LotBooking = booked(List<Batch>) | short(trays: Int)
 
@@ -36,8 +39,8 @@ fn Board.book_exactly(
   choices: [Choices],
   size: Int,
 ) -> LotBooking {
-  // Until it's finished, a batch has its slots in reverse order.
-  var batches: List<Batch> = [Batch { trays: size, slots: [] }], booked = List<(Size, Slot, Int)>()
+  var batches: List<PartialBatch> = [PartialBatch { trays: size, route: Route.new(event, dish) }]
+  var booked = List<(Size, Slot, Int)>()
   for step in reverse 0..choices.size {
     openings = choices[step].openings
     var waiting = replace(edit batches, [])
@@ -51,11 +54,11 @@ fn Board.book_exactly(
       // Each batch waits for its own length of time, and is split if its hold has too little room.
       var left = most
       while left > 0 {
-        slot = @with_hold(event, dish, vacancies, load, waiting[0].slots) else break
+        slot = @with_hold(event, vacancies, load, waiting[0].route) else break
         trays = @most_held(event, slot, min(left, waiting[0].trays))
         @book(dish, step, slot, trays)
         booked.push((step, slot, trays))
-        batches.push(Batch { trays, slots: waiting[0].slots + [slot] })
+        batches.push(PartialBatch { trays, route: waiting[0].route.preceded_by(slot) })
         left -= trays
         waiting[0].trays -= trays
         if waiting[0].trays == 0 { _ = waiting.remove(0) }
@@ -66,10 +69,10 @@ fn Board.book_exactly(
       }
     }
 
-    batches.sort_by_int(batch => -batch.slots[batch.slots.size - 1].span.start)
+    batches.sort_by_int(batch => -batch.route.needed_at(event))
   }
 
-  :booked(batches.map(batch => Batch { ..batch, slots: batch.slots.reversed() }))
+  :booked(batches.map(batch => Batch { trays: batch.trays, slots: batch.route.slots() }))
 }
 
 // Returns the latest slot for a load of the first waiting trays, and how many it takes. The waiting
@@ -82,7 +85,7 @@ fn Board.next_load(
   approach: Approach,
   openings: [Opening],
   vacancies: [Vacancy],
-  waiting: [Batch],
+  waiting: [PartialBatch],
 ) -> (Slot, Int)? {
   var candidates = List<Opening>(), suited = Map<Size, Int>()
   for opening in openings {
@@ -93,8 +96,7 @@ fn Board.next_load(
     // The load takes in batches until the station is full, or no start would suit them all.
     for batch in waiting {
       if trays >= event.stations[opening.station].trays { break }
-      common =
-        starts.intersection(window(event, dish, approach, vacancies, opening.station, batch.slots))
+      common = starts.intersection(window(event, approach, vacancies, opening.station, batch.route))
       if common.is_empty() { break }
       starts = common
       trays += batch.trays
