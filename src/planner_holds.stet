@@ -91,50 +91,3 @@ fn hold_dish(edit kitchen: Board, event: Event, dish: Size, cooking: Placement) 
 
   none
 }
-
-// Puts first the smallest holder that takes all that could wait with this dish until serving, or if
-// none does, the largest. That leaves the others for other foods and temperatures.
-fn holders_by_fit(event: Event, dish: Size) -> List<Size> {
-  holders = event.allowed_holders(dish)
-  recipe = event.dishes[dish]
-  hold = recipe.steps.last()?.hold else return holders
-  alike = event.dishes.sum(other => {
-    if other.food == recipe.food and other.steps.last()?.hold == hold { other.trays() } else { 0 }
-  })
-
-  holders.sorted_by(station => {
-    spare = event.stations[station].trays - alike
-    (spare < 0, spare.abs())
-  })
-}
-
-// How all the dishes save room for holding, during one attempt. They're held between steps for at
-// most `max_hold`, and don't cook in the stations that are `set_aside`.
-data Thrift { max_hold: Int, set_aside: List<Size> }
-
-// Every way comes up within `min_attempts`, which is all that a banquet gets.
-fn thrift_for(event: Event, attempt: Int, edit rng: random.Rng) -> Thrift? {
-  if not event.has_holds() { return none }
-  match attempt % 4 {
-    0 => none
-    1 => Thrift { max_hold: 60, set_aside: [] }
-    2 => Thrift { max_hold: 0, set_aside: [] }
-    else => {
-      holders = Set.of(event.ordered_dishes().flat_map(dish => event.allowed_holders(dish)))
-      Thrift { max_hold: forever, set_aside: holders.keys().filter(_ => rng.chance(0.5)) }
-    }
-  }
-}
-
-// Puts a thrifty version before each approach, so that a dish only takes more if it has to.
-fn with_thrift(approaches: [Approach], thrift: Thrift?) -> List<Approach> {
-  Thrift { max_hold, set_aside } = thrift else return copy approaches
-  var all = List<Approach>()
-  for approach in approaches {
-    stations = approach.stations.filter(station => not set_aside.has(station))
-    all.push_unique(Approach { ..approach, stations, max_hold })
-    all.push_unique(approach)
-  }
-
-  all
-}
