@@ -7,12 +7,7 @@ fn try_together(event: Event) -> Trial {
 
   unheld = propose(event.without_holds())
   :tasks(cooking) = unheld.proposal else return Trial { ..unheld, is_stuck_without_holds: true }
-  for may_turn_down in [true, false] {
-    if may_turn_down and not gains_by_turning_down(event) { continue }
-    if add_holds(event, cooking, may_turn_down) is some(tasks) {
-      return Trial { ..unheld, proposal: :tasks(tasks) }
-    }
-  }
+  if add_holds(event, cooking) is some(tasks) { return Trial { ..unheld, proposal: :tasks(tasks) } }
 
   moved = move_cooking(event, max_effort)
   Trial { ..moved, effort_spent: unheld.effort_spent + moved.effort_spent }
@@ -29,8 +24,7 @@ fn add_holds_to_own(event: Event) -> List<Task>? {
 
   if not could_leave_own { return none }
   :tasks(cooking) = propose(unheld.kept_to_own()).proposal else return none
-  add_holds(event, cooking, may_turn_down: true)
-    else add_holds(event, cooking, may_turn_down: false)
+  add_holds(event, cooking)
 }
 
 fn has_choice_of_holders(event: Event) -> Bool {
@@ -39,19 +33,9 @@ fn has_choice_of_holders(event: Event) -> Bool {
   })
 }
 
-// Places the cooking and its holds together. Trays that stay in can take an oven that others need,
-// so if turning down fails, there's a second search without it.
+// Places the cooking and its holds together.
 fn move_cooking(event: Event, effort_limit: Int, turns: Turns = []) -> Trial {
-  if not gains_by_turning_down(event) { return try_orders(event, effort_limit, turns: turns) }
-  turned = try_orders(event, effort_limit, may_turn_down: true, turns: turns)
-  if turned.proposal is :tasks(_) { return turned }
-
-  plain = try_orders(event, effort_limit, turns: turns)
-  Trial {
-    proposal: if plain.proposal is :tasks(_) { plain.proposal } else { turned.proposal },
-    most_trays: max(turned.most_trays, plain.most_trays),
-    effort_spent: turned.effort_spent + plain.effort_spent,
-  }
+  turning_down_first(event, may_turn_down => try_orders(event, effort_limit, may_turn_down, turns))
 }
 
 // A dish that's too much to cook may have room to hold fewer trays still.
@@ -62,8 +46,23 @@ fn counting_holds(alone: Event, take unheld: Trial) -> Trial {
   unheld
 }
 
-// If each hold has one allowed station there's nothing to choose, so this can't miss.
-fn add_holds(event: Event, cooking: [Task], may_turn_down: Bool) -> List<Task>? {
+// Moves none of the cooking. If each hold has one allowed station there's nothing to choose, so
+// this can't miss.
+fn add_holds(event: Event, cooking: [Task]) -> List<Task>? {
+  // This is one pass and not a search, so its trays and its effort aren't counted.
+  trial = turning_down_first(event, may_turn_down => {
+    Trial {
+      proposal: hold_each_dish(event, cooking, may_turn_down),
+      most_trays: 0,
+      effort_spent: 0,
+    }
+  })
+
+  :tasks(tasks) = trial.proposal else return none
+  tasks
+}
+
+fn hold_each_dish(event: Event, cooking: [Task], may_turn_down: Bool) -> Proposal {
   var kitchen = Board.new(event, may_turn_down), tasks = List<Task>()
   placements = List.filled_by(event.dishes.size, dish => {
     Placement {
@@ -76,10 +75,10 @@ fn add_holds(event: Event, cooking: [Task], may_turn_down: Bool) -> List<Task>? 
 
   // Dishes with the fewest places get first pick.
   for dish in event.ordered_dishes().sorted_by(dish => event.allowed_holders(dish).size) {
-    tasks += try hold_dish(edit kitchen, event, dish, placements[dish])
+    tasks += hold_dish(edit kitchen, event, dish, placements[dish]) else return :stuck([dish])
   }
 
-  tasks
+  :tasks(tasks)
 }
 
 // An approach has to take in the stations where the dish cooks, so a neutral one keeps to one side.

@@ -115,7 +115,7 @@ test "holds that only fit once the cooking keeps to its own equipment are added 
   event.rules.supervision = [SupervisionRule { scope: Scope { kind: "fridge" }, first: none }]
 
   :found(unheld) = search(event.without_holds()) else panic("it fits")
-  expect any_leaves_own(unheld) and add_holds(event, unheld.tasks, may_turn_down: false) is none
+  expect any_leaves_own(unheld) and add_holds(event, unheld.tasks) is none
   tasks = last_resort(event, [0, 1], [[0, 1]]) else panic("it fits")
   expect not any_leaves_own(Schedule.checked(event, tasks))
   expect tasks.map(task => (Int(task.dish), task.start)).sorted() == [(0, 340), (0, 440), (1, 540)]

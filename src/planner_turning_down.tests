@@ -10,8 +10,7 @@ import ./turning_cook { turned_down }
 
 fn needs_turning_and_moving(event: Event) -> Bool {
   :found(unheld) = search(event.without_holds()) else return false
-  add_holds(event, unheld.tasks, may_turn_down: true) is none
-    and try_orders(event, 0).proposal is :stuck(_)
+  add_holds(event, unheld.tasks) is none and try_orders(event, 0).proposal is :stuck(_)
 }
 
 test "a tray can stay in an oven that's turned down, but not in one that has to stand empty" {
