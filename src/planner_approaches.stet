@@ -113,18 +113,28 @@ fn varied_approaches(event: Event, dish: Size, edit rng: random.Rng) -> List<App
   approaches
 }
 
+// The ways to save room for holding. The attempts at a menu with holds take them in rotation.
+type Saving =
+  | nothing
+  | brief_holds        // Trays are held between steps for at most `brief_hold`.
+  | no_holds_between   // They're only held after their last step.
+  | holders_set_aside  // Some of the equipment that could hold, chosen by chance, doesn't cook.
+
+// An hour lets a load wait its turn for a smaller station, but not fill a fridge all day. It's a
+// rule of thumb, and no rule depends on it, though changing it changes which schedule is found.
+const brief_hold = 60
+
 // How all the dishes save room for holding, during one attempt. They're held between steps for at
 // most `max_hold`, and don't cook in the stations that are `set_aside`.
 data Thrift { max_hold: Int, set_aside: List<Size> }
 
-// Every way comes up within `min_attempts`, which is all that a banquet gets.
-fn thrift_for(event: Event, attempt: Int, edit rng: random.Rng) -> Thrift? {
+fn thrift_for(event: Event, attempt: Size, edit rng: random.Rng) -> Thrift? {
   if not event.has_holds() { return none }
-  match attempt % 4 {
-    0 => none
-    1 => Thrift { max_hold: 60, set_aside: [] }
-    2 => Thrift { max_hold: 0, set_aside: [] }
-    else => {
+  match Saving.all[attempt % Saving.all.size] {
+    :nothing => none
+    :brief_holds => Thrift { max_hold: brief_hold, set_aside: [] }
+    :no_holds_between => Thrift { max_hold: 0, set_aside: [] }
+    :holders_set_aside => {
       holders = Set.of(event.ordered_dishes().flat_map(dish => event.allowed_holders(dish)))
       Thrift { max_hold: forever, set_aside: holders.keys().filter(_ => rng.chance(0.5)) }
     }

@@ -34,8 +34,8 @@ fn has_choice_of_holders(event: Event) -> Bool {
 }
 
 // Places the cooking and its holds together.
-fn move_cooking(event: Event, effort_limit: Int, turns: Turns = []) -> Trial {
-  turning_down_first(event, may_turn_down => try_orders(event, effort_limit, may_turn_down, turns))
+fn move_cooking(event: Event, effort_limit: Int) -> Trial {
+  turning_down_first(event, may_turn_down => try_orders(event, effort_limit, may_turn_down))
 }
 
 // A dish that's too much to cook may have room to hold fewer trays still.

@@ -20,12 +20,28 @@ const food_orders: List<List<Designation>> = [
 
 fn try_in_turns(event: Event) -> List<Task>? {
   for round in ways_to_take_turns(event).chunks(searches_at_once) {
-    for trial in parallel.map(round, turns => move_cooking(event, max_effort, turns)) {
+    trials = parallel.map(round, turns => {
+      turning_down_first(event, may_turn_down => try_orders_within(event, turns, may_turn_down))
+    })
+
+    for trial in trials {
       if trial.proposal is :tasks(tasks) { return tasks }
     }
   }
 
   none
+}
+
+// This is like `try_orders`, but a dish only changes places within its turn. There can be a dozen
+// ways to take turns, so each gets just `min_attempts`.
+fn try_orders_within(event: Event, turns: Turns, may_turn_down: Bool) -> Trial {
+  var attempts = Attempts.new(event, max_effort, may_turn_down)
+  while attempts.failed < min_attempts and attempts.can_afford_another() {
+    attempts.order = turns.flat_map(turn => attempts.order.filter(dish => turn.has(dish)))
+    if attempts.make_one(event) is some(tasks) { return attempts.ending_in(:tasks(tasks)) }
+  }
+
+  attempts.given_up()
 }
 
 // Returns the ways that go least against the rules, or none at all if no food holds up another.
