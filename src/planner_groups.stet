@@ -8,52 +8,27 @@ part of planner
 // would double that work.
 const max_companions = 3
 
-// `stuck` has the dishes that the search of the whole menu failed to place.
-fn propose_apart(event: Event, take stuck: List<Size>) -> Proposal {
-  if event.ordered_dishes().any(dish => is_hopeless(event, dish)) { return :stuck(stuck) }
-  var groups = separate_groups(event)
-  if groups.size < 2 {
-    return :tasks(last_resort(event, groups[0], groups) else return :stuck(stuck))
-  }
+// Ordered dishes that have no allowed equipment in common with the rest of the menu.
+type Group = List<Size>
 
-  // The likeliest to fail go first, since one failure settles it.
-  groups.sort_by_int(group => stuck.find_where(dish => group.has(dish)) else stuck.size)
-  var tasks = List<Task>()
-  for round in groups.chunks(searches_at_once) {
-    var unplaced = List<(List<Size>, List<Size>)>()
-    for at, proposal in parallel.map(round, group => propose_only(event, group)) {
-      match proposal {
-        :tasks(placed) => tasks += placed
-        :stuck(dishes) => unplaced.push((round[at], dishes))
-      }
-    }
+// `stuck` has those of its dishes that failed to fit when the group was searched by itself.
+data StuckGroup { dishes: Group, stuck: List<Size> }
 
-    for (group, stuck_alone) in unplaced {
-      tasks += tasks_in_company(event, group, groups) else last_resort(event, group, groups) else {
-        // A dish whose group got a schedule isn't short of room.
-        short = stuck.filter(dish => unplaced.any(((other, _)) => other.has(dish)))
-        return :stuck(if short.is_empty() { stuck_alone } else { short })
-      }
+// Returns the tasks of the groups that get a schedule by themselves, and the groups that don't.
+fn try_apart(event: Event, groups: [Group]) -> (List<Task>, List<StuckGroup>) {
+  var tasks = List<Task>(), stuck_groups = List<StuckGroup>()
+  for at, proposal in parallel.map(groups, group => propose_only(event, group)) {
+    match proposal {
+      :tasks(placed) => tasks += placed
+      :stuck(stuck) => stuck_groups.push(StuckGroup { dishes: groups[at], stuck })
     }
   }
 
-  :tasks(tasks)
+  (tasks, stuck_groups)
 }
 
 fn propose_only(event: Event, dishes: [Size]) -> Proposal {
   try_together(event.ordering_only(dishes)).proposal
-}
-
-// This comes after every other search for a group, so it changes no schedule that they find.
-fn last_resort(event: Event, group: List<Size>, groups: [List<Size>]) -> List<Task>? {
-  if try_in_turns(event.ordering_only(group)) is some(tasks) { return tasks }
-  whole = event.ordered_dishes()
-  for menu in menus_with(group, groups).filter(menu => menu.size < whole.size) + [whole] {
-    tasks = add_holds_to_own((copy event).ordering_only(menu)) else continue
-    return tasks.filter(task => group.has(task.dish))
-  }
-
-  none
 }
 
 // A menu only gets a schedule with its holds if it gets one without them. So once that has failed,
@@ -65,9 +40,9 @@ fn holds_add_splits(event: Event) -> Bool {
 }
 
 // Splits the ordered dishes into as many groups as it can, with no allowed equipment in common.
-fn separate_groups(event: Event) -> List<List<Size>> {
+fn separate_groups(event: Event) -> List<Group> {
   allowed = List.filled_by(event.dishes.size, dish => event.allowed_equipment(dish))
-  var groups = List<List<Size>>()
+  var groups = List<Group>()
   for dish in event.ordered_dishes() {
     joined = groups.filter(group => group.any(other => allowed[other].has_any(allowed[dish])))
     groups.retain(group => not joined.has(group))
@@ -77,17 +52,9 @@ fn separate_groups(event: Event) -> List<List<Size>> {
   groups
 }
 
-// Whether one of the dish's steps has no allowed equipment, or no hours, so no search can place it.
-fn is_hopeless(event: Event, dish: Size) -> Bool {
-  any step in 0..event.dishes[dish].steps.size {
-    event.allowed_for_step(dish, step)
-      .all(station => { board.starts_by_hours(event, dish, step, station).is_empty() })
-  }
-}
-
 // By chance, a group that's stuck alone can get a schedule when some others are ordered too. That
 // menu mustn't lose it when the rest are added.
-fn tasks_in_company(event: Event, group: List<Size>, groups: [List<Size>]) -> List<Task>? {
+fn try_in_company(event: Event, group: Group, groups: [Group]) -> List<Task>? {
   // The group alone and the whole menu have both been searched.
   menus =
     menus_with(group, groups).filter(menu => group.size < menu.size < event.ordered_dishes().size)
@@ -99,7 +66,7 @@ fn tasks_in_company(event: Event, group: List<Size>, groups: [List<Size>]) -> Li
 }
 
 // Returns the group alone, and with every choice of the first few others.
-fn menus_with(group: List<Size>, groups: [List<Size>]) -> List<List<Size>> {
+fn menus_with(group: Group, groups: [Group]) -> List<List<Size>> {
   var menus: List<List<Size>> = [group]
   for companion in groups.filter(other => other != group).first_items(max_companions) {
     menus += menus.map(menu => menu + companion)

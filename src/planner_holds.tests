@@ -116,7 +116,7 @@ test "holds that only fit once the cooking keeps to its own equipment are added 
 
   :found(unheld) = search(event.without_holds()) else panic("it fits")
   expect any_leaves_own(unheld) and add_holds(event, unheld.tasks) is none
-  tasks = last_resort(event, [0, 1], [[0, 1]]) else panic("it fits")
+  tasks = try_stuck_group(event, [0, 1], [[0, 1]]) else panic("it fits")
   expect not any_leaves_own(Schedule.checked(event, tasks))
   expect tasks.map(task => (Int(task.dish), task.start)).sorted() == [(0, 340), (0, 440), (1, 540)]
 }

@@ -2,8 +2,8 @@
 part of planner
 
 // Runs a search with turning down, if that could save a heat change. Trays that stay in can take an
-// oven that others need, so if it fails, it's run again without. It's told whether it may turn
-// down.
+// oven that others need, so if it fails, it's run again without.
+// The argument of `run_search` says whether it may turn down.
 fn turning_down_first(event: Event, run_search: fn(Bool) -> Trial) -> Trial {
   if not gains_by_turning_down(event) { return run_search(false) }
   turned = run_search(true)
