@@ -1,17 +1,56 @@
 # Kosher Kitchen Prep Schedule
 
-`kosher-prep` schedules a caterer's cooking across meat, dairy and neutral equipment. It works backward from serving time, shares oven loads where temperature and designation agree, and prints a timeline for each station and the moments when the supervisor must be there. It knows no kashrut rulings of its own. It applies the rules that you enter, and what they don't cover goes to the supervisor.
+`kosher-prep` schedules a caterer's cooking across meat, dairy and neutral equipment, and says when the kitchen's religious supervisor must be there. Here is a whole event, which is in [examples/small/event.txt](examples/small/event.txt):
+
+    serve 2027-01-08 18:00
+    cutoff 2027-01-08 16:11
+    open 2027-01-08 08:00 to 16:00
+    supervisor 2027-01-08 09:00 to 13:00
+
+    equipment Oven: meat oven, 4 trays
+    equipment Bench: neutral bench
+    allow meat on meat
+    allow neutral on neutral
+
+    recipe Brisket: meat, 20 portions per tray
+      step Braise: oven, 3h, 160C, supervised first 5m
+    recipe Herb salad: neutral, 40 portions per tray
+      step Wash and check: bench, 30m, supervised
+
+    order Brisket: 40 portions
+    order Herb salad: 40 portions
+
+Build the program, and give it that file:
 
     stet build -o tmp/kosher-prep
-    tmp/kosher-prep examples/kitchen.txt examples/rules.txt examples/friday.txt
+    tmp/kosher-prep examples/small/event.txt
 
-Part of [what that prints](test/friday.out):
+It prints the schedule:
 
-    Meat oven (meat oven, holds 6 trays)
-      Fri 8 Jan  11:40-12:15  Challah: Bake          trays 1-4  180C  4/6 full  SUPERVISOR 11:40-11:45
-      Fri 8 Jan  12:30-15:30  Brisket: Braise        trays 1-2  160C  2/6 full  meat after neutral; SUPERVISOR 12:30-12:35
-      Fri 8 Jan  12:45-15:45  Brisket: Braise        trays 3-4  160C  4/6 full  SUPERVISOR 12:45-12:50
-      Fri 8 Jan  12:55-14:10  Chicken thighs: Roast  trays 1-2  160C  6/6 full  SUPERVISOR 12:55-13:00
+    PREP SCHEDULE
+      Work starts  Fri 8 Jan 2027 12:30
+      Work ends    Fri 8 Jan 2027 15:55
+      Cutoff       Fri 8 Jan 2027 16:11
+      Serving      Fri 8 Jan 2027 18:00
+
+    DISHES
+      Brisket     meat     40 portions  2 trays  ready Fri 8 Jan 15:55
+      Herb salad  neutral  40 portions  1 tray   ready Fri 8 Jan 13:00
+
+    Oven (meat oven, holds 4 trays)
+      Fri 8 Jan  12:55-15:55  Brisket: Braise  trays 1-2  160C  2/4 full  SUPERVISOR 12:55-13:00
+
+    Bench (neutral bench, holds 1 tray)
+      Fri 8 Jan  12:30-13:00  Herb salad: Wash and check  tray 1  1/1 full  SUPERVISOR 12:30-13:00
+
+    SUPERVISOR MUST BE PRESENT
+      Fri 8 Jan 12:30-13:00 (30m)
+        12:30-13:00  Bench  Herb salad: Wash and check  tray 1
+        12:55-13:00  Oven   Brisket: Braise             trays 1-2
+
+The program works backward from serving time, ends all work before the Sabbath or holiday, and shares oven loads where temperature and designation agree. It knows no kashrut rulings of its own. It applies the rules that you enter, and what they don't cover goes to the supervisor.
+
+For a larger event in three files, run `tmp/kosher-prep examples/*.txt`, which prints [this schedule](test/friday.out). The exit code says what kind of answer you got.
 
 | Exit code | What's printed |
 |-|-|
@@ -117,7 +156,7 @@ The timeline says when to turn the dial:
     allow dairy after meat on neutral fridge: wait 30m
     supervise any on any oven: first 5m
 
-A rule names a food and the equipment's designation, and either can be `any`. A kind, or `for` and a recipe, narrows it. If rules disagree, `forbid` wins.
+A rule names a food and the equipment's designation, and either can be `any`. A kind, or `for` and a recipe, narrows it. If rules disagree, `forbid` wins, however narrow the one that allows.
 
 Foods of two designations never share equipment at the same time. For one to use it *after* the other, it also takes an `after` rule, in which `wait` is the least time between them. `supervise` calls for the supervisor during a whole step, or with `first`, at its start.
 
@@ -126,11 +165,12 @@ When he's asked whether one food may follow another, he's also asked how soon. O
 ### Keeping to a dish's own equipment
 Allowing neutral food in a meat oven doesn't put it there for nothing. Take the dishes that have allowed equipment of their own designation for every step and hold. If the menu also gets a schedule with all of them forbidden any other, they keep to their own, even if the cooking has to move or start earlier. Otherwise each dish that uses other equipment is marked, as in "uses meat equipment".
 
-## What's proved, and what's tested
-**Checked on every run.** A schedule is printed only after a check, which is proved to accept only schedules in which:
+## What's checked, proved and tested
+### Checked on every run
+A schedule is printed only after a check, which is proved to accept only schedules that keep these rules. For equipment and the supervisor, held trays count together with those that are cooking.
 - Food touches only equipment that a rule allows and no rule forbids.
 - What's in one piece of equipment together has one designation and one temperature. Another designation follows only as an `after` rule allows, and no neutral dish touches both meat and dairy equipment.
-- Equipment stands empty for its `heat change` between two temperatures, unless it's turned down for trays that stay where they've just cooked, at a lower temperature in the same scale. No step starts there, and no tray comes from other equipment, until the `heat change` has gone by.
+- Equipment stands empty for its `heat change` between two temperatures, unless it's [turned down](#turning-an-oven-down). Even then, no step starts there, and no tray comes from other equipment, until that time has gone by.
 - Every minute that a recipe or a rule needs the supervisor is within his attendance.
 - All work ends before the cutoff, and by serving time.
 - Every ordered portion goes through every step, in order, for its full time, and within the kitchen's hours and the recipe's waits. An `unattended` step only has to start and end in those hours.
@@ -138,39 +178,36 @@ Allowing neutral food in a meat oven doesn't put it there for nothing. Take the 
 - After a step with a hold, each tray that waits is in one piece of shared equipment of the hold's kind, for all of its wait. None goes in or comes out between the cutoff and serving.
 - No equipment holds more trays than it fits, at any minute.
 
-For equipment and the supervisor, held trays count together with those that are cooking. Those rules are proved of a list of which trays are in which equipment, and when. That the list has the right number of trays for each step and hold is only tested. So are reading the event, putting the schedule into words, and that the check accepts a good schedule.
+### Proved
+These hold for every run that ends without a panic. "Gets no schedule" means that the search finds none, though one may exist.
+- A case is uncovered exactly when no rule matches it, and forbidden exactly when a matching rule forbids it.
+- A rule's line adds one rule that does what its verb says, or else it's refused. Merging hours that overlap loses no minute, and adds none.
+- The schedule that's printed is for the event that was read, and never assumes an answer of the supervisor's.
+- A dish that has its own equipment only uses another designation's if the menu gets no schedule with all such dishes kept to their own. If they already keep to it, nothing is moved.
+- Every step and hold has a row, in order of time, and no row is made up. A row is marked to be turned down exactly when some of its trays stay in at a lower temperature in the same scale. The supervisor's visits are exactly the minutes that need him.
+- The supervisor is only asked about cases that an ordered dish could meet and that no rule answers. Each question lists exactly those dishes.
+- If the search fails, but would succeed with a yes to every such case, he's asked at least one question, and a yes to all that are asked gives a schedule. If something else is in the way too, he's still asked about the uncovered equipment for each step or hold that has no allowed equipment.
+- A dish's trays or its hold are only blamed if the dish gets no schedule alone. The hold that's blamed is its first for which the rules forbid all the equipment that could hold it.
 
-**Proved.** Here, "gets no schedule" means that the search finds none. One may still exist.
+### Only tested
+- Reading the files is tested by typing out random events and reading them back. That covers the times, and what each rule is about.
+- Putting a schedule into words is tested by reading printouts back, tray by tray, and giving them to the proved check. A script also audits a banquet with none of the program's code.
+- The check works on a list of which trays are where, and when. It's only tested that the list has the right number of trays, and that the check accepts a good schedule.
+- It's only tested that the supervisor gets few questions and the mildest, that he's always asked how soon one food may follow another, and that the printed lines mean his yes and his no.
+- The other reasons in a refusal, its words and numbers, the exit codes, and working out which dishes have their own equipment are only tested.
+- That the search finds a schedule is only tested, by comparing it with trying everything on tiny events, and by giving it larger ones that are known to have a schedule.
 
-| What's proved | Where the proof stops |
-|-|-|
-| A case counts as uncovered exactly when no rule matches it, and as forbidden exactly when a matching rule forbids it. | |
-| A rule's line adds one rule, which allows, forbids or supervises as its verb says, or else it's refused. It changes no earlier rule. | Finding the lines, and reading what each rule is about, are only tested. |
-| Merging hours that touch or overlap loses no minute, and adds none. | Converting them from the wall clock is only tested. |
-| The schedule that's printed is for the event that was read, and never for one in which an answer of the supervisor's was assumed. | |
-| In the schedule that's printed, a dish that has its own equipment only uses another designation's if the menu gets no schedule with all such dishes kept to their own. If they already keep to it, nothing is moved. | Working out which dishes have their own equipment is only tested. |
-| Every step and hold in the schedule has a row, no row is made up, and rows are in order of start, then end. The supervisor's visits are exactly the minutes that some step or hold needs him, and all are within his attendance. | Putting the rows and visits into words, with their trays and warnings, is only tested. |
-| A hold's row is marked to be turned down, from its step's temperature, exactly when some of its trays stay in at a lower temperature in the same scale. | The words of that note, and that it comes first, are only tested. |
-| The supervisor is asked only about an ordered dish on a kind of equipment that its steps or holds use, and only where no rule answers. Each question lists exactly the ordered dishes that could meet its case with no rule to answer it. | That he's asked few questions, and the mildest, and none about following a food that isn't on the menu, is only tested. |
-| If the search fails, but would succeed with a yes to every such case, the schedule waits for his ruling. There's then at least one question, and the search succeeds with a yes to all that are asked. A yes allows the uncovered case that was asked about, and no other. | That the printed lines mean that yes, and the exit code, are only tested. |
-| If something else is in the way too, he's still asked about all the uncovered equipment for each step or hold that has no allowed equipment. | Naming what's in the way is only tested, apart from the next two rows. |
-| A dish is only found to have trays that can't be placed if it gets no schedule when it's ordered alone, however long the menu. | The number of trays that could be placed isn't proved, and an order of that many can still get no schedule. The other reasons for blaming a dish, "Each dish fits alone", and listing them are only tested. |
-| A hold is only blamed if its dish gets no schedule alone. It's then the dish's first hold for which the rules forbid every oven or `shared` piece of its kind. Equipment that isn't `shared` may still be allowed, but can't hold. | That such a hold does get named, whether its line says "shared", the list of equipment that isn't marked so, and "It would fit if no food had to be held", are only tested. |
+## The search's limits and times
+The search places dishes one at a time, each as late as it can go, so it can miss a schedule that exists. It may then ask a question that a better search wouldn't need.
+- It mostly misses when the hours, a recipe's `within` and `keeps`, or the room for holding leave little to spare.
+- It can miss when holds have a choice of equipment, and only a few ways of sharing it out work. If it misses a menu's schedule without its holds, it gives up on the menu with them.
+- It can miss when several ovens have to be turned down with no time to spare. If turning down fails, it searches again without, so no menu loses a schedule by it.
+- When one food has to go before another, the order of the recipes can matter on tight days. With days to spare it can still matter if neither food can always go first, as when neutral food goes first in the ovens and meat on the only benches.
+- Groups of dishes that share no allowed equipment don't cost each other a schedule, but within a group, adding even a small dish can make the search miss. A group that only gets a schedule by chance, beside some of the others, can lose it on a menu of more than four groups.
+- When a refusal says that only some of a dish's trays could be placed, an order of that many can still get no schedule.
 
-The proofs are about runs that end without a panic.
-
-**Only tested.**
-- *Reading.* 600 drawn events, half of them with holds, are typed out in varied order and spelling, and have to read back the same. Drawn files of recipes, steps and comments show which recipe each step joins, and a step's temperatures and hold are tried in every order.
-- *Printing.* The schedules of about 180 drawn events are read back from their text, tray by tray, and given to the proved check. Their temperatures, warnings and supervisor's times are compared with the event. They include changeovers, overnight steps, partly filled trays, `within`, `keeps`, supervised steps and both changes of the clocks. Another 200 are drawn with holds, and 200 with ovens to turn down, and those that get a schedule are read back too. A script audits a banquet, with and without holds, and with ovens turned down, using none of the program's code.
-- *Answering.* For over 60 drawn events that wait for a ruling, and at least 10 more with holds, the printed lines for a yes are typed in and give a schedule, and those for a no settle the questions and take back nothing that was allowed. Every yes that lets one food follow another has to come with a line for a wait.
-- *The search,* which can miss a schedule that exists, mostly when the hours, or a recipe's `within` and `keeps`, leave little to spare. It may then ask a question that a better search wouldn't need. In tests it agrees with trying everything on 500 tiny events. Of events that are known to have a schedule, it solves 400 tight ones with one load to a dish, and 800 looser ones with many trays on stations of unlike sizes.
-- *The search when one food has to go before another.* If all else fails, the menu is placed one food at a time. 21 drawn menus with days to spare, of 12 to 40 dishes for 300 to 1,000 guests, each get a schedule in four orders of their recipes. The order can still matter on tight days, and when two foods each have to be left equipment of their own, because neither can always go first.
-- *The search with holds.* If each hold has just one allowed piece of equipment, and the holds can be added to the schedule that the menu gets without them, the menu gets a schedule. That's tested on at least 50 drawn events, and on one whose cooking has to keep to its own equipment first. Otherwise the search can miss:
-  - when cooking has to move, and the room for holding or the hours leave little to spare, since dishes are placed one at a time, each as late as it can go;
-  - when holds have a choice of equipment, and only a few ways of sharing it out among designations and temperatures work;
-  - when it misses the menu's schedule without holds, since it then gives up on the menu with them.
-- *The search when equipment can be turned down.* It agrees with trying everything on 300 tiny events, and solves 90 that are built around one or two such ovens. It can still miss as above, mostly with several ovens and no time to spare. If it fails, it's run again without turning down, so no menu loses a schedule by it. On 300 drawn events with no cooler hold in a step's own kind of equipment, turning down changes nothing that the search does.
-- *Own equipment.* On about 50 drawn events, the printout keeps dishes to their own equipment whenever forbidding them any other gives a schedule. Otherwise it's the first schedule that was found.
-- *Separate groups.* If the whole menu gets no schedule, each group of dishes that shares no allowed equipment with the rest gets the search that it would get alone. Dishes that may be held in the same equipment are in one group. If the groups all succeed, so does the menu. That's tested on tight briskets, in pairs and with every choice of three side dishes. Within a group, adding even a small dish can still make the search miss. And a group that only gets a schedule by chance, beside some of the others, can lose it on a menu of more than four groups.
-- *Time.* A banquet of 40 dishes for 2,000 guests takes about a second. On four cores, giving up on 40 dishes took from 2 to about 20 seconds, with up to 1,000 trays of each. On one core it can take over half a minute. With a hold after every step, the banquet took about 2 seconds, and on four cores, giving up or finding the questions for the supervisor took up to about 20. If equipment with a `heat change` can be turned down, giving up takes about twice as long as it otherwise would. If one food has to wait for another, or may not follow it, giving up or finding the questions can take two or three times as long. That came to nearly two minutes for 40 dishes of 180 trays, with holds. A schedule in which a dish has left its own equipment takes a second search.
-- *Repeated files.* One file is named in every pair of eight ways, which include links, and has to be refused. Copies and separate pipes have to add up.
+A banquet of 40 dishes for 2,000 guests is scheduled in about a second, or two with a hold after every step. A schedule in which a dish has left its own equipment takes a second search. Giving up, or finding the supervisor's questions, takes longer. On four cores it took from 2 to about 20 seconds for 40 dishes, with or without holds, and on one core it can take over half a minute. These cases are slower still:
+- If equipment with a `heat change` can be turned down, giving up takes about twice as long.
+- If one food has to wait for another, or may not follow it, it can take two or three times as long. That came to nearly two minutes for 40 dishes of 180 trays, with holds.
+- A tight menu that raises many questions is slow. One of 12 dishes with holds took a minute to come to its 18 questions.
+- Old hours slow a refusal, so take them out of your files. A past year's `open` and `supervisor` lines took the refusal of an eight-dish menu from 5 seconds to 37.
