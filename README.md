@@ -187,14 +187,14 @@ These hold for every run that ends without a panic. "Gets no schedule" means tha
 - Every step and hold has a row, in order of time, and no row is made up. A row is marked to be turned down exactly when some of its trays stay in at a lower temperature in the same scale. The supervisor's visits are exactly the minutes that need him.
 - The supervisor is only asked about cases that an ordered dish could meet and that no rule answers. Each question lists exactly those dishes.
 - If the search fails, but would succeed with a yes to every such case, he's asked at least one question, and a yes to all that are asked gives a schedule. If something else is in the way too, he's still asked about the uncovered equipment for each step or hold that has no allowed equipment.
-- A dish's trays or its hold are only blamed if the dish gets no schedule alone. The hold that's blamed is its first for which the rules forbid all the equipment that could hold it.
+- A dish is only blamed for trays that can't be placed, or for a hold, if it gets no schedule alone. The hold that's blamed is its first for which the rules forbid all the equipment that could hold it.
 
 ### Only tested
 - Reading the files is tested by typing out random events and reading them back. That covers the times, and what each rule is about.
 - Putting a schedule into words is tested by reading printouts back, tray by tray, and giving them to the proved check. A script also audits a banquet with none of the program's code.
 - The check works on a list of which trays are where, and when. It's only tested that the list has the right number of trays, and that the check accepts a good schedule.
 - It's only tested that the supervisor gets few questions and the mildest, that he's always asked how soon one food may follow another, and that the printed lines mean his yes and his no.
-- The other reasons in a refusal, its words and numbers, the exit codes, and working out which dishes have their own equipment are only tested.
+- Finding a refusal's other reasons, listing them all and putting them into words are only tested. So are the exit codes, and working out which dishes have their own equipment.
 - That the search finds a schedule is only tested, by comparing it with trying everything on tiny events, and by giving it larger ones that are known to have a schedule.
 
 ## The search's limits and times
